@@ -1,0 +1,14 @@
+# Notes
+
+## Open questions
+- **What should be reported when records contradict each other?** Nobody can tell which one is wrong, or whether one is missing. So there are no figures, and no covered routes, for any shed that's linked to them by a truck or a loader, until the records are mended. A later survey doesn't lift that.
+- **Do routes from one shed share its salt?** Taken as yes, in the order that they're listed. A route is covered only if there's enough for it and for every route before it.
+- **Is "the county's total" the salt or the range?** The salt. A recorded move is also evidence that the salt was there, so it can narrow the total's range, as when a shed that was never surveyed fills a truck.
+- **Should surveys narrow a bucket too?** The spec names only weighed loads, so only they do. Every other load may be anywhere within its count times the bucket's range, whatever the rest were. That's safe, but two stretches between surveys that would need different bucket sizes aren't reported as a contradiction.
+
+## Rules that must always hold
+1. If the records are true, the salt that's really there is between the two figures.
+2. A route is called covered only from the lower bound, and no ton is promised to two routes.
+3. Adding a consistent measurement never widens a range.
+4. Moving salt between a shed and a truck never changes the county's total.
+5. Records are said to contradict each other only if they can't all be true, and no figure rests on records that were found to.
