@@ -1,0 +1,20 @@
+// Amounts of salt that are only known to lie between two figures.
+
+// A count times a bucket's size, added up over a season, may not fit in an Int.
+pub type Pounds = i128
+
+pub data Range { low: Pounds, high: Pounds } where low <= high
+
+pub fn Range.exactly(amount: Pounds) -> Range { Range { low: amount, high: amount } }
+
+pub fn Range.has(self, amount: Pounds) -> Bool { @low <= amount <= @high }
+
+pub fn Range.is_within(self, other: Range) -> Bool { other.low <= @low and @high <= other.high }
+
+pub fn Range.plus(self, other: Range) -> Range {
+  Range { low: @low + other.low, high: @high + other.high }
+}
+
+pub fn Range.minus(self, other: Range) -> Range {
+  Range { low: @low - other.high, high: @high - other.low }
+}
