@@ -4,6 +4,9 @@
 // arrives. So the same is true of any region of nodes, and every figure comes from that fact.
 import ./amounts { Pounds, Range }
 
+// The node that stands for everywhere but the sheds and trucks.
+pub const outside = 0
+
 pub data Edge { from: Size, to: Size, range: Range }
 
 pub data Network { node_count: Size, edges: List<Edge> }

@@ -1,0 +1,89 @@
+// Answers questions about a network. The search proposes each answer, and it's checked here.
+import ./amounts { Pounds, Range }
+import ./flow { Flow }
+import ./network { Edge, Network, gain, is_possible, outside, total }
+
+// Returns amounts that balance, if there are any.
+pub fn balance(network: Network) -> Flow {
+  var flow = Flow.new(network)
+  for _ in 0..2 {
+    flow.drain()
+    flow.mirror()
+  }
+
+  flow
+}
+
+// Whether the chosen edges could really carry this much between them.
+pub spec fn can_total(network: Network, chosen: [Bool], sum: Int) -> Bool {
+  any amounts: List<Pounds> {
+    is_possible(network, amounts) and total(amounts, chosen, amounts.size) == sum
+  }
+}
+
+// The least and the most that the chosen edges can carry between them.
+pub fn range_of(network: Network, balanced: Flow, chosen: [Bool]) -> Range {
+  require chosen.size == network.edges.size
+  require every i, edge in network.edges { edge.to == outside or not chosen[i] }
+
+  // Whatever really happened is within the range.
+  claim every amounts: List<Pounds> {
+    if is_possible(network, amounts) {
+      result.low <= total(amounts, chosen, amounts.size) <= result.high
+    }
+  }
+
+  // Either end could be what happened, so no narrower range would be true.
+  claim can_total(network, chosen, result.low), can_total(network, chosen, result.high)
+
+  var least = copy balanced, most = copy balanced
+  low = network.bound(chosen, least.lower(chosen)).low
+  most.mirror()
+  high = network.bound(chosen, most.lower(chosen)).high
+  most.mirror()
+
+  if network.checked_total(least.amounts(network), chosen) != low
+      or network.checked_total(most.amounts(network), chosen) != high {
+    panic("the search stopped short of a bound")
+  }
+
+  Range { low, high }
+}
+
+// Knowing any edges more precisely never widens an answer.
+pub proof fn precision_never_widens(
+  rough: Network,
+  rough_flow: Flow,
+  precise: Network,
+  precise_flow: Flow,
+  chosen: [Bool],
+) {
+  require precise.node_count == rough.node_count
+  require precise.edges.size == rough.edges.size, chosen.size == rough.edges.size
+  require every i, edge in rough.edges { edge.to == outside or not chosen[i] }
+  require every i, edge in rough.edges {
+    precise.edges[i].from == edge.from
+      and precise.edges[i].to == edge.to
+      and precise.edges[i].range.is_within(edge.range)
+  }
+
+  claim if range_of(rough, rough_flow, chosen) returns before {
+    if range_of(precise, precise_flow, chosen) returns after { after.is_within(before) }
+  }
+
+  prove every amounts: List<Pounds> {
+    if is_possible(precise, amounts) { is_possible(rough, amounts) }
+  } by {
+    prove every node in 0..rough.node_count {
+      gain(precise.edges, amounts, node, amounts.size)
+        == gain(rough.edges, amounts, node, amounts.size)
+    } by {
+      gain_ignores_ranges(precise.edges, rough.edges, amounts, node, amounts.size)
+    }
+  }
+}
+
+proof fn gain_ignores_ranges(a: [Edge], b: [Edge], amounts: [Pounds], node: Int, count: Int) {
+  require a.size == b.size, every i in 0..a.size { a[i].from == b[i].from and a[i].to == b[i].to }
+  claim gain(a, amounts, node, count) == gain(b, amounts, node, count)
+}
