@@ -78,6 +78,24 @@ pub fn Flow.lower(edit self, chosen: [Bool]) -> List<Bool> {
   region
 }
 
+// After a drain, returns regions whose surplus has no way out. One that takes in a smaller such
+// region is left out, since it would only tell of the same trouble with more records.
+pub fn Flow.stuck_regions(self) -> List<List<Bool>> {
+  open = @open_arcs()
+  leads_to_surplus = open.ancestors(@nodes_with_surplus())
+  components = open.strongly_connected_components()
+  var regions = List<List<Bool>>()
+  for members in components.to_lists() {
+    stuck = members.first_where(node => @has_surplus(node)) else continue
+    label = components.labels[stuck]
+    holds_another = members.any(node => open.successors(node)
+      .any(next => { components.labels[next] != label and leads_to_surplus[next] }))
+    if not holds_another { regions.push(open.reached([stuck])) }
+  }
+
+  regions
+}
+
 // A depth-first search that carries the surplus with it, and brings back what it couldn't place.
 // A shed's history is a long chain with a little slack at each link. This uses all of that slack in
 // one pass, where the graph library's search by shortest paths would take a pass for each link.

@@ -3,16 +3,70 @@ import ./amounts { Pounds, Range }
 import ./flow { Flow }
 import ./network { Edge, Network, gain, is_possible, outside, total }
 
-// Returns amounts that balance, if there are any.
-pub fn balance(network: Network) -> Flow {
-  var flow = Flow.new(network)
-  for _ in 0..2 {
+// The low ends of some edges add up to more than the high ends of others, by `gap`, though they
+// have to carry the same salt.
+pub data Conflict { too_high: List<Size>, too_low: List<Size>, gap: Pounds }
+
+pub type Outcome = balanced(Flow) | impossible(List<Conflict>)
+
+pub fn balance(network: Network) -> Outcome {
+  // A conflict is reported when, and only when, nothing could have happened as the edges say.
+  claim match result {
+    :balanced(_) => any amounts: List<Pounds> { is_possible(network, amounts) }
+    :impossible(conflicts) => conflicts.size > 0
+      and every amounts: List<Pounds> { not is_possible(network, amounts) }
+  }
+
+  var flow = Flow.new(network), regions = List<List<Bool>>()
+  for _ in 0..2 {  // The first turn is for too much salt, and the second for too little.
     flow.drain()
+    regions.append(flow.stuck_regions())
     flow.mirror()
   }
 
-  flow
+  var conflicts = List<Conflict>()
+  for region in regions {
+    invariant conflicts.is_empty()
+      or every amounts: List<Pounds> { not is_possible(network, amounts) }
+
+    conflicts.push(conflict_at(network, region) else panic("a stuck region could balance"))
+  }
+
+  if conflicts.size > 0 { return :impossible(conflicts) }
+  if network.checked_total(flow.amounts(network), no_edges(network)) is none {
+    panic("the search stopped before the nodes balanced")
+  }
+
+  :balanced(flow)
 }
+
+// Returns the reason that a region can't balance, or none if it might.
+fn conflict_at(network: Network, region: [Bool]) -> Conflict? {
+  require region.size == network.node_count
+  claim result is none or every amounts: List<Pounds> { not is_possible(network, amounts) }
+
+  nothing = no_edges(network)
+  gained = network.bound(nothing, region)
+  prove every amounts: List<Pounds> { total(amounts, nothing, amounts.size) == 0 } by {
+    nothing_totals_zero(amounts, nothing, amounts.size)
+  }
+
+  if gained.has(0) { return none }
+
+  var entering = List<Size>(), leaving = List<Size>()
+  for index, edge in network.edges {
+    if region[edge.to] and not region[edge.from] { entering.push(index) }
+    if region[edge.from] and not region[edge.to] { leaving.push(index) }
+  }
+
+  if gained.low > 0 {
+    Conflict { too_high: entering, too_low: leaving, gap: gained.low }
+  } else {
+    Conflict { too_high: leaving, too_low: entering, gap: -gained.high }
+  }
+}
+
+fn no_edges(network: Network) -> List<Bool> { List.filled(network.edges.size, false) }
 
 // Whether the chosen edges could really carry this much between them.
 pub spec fn can_total(network: Network, chosen: [Bool], sum: Int) -> Bool {
@@ -86,4 +140,9 @@ pub proof fn precision_never_widens(
 proof fn gain_ignores_ranges(a: [Edge], b: [Edge], amounts: [Pounds], node: Int, count: Int) {
   require a.size == b.size, every i in 0..a.size { a[i].from == b[i].from and a[i].to == b[i].to }
   claim gain(a, amounts, node, count) == gain(b, amounts, node, count)
+}
+
+proof fn nothing_totals_zero(amounts: [Pounds], chosen: [Bool], count: Int) {
+  require every is_chosen in chosen { not is_chosen }
+  claim total(amounts, chosen, count) == 0
 }

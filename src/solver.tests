@@ -33,12 +33,16 @@ fn possible_totals(edges: [SmallEdge], chosen: [Bool]) -> List<Int> {
   totals
 }
 
-test "the range is the same as by trying every amount" (edges: SmallEdges) {
+test "the answers are the same as by trying every amount" (edges: SmallEdges) {
   network = network_of(edges)
   chosen = edges.map(edge => edge.is_chosen and edge.to == outside)
   totals = possible_totals(edges, chosen)
-  (some(low), some(high)) = (totals.min(), totals.max()) else return
-  expect range_of(network, balance(network), chosen) == Range { low, high }
+  if (totals.min(), totals.max()) is (some(low), some(high)) {
+    expect balance(network) is :balanced(flow)
+      and range_of(network, flow, chosen) == Range { low, high }
+  } else {
+    expect balance(network) is :impossible(_)
+  }
 }
 
 test "what comes back from a round trip cancels what went out" {
@@ -52,5 +56,19 @@ test "what comes back from a round trip cancels what went out" {
   ]
   network = Network { node_count: 4, edges }
   what_is_left = [false, false, false, false, false, true]
-  expect range_of(network, balance(network), what_is_left) == Range { low: 94, high: 95 }
+  expect balance(network) is :balanced(flow)
+    and range_of(network, flow, what_is_left) == Range { low: 94, high: 95 }
+}
+
+test "each conflict along a chain names its own two edges" {
+  edges = [
+    Edge { from: outside, to: 1, range: Range.exactly(100) },
+    Edge { from: 1, to: 2, range: Range.exactly(300) },
+    Edge { from: 2, to: outside, range: Range.exactly(250) },
+  ]
+  expect balance(Network { node_count: 3, edges }) is :impossible(conflicts)
+    and conflicts == [
+      Conflict { too_high: [1], too_low: [2], gap: 50 },
+      Conflict { too_high: [1], too_low: [0], gap: 200 },
+    ]
 }
