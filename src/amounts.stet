@@ -18,3 +18,10 @@ pub fn Range.plus(self, other: Range) -> Range {
 pub fn Range.minus(self, other: Range) -> Range {
   Range { low: @low - other.high, high: @high - other.low }
 }
+
+pub fn divide_up(amount: i128, divisor: i128) -> i128 {
+  require divisor > 0
+  claim (result - 1) * divisor < amount <= result * divisor
+
+  -(-amount).floor_div(divisor)
+}

@@ -1,0 +1,108 @@
+// Figures as people write them, such as 400t±10%, 8.9t±40lb and 5..7, and as a report shows them.
+// All rounding is outward, so that a range never loses a value that it had.
+import ./amounts { Pounds, Range }
+
+const pounds_per_ton = 2000
+
+// A figure has up to three decimals, so numbers are read in thousandths. Counts stay that way.
+pub const thousandths = 1000
+const max_whole_digits = 9
+
+table Unit | suffix: Str {
+  tons     | "t"
+  pounds   | "lb"
+  percent  | "%"
+  plain    | ""
+}
+
+data Number { value: i128, unit: Unit }
+
+type Figure = bare(Number) | around(Number, tolerance: Number) | between(Number, Number)
+
+// Whether a figure says how precise it is.
+pub fn states_precision(word: Str) -> Bool {
+  read_figure(word) is some(figure) and figure is not :bare(_)
+}
+
+// Reads a weight, in pounds.
+pub fn read_weight(word: Str) -> Range? { read_range(word, pounds_per_unit) }
+
+// Reads a number of buckets, in thousandths.
+pub fn read_count(word: Str) -> Range? {
+  read_range(word, unit => if unit is :plain { thousandths } else { none })
+}
+
+table pounds_per_unit(unit: Unit) -> Int? {
+  :tons              => pounds_per_ton
+  :pounds            => 1
+  :percent or :plain => none
+}
+
+// `scale` gives a unit's size in the result's terms, or none if the unit doesn't belong there.
+fn read_range(word: Str, scale: fn(Unit) -> Int?) -> Range? {
+  match try read_figure(word) {
+    :bare(number) => {
+      value = number.value * try scale(number.unit)
+      outward(value, value, thousandths)
+    }
+    :between(low, high) =>
+      outward(low.value * try scale(low.unit), high.value * try scale(high.unit), thousandths)
+    :around(middle, tolerance) if tolerance.unit is :percent => {
+      value = middle.value * try scale(middle.unit)
+      whole = 100 * thousandths
+      outward(
+        value * (whole - tolerance.value),
+        value * (whole + tolerance.value),
+        whole * thousandths,
+      )
+    }
+    :around(middle, tolerance) => {
+      value = middle.value * try scale(middle.unit)
+      error = tolerance.value * try scale(tolerance.unit)
+      outward(value - error, value + error, thousandths)
+    }
+  }
+}
+
+// Divides both ends, or returns none if they're in the wrong order. No amount is below zero,
+// however wide its tolerance is.
+fn outward(low: i128, high: i128, divisor: Int) -> Range? {
+  if low > high { return none }
+  Range { low: max(low, 0).floor_div(divisor), high: amounts.divide_up(high, divisor) }
+}
+
+fn read_figure(word: Str) -> Figure? {
+  if read_pair(word, "..") is some((low, high)) { return :between(low, high) }
+  if (read_pair(word, "±") else read_pair(word, "+-")) is some((middle, tolerance)) {
+    return :around(middle, tolerance)
+  }
+
+  :bare(try read_number(word))
+}
+
+// The first number may leave its unit to the second, as in 380..420t.
+fn read_pair(word: Str, separator: Str) -> (Number, Number)? {
+  (before, after) = word.cut_text(separator)
+  var first = try read_number(before)
+  second = try read_number(try after)
+  if first.unit is :plain and second.unit is not :percent { first.unit = second.unit }
+  (first, second)
+}
+
+fn read_number(text: Str) -> Number? {
+  unit =
+    Unit.all.first_where(unit => text.ends_with(unit.suffix)) else panic("any text ends in nothing")
+  (whole, fraction) = text.trim_suffix(unit.suffix).cut('.')
+  decimals = fraction else "0"
+  if whole.size > max_whole_digits or not 1 <= decimals.size <= 3 { return none }
+  ones = i128(try whole.parse_digits(10))
+  Number { value: ones * thousandths + try decimals.pad_end(3, '0').parse_digits(10), unit }
+}
+
+// Shows a weight in tons, to two decimals. Round a lower figure down, and an upper one up.
+pub fn show_tons(amount: Pounds, rounding: Round) -> Text {
+  require amount >= 0
+
+  hundredths = (amount * 100).div_round(pounds_per_ton, rounding) else panic("a ton isn't zero")
+  "{hundredths / 100}.{Int(hundredths % 100).zero_pad(2)} t"
+}

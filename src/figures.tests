@@ -1,0 +1,69 @@
+fn range(low: Pounds, high: Pounds) -> Range? { Range { low, high } }
+
+test read_weight {
+  "400t±10%"   => range(720_000, 880_000)
+  "400t+-10%"  => range(720_000, 880_000)
+  "8.9t±40lb"  => range(17_760, 17_840)
+  "8.9±0.1t"   => range(17_600, 18_000)
+  "380..420t"  => range(760_000, 840_000)
+  "1500lb..1t" => range(1500, 2000)
+  "12t"        => range(24_000, 24_000)
+  "1t±3t"      => range(0, 8000)
+  "1t±150%"    => range(0, 5000)
+  "101lb±1%"   => range(99, 103)
+  "10.5lb"     => range(10, 11)
+}
+
+test read_count {
+  "6±0.5" => range(5500, 6500)
+  "6±5%"  => range(5700, 6300)
+  "5..7"  => range(5000, 7000)
+  "6t±1"  => none
+  "6±1t"  => none
+}
+
+test "a weight that could be misread is refused" {
+  word = each(
+    "",
+    "t",
+    "12",
+    "12±1",
+    "12t±1",
+    "12±5%",
+    "5%",
+    "2..1t",
+    "1.0001t",
+    "-1t",
+    "+1t",
+    "1,200lb",
+    "1.t",
+    ".5t",
+    "1e3t",
+    "1t±-1t",
+    "1t±1t±1t",
+    "1...2t",
+    "1..2..3t",
+    "1t..5%",
+    "1000000000t",
+    "12kg",
+    "1.+5t",
+  )
+  expect read_weight(word) is none
+}
+
+test "the largest figure doesn't overflow" {
+  expect read_weight("999999999.999t±999999999.999%") == range(0, 20_000_001_999_959_999_999)
+}
+
+test states_precision {
+  "12t"     => false
+  "12t±0t"  => true
+  "11..12t" => true
+}
+
+test show_tons {
+  0, :floor         => "0.00 t"
+  2019, :floor      => "1.00 t"
+  2001, :ceiling    => "1.01 t"
+  800_100, :ceiling => "400.05 t"
+}
