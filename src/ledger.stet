@@ -1,0 +1,32 @@
+// The county's records, once they've been read.
+import ./amounts { Pounds, Range }
+
+// A record as it was written, so that a report can quote it.
+pub data Line { file: Text, number: Int, text: Text }
+
+// A position in `Ledger.lines`.
+pub type LineId = Size
+
+pub type PlaceKind = shed | truck
+pub data Place { kind: PlaceKind, capacity: Pounds, line: LineId }
+
+pub type Origin = supplier | place(Text)
+pub type Destination = place(Text) | roads | lost
+
+// One amount of salt, and all the measurements of it. With none, it may be any amount.
+pub data Move {
+  from: Origin,
+  to: Destination,
+  weights: List<Range> = [],
+  empties: Bool = false,  // whether it took all that was there
+}
+
+pub type Action = survey(place: Text, held: Range) | move(Move)
+pub data Event { at: Moment, action: Action, line: LineId }
+
+// Every name in an event has been declared.
+pub data Ledger {
+  lines: List<Line> = [],
+  places: Map<Text, Place> = Map(),
+  events: List<Event> = [],  // in order of time
+}

@@ -1,0 +1,150 @@
+// Turns the lines of the county's files into a ledger. README.md describes the format.
+import time
+import ./amounts { Range }
+import ./figures
+import ./ledger { Action, Event, Ledger, Line, LineId, Move, Place, PlaceKind }
+
+pub data File { name: Text, text: Text }
+pub data Mistake { line: Line, message: Text }
+pub data Unreadable { mistakes: List<Mistake> }
+
+data Refusal { message: Text }
+
+// Fails with every line that's wrong. Skipping one could make a shed look fuller than it is.
+pub fn read(files: [File]) -> Ledger {
+  lines = files.flat_map(file => records_in(file))
+  var ledger = Ledger { lines }, mistakes = Map<LineId, Text>()
+
+  // Names are read first, so that the files may come in any order.
+  for id, line in lines {
+    if is_dated(line) { continue }
+    declare(edit ledger, line.text.words().list(), id) catch e { mistakes[id] = e.message }
+  }
+
+  for id, line in lines {
+    if not is_dated(line) { continue }
+    ledger.events.push(read_event(ledger, line.text.words().list(), id)) catch e {
+      mistakes[id] = e.message
+    }
+  }
+
+  if not mistakes.is_empty() {
+    fail Unreadable {
+      mistakes: mistakes.keys()
+        .sorted()
+        .map(id => Mistake { line: lines[id], message: mistakes[id] }),
+    }
+  }
+
+  ledger.events.sort_by(event => event.at)
+  ledger
+}
+
+// After the start of a line, only a # by itself begins a comment, since a truck may be called #12.
+fn records_in(file: File) -> List<Line> {
+  var records = List<Line>()
+  for index, line in file.text.trim_prefix("\u{feff}").lines() {
+    words = line.words().list()
+    text = words[..words.find("#") else words.size].join(" ")
+    if text.is_empty() or text.starts_with("#") { continue }
+    records.push(Line { file: file.name, number: index + 1, text })
+  }
+
+  records
+}
+
+fn is_dated(line: Line) -> Bool { line.text[0].is_digit() }
+
+fn refuse(message: Str) -> never { fail Refusal { message } }
+
+fn declare(edit ledger: Ledger, words: [Str], line: LineId) {
+  match words {
+    ["shed", name, "capacity", weight] => declare_place(edit ledger, :shed, name, weight, line)
+    ["truck", name, "capacity", weight] => declare_place(edit ledger, :truck, name, weight, line)
+    ["shed" | "truck", ..] => refuse("expected `{words[0]} NAME capacity WEIGHT`")
+    else => refuse("expected a date, `shed` or `truck`")
+  }
+}
+
+fn declare_place(edit ledger: Ledger, kind: PlaceKind, name: Str, weight: Str, line: LineId) {
+  if ledger.places.get(name) is some(place) {
+    refuse("there's already a {place.kind} called {name}")
+  }
+
+  ledger.places[name] = Place { kind, capacity: read_weight(weight).high, line }
+}
+
+fn read_event(ledger: Ledger, words: [Str], line: LineId) -> Event {
+  [day, clock, ..] = words else refuse("expected a date, a time and what happened")
+  date = time.Date.parse(day) else refuse("`{day}` isn't a date such as 2027-01-31")
+  time_of_day = time.TimeOfDay.parse(clock) else refuse("`{clock}` isn't a time such as 04:30")
+  Event { at: date.at(time_of_day), action: read_action(ledger, words[2..]), line }
+}
+
+fn read_action(ledger: Ledger, words: [Str]) -> Action {
+  match words {
+    ["survey", place, "empty"] => :survey(known(ledger, place), Range.exactly(0))
+    ["survey", place, weight] => :survey(known(ledger, place), read_measured_weight(weight))
+    ["delivery", place, ..] =>
+      measured(Move { from: :supplier, to: :place(known(ledger, place)) }, words[2..])
+    ["load", shed, truck, ..] => {
+      from = known(ledger, shed, :shed)
+      measured(Move { from: :place(from), to: :place(known(ledger, truck, :truck)) }, words[3..])
+    }
+    ["unload", truck, shed, ..] => {
+      from = known(ledger, truck, :truck)
+      measured(Move { from: :place(from), to: :place(known(ledger, shed, :shed)) }, words[3..])
+    }
+    ["spread", truck, ..] =>
+      measured(Move { from: :place(known(ledger, truck, :truck)), to: :roads }, words[2..])
+    ["loss", place, ..] =>
+      measured(Move { from: :place(known(ledger, place)), to: :lost }, words[2..])
+    ["survey", ..] => refuse("expected `survey PLACE WEIGHT` or `survey PLACE empty`")
+    ["delivery" | "loss", ..] => refuse("expected `{words[0]} PLACE AMOUNT`")
+    ["load", ..] => refuse("expected `load SHED TRUCK AMOUNT`")
+    ["unload", ..] => refuse("expected `unload TRUCK SHED AMOUNT`")
+    ["spread", ..] => refuse("expected `spread TRUCK AMOUNT`")
+    else => refuse("expected survey, delivery, load, unload, spread or loss after the time")
+  }
+}
+
+// Returns the name, if it's that of a place of the right kind.
+fn known(ledger: Ledger, name: Str, kind: PlaceKind? = none) -> Text {
+  place = ledger.places.get(name) else refuse("no shed or truck is called {name}")
+  if kind is some(wanted) and place.kind != wanted {
+    refuse("{name} is a {place.kind}, but a {wanted} belongs here")
+  }
+
+  name
+}
+
+// Adds the measurements in `words` to a move.
+fn measured(take move: Move, words: [Str]) -> Action {
+  if words.is_empty() { refuse("expected an amount, or ? if nobody knows it") }
+  if words is ["?"] { return :move(move) }
+  for word in words {
+    match word {
+      "all" if move.from is :supplier => refuse("a delivery can't be `all`")
+      "all" => move.empties = true
+      else => move.weights.push(read_measured_weight(word))
+    }
+  }
+
+  :move(move)
+}
+
+fn read_weight(word: Str) -> Range {
+  figures.read_weight(word)
+    else refuse("`{word}` isn't a weight such as 12t, 400t±10%, 8.9t±40lb or 380..420t")
+}
+
+fn read_measured_weight(word: Str) -> Range {
+  weight = read_weight(word)
+  require_precision(word)
+  weight
+}
+
+// Taking a rough figure as exact would guarantee salt that may not be there.
+fn require_precision(word: Str) {
+  if not figures.states_precision(word) { refuse("say how precise `{word}` is, as in {word}±5%") }
+}

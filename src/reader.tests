@@ -1,0 +1,64 @@
+const places = "shed north capacity 900t\ntruck t12 capacity 12t\n"
+
+fn read_text(text: Str) -> Ledger { read([File { name: "log", text }]) }
+
+fn action_of(record: Str) -> Action {
+  read_text("{places}2027-01-04 04:10 {record}").events[0].action
+}
+
+// The message for a line that follows the two places.
+fn mistake_in(line: Str) -> Text {
+  _ = read_text(places + line) catch e {
+    return e.mistakes.map(mistake => mistake.message).join("; ")
+  }
+
+  "no mistake"
+}
+
+test "each kind of event is read" {
+  weights: List<Range> = [Range { low: 1990, high: 2010 }]
+  expect action_of("survey north 1t±10lb") == :survey("north", weights[0])
+  expect action_of("survey t12 empty") == :survey("t12", Range.exactly(0))
+  expect action_of("delivery north 1t±10lb")
+    == :move(Move { from: :supplier, to: :place("north"), weights })
+  expect action_of("load north t12 ?") == :move(Move { from: :place("north"), to: :place("t12") })
+  expect action_of("unload t12 north all 1t±10lb")
+    == :move(Move { from: :place("t12"), to: :place("north"), weights, empties: true })
+  expect action_of("spread t12 1t±10lb") == :move(Move { from: :place("t12"), to: :roads, weights })
+  expect action_of("loss north ?") == :move(Move { from: :place("north"), to: :lost })
+}
+
+test "files are merged by time, and a tie keeps the order that it was given in" {
+  ledger = read([
+    File { name: "a", text: "2027-01-05 01:00 loss north ?\n2027-01-04 09:00 loss north ?" },
+    File { name: "b", text: "2027-01-04 09:00 loss t12 ?\n2027-01-04 08:59 loss t12 ?\n{places}" },
+  ])
+  expect ledger.events.map(event => event.line) == [3, 1, 2, 0]
+}
+
+test "comments, blank lines and a byte-order mark are passed over" {
+  ledger = read_text("\u{feff}#fleet\r\n\r\n  truck\t#12  capacity 12t # the new one\r\n")
+  expect ledger.lines == [Line { file: "log", number: 3, text: "truck #12 capacity 12t" }]
+}
+
+test mistake_in {
+  "barn east"                           => "expected a date, `shed` or `truck`"
+  "shed east"                           => "expected `shed NAME capacity WEIGHT`"
+  "truck north capacity 9t"             => "there's already a shed called north"
+  "2027-01-04"                          => "expected a date, a time and what happened"
+  "2027-02-30 04:10 loss north ?"       => "`2027-02-30` isn't a date such as 2027-01-31"
+  "2027-01-04 loss north ?"             => "`loss` isn't a time such as 04:30"
+  "2027-01-04 04:10"                    => "expected survey, delivery, load, unload, spread or loss after the time"
+  "2027-01-04 04:10 loss east ?"        => "no shed or truck is called east"
+  "2027-01-04 04:10 load t12 north ?"   => "t12 is a truck, but a shed belongs here"
+  "2027-01-04 04:10 load north"         => "expected `load SHED TRUCK AMOUNT`"
+  "2027-01-04 04:10 spread t12"         => "expected an amount, or ? if nobody knows it"
+  "2027-01-04 04:10 delivery north all" => "a delivery can't be `all`"
+  "2027-01-04 04:10 survey north 400t"  => "say how precise `400t` is, as in 400t±5%"
+  "2027-01-04 04:10 loss t12 4kg"       => "`4kg` isn't a weight such as 12t, 400t±10%, 8.9t±40lb or 380..420t"
+}
+
+test "every mistake is reported, in the order of the lines" {
+  expect mistake_in("2027-01-04 04:10 loss east ?\nshed east")
+    == "no shed or truck is called east; expected `shed NAME capacity WEIGHT`"
+}
