@@ -21,6 +21,13 @@ pub data Move {
   empties: Bool = false,  // whether it took all that was there
 }
 
+// One of the sheds or trucks that a move involves.
+pub fn Move.place(self) -> Str {
+  if @from is :place(name) { return name }
+  if @to is :place(name) { return name }
+  panic("a delivery goes to a shed or a truck")
+}
+
 pub type Action = survey(place: Text, held: Range) | move(Move)
 pub data Event { at: Moment, action: Action, line: LineId }
 

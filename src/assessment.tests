@@ -1,0 +1,73 @@
+import ./helpers { ledger_of, tons }
+
+const county = "shed north capacity 900t\ntruck t12 capacity 12t"
+
+fn assessed(events: List<Text>) -> Assessment { assess(ledger_of(county, events)) }
+
+// Each contradiction's records, without their times.
+fn disputes(events: List<Text>) -> List<List<Text>> {
+  ledger = ledger_of(county, events)
+  assess(ledger).contradictions.map(contradiction => {
+    contradiction.lines.map(id => copy ledger.lines[id].text.trim_prefix("2027-01-04 04:10 "))
+  })
+}
+
+test "a place that was never measured may be empty or full" {
+  expect assessed([]).held == Map.of_pairs([("north", tons(0, 900)), ("t12", tons(0, 12))])
+}
+
+test "salt is followed from a supplier to the roads" {
+  found = assessed([
+    "survey north 100±10t",
+    "survey t12 empty",
+    "delivery north 25±1t",
+    "load north t12 8..10t",
+    "spread t12 5..6t",
+    "loss north 0..2t",
+  ])
+  expect found.held == Map.of_pairs([("north", tons(102, 128)), ("t12", tons(2, 5))])
+  expect found.totals == Totals { in_county: tons(106, 131), on_roads: tons(5, 6) }
+}
+
+test "a truck that brings back all it has left costs the shed only what it spread" {
+  found = assessed([
+    "survey north 100±0t",
+    "survey t12 empty",
+    "load north t12 ?",
+    "spread t12 5..6t",
+    "unload t12 north all",
+  ])
+  expect found.held["north"] == tons(94, 95)
+}
+
+test "a later survey narrows an earlier load" {
+  found = assessed([
+    "survey north 100±0t",
+    "survey t12 empty",
+    "load north t12 5..11t",
+    "survey t12 8..9t",
+  ])
+  expect found.held["north"] == tons(91, 92)
+}
+
+test "a load leaves the county's total as it was" {
+  before: List<Text> = ["survey north 100±10t", "survey t12 1..2t"]
+  expect assessed(before + ["load north t12 3..9t"]).totals == assessed(before).totals
+}
+
+test "a contradiction names the records that it needs, and no others" {
+  expect disputes([
+    "delivery north 20±1t",
+    "survey north 100±5t",
+    "load north t12 10±1t",
+    "spread t12 9±1t",
+    "survey north 50±5t",
+  ]) == [["survey north 100±5t", "load north t12 10±1t", "survey north 50±5t"]]
+  expect disputes(["load north t12 15±1t"]) == [["truck t12 capacity 12t", "load north t12 15±1t"]]
+  expect disputes(["delivery north 20±1t 25±1t"]) == [["delivery north 20±1t 25±1t"]]
+}
+
+test "ranges that only touch don't contradict each other" {
+  expect assessed(["survey north 90..100t", "survey north 100..110t"]).held["north"]
+    == tons(100, 100)
+}

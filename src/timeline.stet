@@ -1,0 +1,127 @@
+// Lays a ledger out as a network.
+//
+// Each shed and truck is a chain of nodes through time, whose edges carry what it holds. A move
+// joins two chains, or a chain and the outside. Every measurement is an edge of its own, and those
+// of the same salt are put end to end, so that it has to satisfy them all.
+import ./amounts { Pounds, Range }
+import ./ledger { Ledger, LineId, Move, Place }
+import ./network { Edge, Network, outside }
+
+// A range, with the records that each of its ends comes from.
+pub data Reading { range: Range, low_from: List<LineId>, high_from: List<LineId> }
+
+pub fn Reading.of(range: Range, line: LineId) -> Reading {
+  Reading { range, low_from: [line], high_from: [line] }
+}
+
+// What an edge that leads to the outside stands for, if a report asks about it.
+pub type Role = remains_in(Text) | spread | other
+
+// `readings` and `roles` have an item for each edge.
+pub data Timeline { network: Network, readings: List<Reading>, roles: List<Role> }
+
+pub fn Timeline.of(ledger: Ledger) -> Timeline {
+  var builder = Builder {}
+  for name, place in ledger.places { builder.open(name, place) }
+  for event in ledger.events {
+    match event.action {
+      :survey(place, held) => builder.survey(place, Reading.of(held, event.line))
+      :move(move) => {
+        builder.move(move, readings_of(ledger, move, event.line))
+        if move.empties and move.from is :place(place) {
+          builder.survey(place, Reading.of(Range.exactly(0), event.line))
+        }
+      }
+    }
+  }
+
+  for name, _ in ledger.places { builder.close(name) }
+  network = Network { node_count: builder.node_count, edges: builder.edges }
+  Timeline { network, readings: builder.readings, roles: builder.roles }
+}
+
+fn readings_of(ledger: Ledger, move: Move, line: LineId) -> List<Reading> {
+  readings = move.weights.map(weight => Reading.of(weight, line))
+  if not readings.is_empty() { return readings }
+
+  // Nobody measured it, but it did fit in a shed or a truck.
+  var unmeasured = room_in(ledger.places[move.place()])
+  unmeasured.high_from.push(line)
+  [unmeasured]
+}
+
+fn room_in(place: Place) -> Reading {
+  Reading.of(Range { low: 0, high: place.capacity }, place.line)
+}
+
+// Any node but the outside.
+type Inside = Size where it > outside
+
+data Chain { room: Reading, end: Inside }
+
+type Builder {
+  node_count: Inside = outside + 1,
+  edges: List<Edge> = [],
+  readings: List<Reading> = [],
+  roles: List<Role> = [],
+  chains: Map<Text, Chain> = Map(),
+}
+
+// A place begins with any amount that fits in it.
+fn Builder.open(edit self, name: Str, place: Place) {
+  chain = Chain { room: room_in(place), end: @new_node() }
+  @join(outside, chain.end, chain.room)
+  @chains[name] = chain
+}
+
+fn Builder.close(edit self, place: Str) {
+  chain = @chains[place]
+  @join(chain.end, outside, chain.room, :remains_in(place))
+}
+
+fn Builder.survey(edit self, place: Str, held: Reading) {
+  _ = @extend(place, @chains[place].room)
+  _ = @extend(place, held)
+}
+
+fn Builder.move(edit self, move: Move, readings: [Reading]) {
+  require not readings.is_empty()
+
+  // Between a shed and a truck, no salt comes into the county and none leaves it.
+  claim if move.from is :place(_) and move.to is :place(_) {
+    every edge in @edges[old @edges.size..] { edge.from != outside and edge.to != outside }
+  }
+
+  var from: Size = if move.from is :place(giver) {
+    @extend(giver, @chains[giver].room)
+  } else {
+    outside
+  }
+
+  to: Size = if move.to is :place(taker) { @extend(taker, @chains[taker].room) } else { outside }
+  for reading in readings[..readings.size - 1] {
+    between = @new_node()
+    @join(from, between, reading)
+    from = between
+  }
+
+  @join(from, to, readings[readings.size - 1], if move.to is :roads { :spread } else { :other })
+}
+
+// Adds an edge to a place's chain, and returns the chain's new end.
+fn Builder.extend(edit self, place: Str, held: Reading) -> Inside {
+  end = @new_node()
+  @join(replace(edit @chains[place].end, end), end, held)
+  end
+}
+
+fn Builder.new_node(edit self) -> Inside {
+  @node_count += 1
+  @node_count - 1
+}
+
+fn Builder.join(edit self, from: Size, to: Size, reading: Reading, role: Role = :other) {
+  @edges.push(Edge { from, to, range: reading.range })
+  @readings.push(reading)
+  @roles.push(role)
+}
