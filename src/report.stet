@@ -1,0 +1,79 @@
+// Writes an assessment out for a dispatcher.
+import printf
+import time
+import unicode
+import ./amounts { Pounds, Range }
+import ./assessment { Assessment, Contradiction }
+import ./figures { show_tons }
+import ./ledger { Ledger, Line, PlaceKind }
+
+pub fn write(ledger: Ledger, found: Assessment) -> Text {
+  var sections: List<Text> = [
+    heading(ledger),
+    places(ledger, found, :shed, "Shed"),
+    places(ledger, found, :truck, "Truck"),
+    totals(found),
+  ]
+  for contradiction in found.contradictions { sections.push(dispute(ledger, contradiction)) }
+  if not found.contradictions.is_empty() { sections.push(how_to_mend) }
+  sections.filter(section => not section.is_empty()).join("\n")
+}
+
+const how_to_mend = """
+  Correct or remove the record that's wrong. If salt came or went unrecorded,
+  add a delivery or a loss, with ? for its amount.
+
+  """
+
+// A mistyped year shows here, since that record is taken as the latest.
+fn heading(ledger: Ledger) -> Text {
+  last = ledger.events.last() else return "Nothing has been recorded yet.\n"
+  clock = time.time_of_day(last.at)
+  "Salt as of {time.date(last.at)} {clock.hour.zero_pad(2)}:{clock.minute.zero_pad(2)}\n"
+}
+
+fn places(ledger: Ledger, found: Assessment, kind: PlaceKind, title: Str) -> Text {
+  var rows = List<List<Text>>()
+  for name, place in ledger.places {
+    if place.kind == kind { rows.push(range_row(name, found.held.get(name))) }
+  }
+
+  section([title, "At least", "At most"], rows)
+}
+
+fn totals(found: Assessment) -> Text {
+  section(
+    ["County", "At least", "At most"],
+    [
+      range_row("in sheds and trucks", found.totals?.in_county),
+      range_row("spread on roads", found.totals?.on_roads),
+    ],
+  )
+}
+
+fn range_row(name: Str, range: Range?) -> List<Text> {
+  known = range else return [name, "disputed", "disputed"]
+  [name, show_tons(known.low, :floor), show_tons(known.high, :ceiling)]
+}
+
+// A table of a name and two figures, or nothing if it has no rows.
+fn section(take header: List<Text>, take rows: List<List<Text>>) -> Text {
+  if rows.is_empty() { return "" }
+  rows.insert(0, header)
+  unicode.format_table(rows, [:left, :right, :right])
+}
+
+fn dispute(ledger: Ledger, contradiction: Contradiction) -> Text {
+  var text = "These records contradict each other by at least {show_gap(contradiction.gap)}:\n"
+  for id in contradiction.lines { text.add("  {quote(ledger.lines[id])}\n") }
+  text
+}
+
+// A small gap would round down to no tons at all.
+fn show_gap(gap: Pounds) -> Text {
+  if gap < 200 { "{gap} lb" } else { show_tons(gap, :floor) }
+}
+
+fn quote(line: Line) -> Text {
+  printf.replace_control_chars("{line.file}:{line.number}: {line.text}")
+}
