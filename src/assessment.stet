@@ -1,5 +1,6 @@
 // Works out all that can be guaranteed from a ledger.
 import ./amounts { Pounds, Range }
+import ./buckets { Bucket }
 import ./flow { Flow }
 import ./ledger { Ledger, LineId }
 import ./solver { Conflict }
@@ -12,13 +13,15 @@ pub data Totals { in_county: Range, on_roads: Range }
 
 // A figure is missing if it would rest on records that contradict each other.
 pub data Assessment {
-  held: Map<Text, Range> = Map(),  // by shed or truck
+  held: Map<Text, Range> = Map(),      // by shed or truck
+  buckets: Map<Text, Bucket> = Map(),  // by loader
   totals: Totals? = none,
   contradictions: List<Contradiction> = [],
 }
 
 pub fn assess(ledger: Ledger) -> Assessment {
-  timeline = Timeline.of(ledger)
+  sizes = buckets.calibrate(ledger)
+  timeline = Timeline.of(ledger, sizes)
   match solver.balance(timeline.network) {
     :impossible(conflicts) => Assessment {
       contradictions: conflicts.map(conflict => explain(timeline, conflict)),
@@ -33,7 +36,7 @@ pub fn assess(ledger: Ledger) -> Assessment {
       // Adding up the places' ranges would count the doubt about each load twice.
       in_county = range_where(timeline, flow, role => role is :remains_in(_))
       on_roads = range_where(timeline, flow, role => role is :spread)
-      Assessment { held, totals: Totals { in_county, on_roads } }
+      Assessment { held, buckets: sizes, totals: Totals { in_county, on_roads } }
     }
   }
 }

@@ -1,6 +1,6 @@
 import ./helpers { ledger_of, tons }
 
-const county = "shed north capacity 900t\ntruck t12 capacity 12t"
+const county = "shed north capacity 900t\ntruck t12 capacity 12t\nloader cat bucket 1..3t"
 
 fn assessed(events: List<Text>) -> Assessment { assess(ledger_of(county, events)) }
 
@@ -70,4 +70,36 @@ test "a contradiction names the records that it needs, and no others" {
 test "ranges that only touch don't contradict each other" {
   expect assessed(["survey north 90..100t", "survey north 100..110t"]).held["north"]
     == tons(100, 100)
+}
+
+test "a weighed load tightens the loads that were only counted, even earlier ones" {
+  counted: List<Text> = [
+    "survey north 100±0t",
+    "survey t12 empty",
+    "load north t12 4±0 buckets by cat",
+    "spread t12 all",
+  ]
+  expect assessed(counted + ["load north t12 6±0t"]).held["north"] == tons(82, 90)
+
+  found = assessed(counted + ["load north t12 3..4 buckets by cat 6±0t"])
+  expect found.buckets["cat"].size.range == Range { low: 3000, high: 4000 }
+  expect found.held["north"] == tons(86, 88)
+}
+
+test "a bucket that isn't a whole number of pounds contradicts nothing" {
+  load = "delivery north 3±0 buckets by cat 4±0t"
+  expect assessed([load, load + " 4±1t"]).buckets["cat"].size.range
+    == Range { low: 2666, high: 2667 }
+}
+
+test "a load that no bucket explains is reported with what sized the bucket" {
+  expect disputes(["delivery north 2±0 buckets by cat 9±1t"])
+    == [["loader cat bucket 1..3t", "delivery north 2±0 buckets by cat 9±1t"]]
+
+  loads: List<Text> = [
+    "delivery north 4±0 buckets by cat 5±1t",
+    "delivery north 4±0 buckets by cat 9±1t",
+  ]
+  expect disputes(loads) == [loads]
+  expect disputes(["delivery north 0±0 buckets by cat 9±1t"]).size == 1
 }

@@ -7,8 +7,19 @@ pub data Line { file: Text, number: Int, text: Text }
 // A position in `Ledger.lines`.
 pub type LineId = Size
 
+// A range, with the records that each of its ends comes from.
+pub data Reading { range: Range, low_from: List<LineId>, high_from: List<LineId> }
+
+pub fn Reading.of(range: Range, line: LineId) -> Reading {
+  Reading { range, low_from: [line], high_from: [line] }
+}
+
 pub type PlaceKind = shed | truck
 pub data Place { kind: PlaceKind, capacity: Pounds, line: LineId }
+pub data Loader { bucket: Range, line: LineId }
+
+// `buckets` is in thousandths.
+pub data Count { loader: Text, buckets: Range }
 
 pub type Origin = supplier | place(Text)
 pub type Destination = place(Text) | roads | lost
@@ -18,6 +29,7 @@ pub data Move {
   from: Origin,
   to: Destination,
   weights: List<Range> = [],
+  counts: List<Count> = [],
   empties: Bool = false,  // whether it took all that was there
 }
 
@@ -35,5 +47,6 @@ pub data Event { at: Moment, action: Action, line: LineId }
 pub data Ledger {
   lines: List<Line> = [],
   places: Map<Text, Place> = Map(),
+  loaders: Map<Text, Loader> = Map(),
   events: List<Event> = [],  // in order of time
 }

@@ -104,3 +104,19 @@ test "a name can't send escape codes to the terminal" with scenarios {
     expect refused.exit_code == 2 and not refused.stderr.contains(name)
   })
 }
+
+test "each loader's bucket is reported" with scenarios {
+  input = """
+    loader cat bucket 1..2t
+    loader deere bucket 1t±20%
+    2027-01-04 04:10 load north t12 6±5% buckets by cat 8.9t±30lb
+    """
+  buckets = """
+    Bucket of  At least  At most  Weighed
+    cat          1.41 t   1.57 t  1 load
+    deere        0.80 t   1.20 t  0 loads
+    """
+  with_tool(() => {
+    expect run_command("", input: county + input).stdout.contains(buckets)
+  })
+}

@@ -2,7 +2,7 @@
 import time
 import ./amounts { Range }
 import ./figures
-import ./ledger { Action, Event, Ledger, Line, LineId, Move, Place, PlaceKind }
+import ./ledger { Action, Count, Event, Ledger, Line, LineId, Loader, Move, Place, PlaceKind }
 
 pub data File { name: Text, text: Text }
 pub data Mistake { line: Line, message: Text }
@@ -61,8 +61,13 @@ fn declare(edit ledger: Ledger, words: [Str], line: LineId) {
   match words {
     ["shed", name, "capacity", weight] => declare_place(edit ledger, :shed, name, weight, line)
     ["truck", name, "capacity", weight] => declare_place(edit ledger, :truck, name, weight, line)
+    ["loader", name, "bucket", weight] => {
+      if ledger.loaders.has(name) { refuse("there's already a loader called {name}") }
+      ledger.loaders[name] = Loader { bucket: read_measured_weight(weight), line }
+    }
     ["shed" | "truck", ..] => refuse("expected `{words[0]} NAME capacity WEIGHT`")
-    else => refuse("expected a date, `shed` or `truck`")
+    ["loader", ..] => refuse("expected `loader NAME bucket WEIGHT`")
+    else => refuse("expected a date, `shed`, `truck` or `loader`")
   }
 }
 
@@ -86,19 +91,27 @@ fn read_action(ledger: Ledger, words: [Str]) -> Action {
     ["survey", place, "empty"] => :survey(known(ledger, place), Range.exactly(0))
     ["survey", place, weight] => :survey(known(ledger, place), read_measured_weight(weight))
     ["delivery", place, ..] =>
-      measured(Move { from: :supplier, to: :place(known(ledger, place)) }, words[2..])
+      measured(ledger, Move { from: :supplier, to: :place(known(ledger, place)) }, words[2..])
     ["load", shed, truck, ..] => {
       from = known(ledger, shed, :shed)
-      measured(Move { from: :place(from), to: :place(known(ledger, truck, :truck)) }, words[3..])
+      measured(
+        ledger,
+        Move { from: :place(from), to: :place(known(ledger, truck, :truck)) },
+        words[3..],
+      )
     }
     ["unload", truck, shed, ..] => {
       from = known(ledger, truck, :truck)
-      measured(Move { from: :place(from), to: :place(known(ledger, shed, :shed)) }, words[3..])
+      measured(
+        ledger,
+        Move { from: :place(from), to: :place(known(ledger, shed, :shed)) },
+        words[3..],
+      )
     }
     ["spread", truck, ..] =>
-      measured(Move { from: :place(known(ledger, truck, :truck)), to: :roads }, words[2..])
+      measured(ledger, Move { from: :place(known(ledger, truck, :truck)), to: :roads }, words[2..])
     ["loss", place, ..] =>
-      measured(Move { from: :place(known(ledger, place)), to: :lost }, words[2..])
+      measured(ledger, Move { from: :place(known(ledger, place)), to: :lost }, words[2..])
     ["survey", ..] => refuse("expected `survey PLACE WEIGHT` or `survey PLACE empty`")
     ["delivery" | "loss", ..] => refuse("expected `{words[0]} PLACE AMOUNT`")
     ["load", ..] => refuse("expected `load SHED TRUCK AMOUNT`")
@@ -119,18 +132,34 @@ fn known(ledger: Ledger, name: Str, kind: PlaceKind? = none) -> Text {
 }
 
 // Adds the measurements in `words` to a move.
-fn measured(take move: Move, words: [Str]) -> Action {
+fn measured(ledger: Ledger, take move: Move, words: [Str]) -> Action {
   if words.is_empty() { refuse("expected an amount, or ? if nobody knows it") }
   if words is ["?"] { return :move(move) }
-  for word in words {
-    match word {
-      "all" if move.from is :supplier => refuse("a delivery can't be `all`")
-      "all" => move.empties = true
-      else => move.weights.push(read_measured_weight(word))
+  var at = 0
+  while at < words.size {
+    match words[at..] {
+      [count, "buckets" | "bucket", "by", loader, ..] => {
+        move.counts.push(read_count(ledger, count, loader))
+        at += 3
+      }
+      [_, "buckets" | "bucket", ..] => refuse("expected `COUNT buckets by LOADER`")
+      ["all", ..] if move.from is :supplier => refuse("a delivery can't be `all`")
+      ["all", ..] => move.empties = true
+      else => move.weights.push(read_measured_weight(words[at]))
     }
+
+    at += 1
   }
 
   :move(move)
+}
+
+fn read_count(ledger: Ledger, word: Str, loader: Str) -> Count {
+  buckets =
+    figures.read_count(word) else refuse("`{word}` isn't a count such as 6±0.5, 6±5% or 5..7")
+  require_precision(word)
+  if not ledger.loaders.has(loader) { refuse("no loader is called {loader}") }
+  Count { loader, buckets }
 }
 
 fn read_weight(word: Str) -> Range {

@@ -1,4 +1,4 @@
-const places = "shed north capacity 900t\ntruck t12 capacity 12t\n"
+const places = "shed north capacity 900t\ntruck t12 capacity 12t\nloader cat bucket 1..2t\n"
 
 fn read_text(text: Str) -> Ledger { read([File { name: "log", text }]) }
 
@@ -6,7 +6,7 @@ fn action_of(record: Str) -> Action {
   read_text("{places}2027-01-04 04:10 {record}").events[0].action
 }
 
-// The message for a line that follows the two places.
+// The message for a line that follows the declarations.
 fn mistake_in(line: Str) -> Text {
   _ = read_text(places + line) catch e {
     return e.mistakes.map(mistake => mistake.message).join("; ")
@@ -42,20 +42,27 @@ test "comments, blank lines and a byte-order mark are passed over" {
 }
 
 test mistake_in {
-  "barn east"                           => "expected a date, `shed` or `truck`"
-  "shed east"                           => "expected `shed NAME capacity WEIGHT`"
-  "truck north capacity 9t"             => "there's already a shed called north"
-  "2027-01-04"                          => "expected a date, a time and what happened"
-  "2027-02-30 04:10 loss north ?"       => "`2027-02-30` isn't a date such as 2027-01-31"
-  "2027-01-04 loss north ?"             => "`loss` isn't a time such as 04:30"
-  "2027-01-04 04:10"                    => "expected survey, delivery, load, unload, spread or loss after the time"
-  "2027-01-04 04:10 loss east ?"        => "no shed or truck is called east"
-  "2027-01-04 04:10 load t12 north ?"   => "t12 is a truck, but a shed belongs here"
-  "2027-01-04 04:10 load north"         => "expected `load SHED TRUCK AMOUNT`"
-  "2027-01-04 04:10 spread t12"         => "expected an amount, or ? if nobody knows it"
-  "2027-01-04 04:10 delivery north all" => "a delivery can't be `all`"
-  "2027-01-04 04:10 survey north 400t"  => "say how precise `400t` is, as in 400t±5%"
-  "2027-01-04 04:10 loss t12 4kg"       => "`4kg` isn't a weight such as 12t, 400t±10%, 8.9t±40lb or 380..420t"
+  "barn east"                                         => "expected a date, `shed`, `truck` or `loader`"
+  "shed east"                                         => "expected `shed NAME capacity WEIGHT`"
+  "truck north capacity 9t"                           => "there's already a shed called north"
+  "loader cat bucket 1..2t"                           => "there's already a loader called cat"
+  "loader deere 1..2t"                                => "expected `loader NAME bucket WEIGHT`"
+  "loader deere bucket 1.5t"                          => "say how precise `1.5t` is, as in 1.5t±5%"
+  "2027-01-04 04:10 load north t12 6 buckets by cat"  => "say how precise `6` is, as in 6±5%"
+  "2027-01-04 04:10 load north t12 6±1 buckets"       => "expected `COUNT buckets by LOADER`"
+  "2027-01-04 04:10 load north t12 6±1 buckets by al" => "no loader is called al"
+  "2027-01-04 04:10 load north t12 6t buckets by cat" => "`6t` isn't a count such as 6±0.5, 6±5% or 5..7"
+  "2027-01-04"                                        => "expected a date, a time and what happened"
+  "2027-02-30 04:10 loss north ?"                     => "`2027-02-30` isn't a date such as 2027-01-31"
+  "2027-01-04 loss north ?"                           => "`loss` isn't a time such as 04:30"
+  "2027-01-04 04:10"                                  => "expected survey, delivery, load, unload, spread or loss after the time"
+  "2027-01-04 04:10 loss east ?"                      => "no shed or truck is called east"
+  "2027-01-04 04:10 load t12 north ?"                 => "t12 is a truck, but a shed belongs here"
+  "2027-01-04 04:10 load north"                       => "expected `load SHED TRUCK AMOUNT`"
+  "2027-01-04 04:10 spread t12"                       => "expected an amount, or ? if nobody knows it"
+  "2027-01-04 04:10 delivery north all"               => "a delivery can't be `all`"
+  "2027-01-04 04:10 survey north 400t"                => "say how precise `400t` is, as in 400t±5%"
+  "2027-01-04 04:10 loss t12 4kg"                     => "`4kg` isn't a weight such as 12t, 400t±10%, 8.9t±40lb or 380..420t"
 }
 
 test "every mistake is reported, in the order of the lines" {

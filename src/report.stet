@@ -12,6 +12,7 @@ pub fn write(ledger: Ledger, found: Assessment) -> Text {
     heading(ledger),
     places(ledger, found, :shed, "Shed"),
     places(ledger, found, :truck, "Truck"),
+    loaders(ledger, found),
     totals(found),
   ]
   for contradiction in found.contradictions { sections.push(dispute(ledger, contradiction)) }
@@ -41,6 +42,17 @@ fn places(ledger: Ledger, found: Assessment, kind: PlaceKind, title: Str) -> Tex
   section([title, "At least", "At most"], rows)
 }
 
+fn loaders(ledger: Ledger, found: Assessment) -> Text {
+  rows = ledger.loaders.map((name, _) => {
+    bucket = found.buckets.get(name)
+    var row = range_row(name, bucket?.size.range)
+    if bucket is some(known) { row.push(known.weighed_loads.with_noun("load", "loads")) }
+    row
+  })
+
+  section(["Bucket of", "At least", "At most", "Weighed"], rows)
+}
+
 fn totals(found: Assessment) -> Text {
   section(
     ["County", "At least", "At most"],
@@ -56,7 +68,7 @@ fn range_row(name: Str, range: Range?) -> List<Text> {
   [name, show_tons(known.low, :floor), show_tons(known.high, :ceiling)]
 }
 
-// A table of a name and two figures, or nothing if it has no rows.
+// A table of a name, two figures and perhaps a remark, or nothing if it has no rows.
 fn section(take header: List<Text>, take rows: List<List<Text>>) -> Text {
   if rows.is_empty() { return "" }
   rows.insert(0, header)

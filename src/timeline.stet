@@ -4,15 +4,9 @@
 // joins two chains, or a chain and the outside. Every measurement is an edge of its own, and those
 // of the same salt are put end to end, so that it has to satisfy them all.
 import ./amounts { Pounds, Range }
-import ./ledger { Ledger, LineId, Move, Place }
+import ./buckets { Bucket }
+import ./ledger { Ledger, LineId, Move, Place, Reading }
 import ./network { Edge, Network, outside }
-
-// A range, with the records that each of its ends comes from.
-pub data Reading { range: Range, low_from: List<LineId>, high_from: List<LineId> }
-
-pub fn Reading.of(range: Range, line: LineId) -> Reading {
-  Reading { range, low_from: [line], high_from: [line] }
-}
 
 // What an edge that leads to the outside stands for, if a report asks about it.
 pub type Role = remains_in(Text) | spread | other
@@ -20,14 +14,14 @@ pub type Role = remains_in(Text) | spread | other
 // `readings` and `roles` have an item for each edge.
 pub data Timeline { network: Network, readings: List<Reading>, roles: List<Role> }
 
-pub fn Timeline.of(ledger: Ledger) -> Timeline {
+pub fn Timeline.of(ledger: Ledger, buckets: Map<Text, Bucket>) -> Timeline {
   var builder = Builder {}
   for name, place in ledger.places { builder.open(name, place) }
   for event in ledger.events {
     match event.action {
       :survey(place, held) => builder.survey(place, Reading.of(held, event.line))
       :move(move) => {
-        builder.move(move, readings_of(ledger, move, event.line))
+        builder.move(move, readings_of(ledger, buckets, move, event.line))
         if move.empties and move.from is :place(place) {
           builder.survey(place, Reading.of(Range.exactly(0), event.line))
         }
@@ -40,8 +34,14 @@ pub fn Timeline.of(ledger: Ledger) -> Timeline {
   Timeline { network, readings: builder.readings, roles: builder.roles }
 }
 
-fn readings_of(ledger: Ledger, move: Move, line: LineId) -> List<Reading> {
+fn readings_of(
+  ledger: Ledger,
+  buckets: Map<Text, Bucket>,
+  move: Move,
+  line: LineId,
+) -> List<Reading> {
   readings = move.weights.map(weight => Reading.of(weight, line))
+    + move.counts.map(count => buckets[count.loader].weigh(count, line))
   if not readings.is_empty() { return readings }
 
   // Nobody measured it, but it did fit in a shed or a truck.
