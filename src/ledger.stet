@@ -16,6 +16,8 @@ pub fn Reading.of(range: Range, line: LineId) -> Reading {
 
 pub type PlaceKind = shed | truck
 pub data Place { kind: PlaceKind, capacity: Pounds, line: LineId }
+pub data Route { name: Text, need: Range }
+
 pub data Loader { bucket: Range, line: LineId }
 
 // `buckets` is in thousandths.
@@ -48,5 +50,6 @@ pub data Ledger {
   lines: List<Line> = [],
   places: Map<Text, Place> = Map(),
   loaders: Map<Text, Loader> = Map(),
-  events: List<Event> = [],  // in order of time
+  routes: Map<Text, List<Route>> = Map(),  // by shed, with the most important first
+  events: List<Event> = [],                // in order of time
 }

@@ -120,3 +120,23 @@ test "each loader's bucket is reported" with scenarios {
     expect run_command("", input: county + input).stdout.contains(buckets)
   })
 }
+
+test "routes are judged by their own shed's lower bound, with no help from a truck" with scenarios {
+  input = """
+    route hill from north needs 80t
+    route ridge from south needs 1t
+    route mill from north needs 1..2t
+    route lake from north needs 30t
+    shed south capacity 50t
+    """
+  routes = """
+    Route  Shed     Needs  Running total  Verdict
+    hill   north  80.00 t        80.00 t  covered
+    mill   north   2.00 t        82.00 t  uncertain
+    lake   north  30.00 t       112.00 t  short
+    ridge  south   1.00 t         1.00 t  uncertain
+    """
+  with_tool(() => {
+    expect run_command("", input: county + storm + input).stdout.contains(routes)
+  })
+}

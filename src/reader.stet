@@ -2,7 +2,9 @@
 import time
 import ./amounts { Range }
 import ./figures
-import ./ledger { Action, Count, Event, Ledger, Line, LineId, Loader, Move, Place, PlaceKind }
+import ./ledger {
+  Action, Count, Event, Ledger, Line, LineId, Loader, Move, Place, PlaceKind, Route,
+}
 
 pub data File { name: Text, text: Text }
 pub data Mistake { line: Line, message: Text }
@@ -17,14 +19,14 @@ pub fn read(files: [File]) -> Ledger {
 
   // Names are read first, so that the files may come in any order.
   for id, line in lines {
-    if is_dated(line) { continue }
-    declare(edit ledger, line.text.words().list(), id) catch e { mistakes[id] = e.message }
+    if not uses_names(line) {
+      declare(edit ledger, line.text.words().list(), id) catch e { mistakes[id] = e.message }
+    }
   }
 
   for id, line in lines {
-    if not is_dated(line) { continue }
-    ledger.events.push(read_event(ledger, line.text.words().list(), id)) catch e {
-      mistakes[id] = e.message
+    if uses_names(line) {
+      add_record(edit ledger, line.text.words().list(), id) catch e { mistakes[id] = e.message }
     }
   }
 
@@ -53,7 +55,9 @@ fn records_in(file: File) -> List<Line> {
   records
 }
 
-fn is_dated(line: Line) -> Bool { line.text[0].is_digit() }
+fn uses_names(line: Line) -> Bool {
+  line.text[0].is_digit() or line.text.words().first() == "route"
+}
 
 fn refuse(message: Str) -> never { fail Refusal { message } }
 
@@ -67,7 +71,7 @@ fn declare(edit ledger: Ledger, words: [Str], line: LineId) {
     }
     ["shed" | "truck", ..] => refuse("expected `{words[0]} NAME capacity WEIGHT`")
     ["loader", ..] => refuse("expected `loader NAME bucket WEIGHT`")
-    else => refuse("expected a date, `shed`, `truck` or `loader`")
+    else => refuse("expected a date, `shed`, `truck`, `loader` or `route`")
   }
 }
 
@@ -77,6 +81,21 @@ fn declare_place(edit ledger: Ledger, kind: PlaceKind, name: Str, weight: Str, l
   }
 
   ledger.places[name] = Place { kind, capacity: read_weight(weight).high, line }
+}
+
+fn add_record(edit ledger: Ledger, words: [Str], line: LineId) {
+  match words {
+    ["route", name, "from", shed, "needs", weight] => {
+      if ledger.routes.any((_, routes) => routes.any(route => route.name == name)) {
+        refuse("there's already a route called {name}")
+      }
+
+      route = Route { name, need: read_weight(weight) }
+      ledger.routes.get_or_insert(known(ledger, shed, :shed), []).push(route)
+    }
+    ["route", ..] => refuse("expected `route NAME from SHED needs WEIGHT`")
+    else => ledger.events.push(read_event(ledger, words, line))
+  }
 }
 
 fn read_event(ledger: Ledger, words: [Str], line: LineId) -> Event {

@@ -42,7 +42,7 @@ test "comments, blank lines and a byte-order mark are passed over" {
 }
 
 test mistake_in {
-  "barn east"                                         => "expected a date, `shed`, `truck` or `loader`"
+  "barn east"                                         => "expected a date, `shed`, `truck`, `loader` or `route`"
   "shed east"                                         => "expected `shed NAME capacity WEIGHT`"
   "truck north capacity 9t"                           => "there's already a shed called north"
   "loader cat bucket 1..2t"                           => "there's already a loader called cat"
@@ -52,6 +52,9 @@ test mistake_in {
   "2027-01-04 04:10 load north t12 6±1 buckets"       => "expected `COUNT buckets by LOADER`"
   "2027-01-04 04:10 load north t12 6±1 buckets by al" => "no loader is called al"
   "2027-01-04 04:10 load north t12 6t buckets by cat" => "`6t` isn't a count such as 6±0.5, 6±5% or 5..7"
+  "route hill"                                        => "expected `route NAME from SHED needs WEIGHT`"
+  "route hill from t12 needs 9t"                      => "t12 is a truck, but a shed belongs here"
+  "route a from north needs 1t\nroute a from north needs 2t" => "there's already a route called a"
   "2027-01-04"                                        => "expected a date, a time and what happened"
   "2027-02-30 04:10 loss north ?"                     => "`2027-02-30` isn't a date such as 2027-01-31"
   "2027-01-04 loss north ?"                           => "`loss` isn't a time such as 04:30"

@@ -6,11 +6,13 @@ import ./amounts { Pounds, Range }
 import ./assessment { Assessment, Contradiction }
 import ./figures { show_tons }
 import ./ledger { Ledger, Line, PlaceKind }
+import ./routes
 
 pub fn write(ledger: Ledger, found: Assessment) -> Text {
   var sections: List<Text> = [
     heading(ledger),
     places(ledger, found, :shed, "Shed"),
+    storm_routes(ledger, found),
     places(ledger, found, :truck, "Truck"),
     loaders(ledger, found),
     totals(found),
@@ -42,6 +44,29 @@ fn places(ledger: Ledger, found: Assessment, kind: PlaceKind, title: Str) -> Tex
   section([title, "At least", "At most"], rows)
 }
 
+fn storm_routes(ledger: Ledger, found: Assessment) -> Text {
+  var rows = List<List<Text>>()
+  for shed, listed in ledger.routes {
+    for index, coverage in routes.cover(listed.map(route => route.need), found.held.get(shed)) {
+      route = listed[index]
+      rows.push([
+        route.name,
+        shed,
+        show_tons(route.need.high, :ceiling),
+        show_tons(coverage.running_need.high, :ceiling),
+        coverage.verdict.name,
+      ])
+    }
+  }
+
+  section(["Route", "Shed", "Needs", "Running total", "Verdict"], rows, [
+    :left,
+    :left,
+    :right,
+    :right,
+  ])
+}
+
 fn loaders(ledger: Ledger, found: Assessment) -> Text {
   rows = ledger.loaders.map((name, _) => {
     bucket = found.buckets.get(name)
@@ -68,11 +93,15 @@ fn range_row(name: Str, range: Range?) -> List<Text> {
   [name, show_tons(known.low, :floor), show_tons(known.high, :ceiling)]
 }
 
-// A table of a name, two figures and perhaps a remark, or nothing if it has no rows.
-fn section(take header: List<Text>, take rows: List<List<Text>>) -> Text {
+// A table, or nothing if it has no rows. Most have a name and two figures.
+fn section(
+  take header: List<Text>,
+  take rows: List<List<Text>>,
+  columns: [unicode.Align] = [:left, :right, :right],
+) -> Text {
   if rows.is_empty() { return "" }
   rows.insert(0, header)
-  unicode.format_table(rows, [:left, :right, :right])
+  unicode.format_table(rows, columns)
 }
 
 fn dispute(ledger: Ledger, contradiction: Contradiction) -> Text {
