@@ -2,6 +2,7 @@
 import ./amounts { Pounds, Range }
 import ./buckets { Bucket }
 import ./flow { Flow }
+import ./groups
 import ./ledger { Ledger, LineId }
 import ./solver { Conflict }
 import ./timeline { Role, Timeline }
@@ -20,25 +21,35 @@ pub data Assessment {
 }
 
 pub fn assess(ledger: Ledger) -> Assessment {
-  sizes = buckets.calibrate(ledger)
-  timeline = Timeline.of(ledger, sizes)
-  match solver.balance(timeline.network) {
-    :impossible(conflicts) => Assessment {
-      contradictions: conflicts.map(conflict => explain(timeline, conflict)),
-    }
-    :balanced(flow) => {
-      var held = Map<Text, Range>()
-      for name, _ in ledger.places {
-        held[name] =
-          range_where(timeline, flow, role => role is :remains_in(place) and place == name)
+  var found = Assessment {}
+  var totals = Totals { in_county: Range.exactly(0), on_roads: Range.exactly(0) }
+  for part in groups.split(ledger) {
+    sizes = buckets.calibrate(part)
+    timeline = Timeline.of(part, sizes)
+    match solver.balance(timeline.network) {
+      :impossible(conflicts) => for conflict in conflicts {
+        found.contradictions.push(explain(timeline, conflict))
       }
+      :balanced(flow) => {
+        for name, bucket in sizes { found.buckets[name] = bucket }
+        for name, _ in part.places {
+          found.held[name] = range_where(timeline, flow, role => role == :remains_in(name))
+        }
 
-      // Adding up the places' ranges would count the doubt about each load twice.
-      in_county = range_where(timeline, flow, role => role is :remains_in(_))
-      on_roads = range_where(timeline, flow, role => role is :spread)
-      Assessment { held, buckets: sizes, totals: Totals { in_county, on_roads } }
+        totals.add(timeline, flow)
+      }
     }
   }
+
+  if found.contradictions.is_empty() { found.totals = totals }
+  found
+}
+
+// A part's total is bounded as a whole. Adding up its places' ranges would count the doubt about a
+// load twice, once in the shed and once in the truck.
+fn Totals.add(edit self, timeline: Timeline, flow: Flow) {
+  @in_county = @in_county.plus(range_where(timeline, flow, role => role is :remains_in(_)))
+  @on_roads = @on_roads.plus(range_where(timeline, flow, role => role is :spread))
 }
 
 fn range_where(timeline: Timeline, flow: Flow, is_chosen: fn(Role) -> Bool) -> Range {

@@ -103,3 +103,24 @@ test "a load that no bucket explains is reported with what sized the bucket" {
   expect disputes(loads) == [loads]
   expect disputes(["delivery north 0±0 buckets by cat 9±1t"]).size == 1
 }
+
+// North's surveys contradict each other, and south's is sound.
+fn south_after(events: List<Text>) -> Range? {
+  surveys: List<Text> = ["survey north 100±1t", "survey north 300±1t", "survey south 50±1t"]
+  found = assess(ledger_of("{county}\nshed south capacity 90t", surveys + events))
+  expect found.contradictions.size == 1 and found.totals is none and not found.held.has("north")
+  found.held.get("south")
+}
+
+test "a contradiction leaves the figures of a depot that isn't linked to it" {
+  expect south_after(["load south t12 5±0t"]) == tons(44, 46)
+}
+
+test "a contradiction reaches a shed through a truck or a loader" {
+  expect south_after(["load north t12 ?", "unload t12 south all"]) is none
+  expect south_after(["loss north 1±0 buckets by cat", "loss south 1±0 buckets by cat"]) is none
+}
+
+test "the county's total adds up depots that aren't linked" {
+  expect assessed(["survey north 100±1t", "survey t12 5±1t"]).totals?.in_county == tons(103, 107)
+}

@@ -45,9 +45,17 @@ pub fn Move.place(self) -> Str {
 pub type Action = survey(place: Text, held: Range) | move(Move)
 pub data Event { at: Moment, action: Action, line: LineId }
 
-// Every name in an event has been declared.
+// One of the sheds or trucks that an event involves.
+pub fn Event.place(self) -> Str {
+  match @action {
+    :survey(place, _) => place
+    :move(move) => move.place()
+  }
+}
+
+// Every name in an event or a route has been declared.
 pub data Ledger {
-  lines: List<Line> = [],
+  lines: Frozen<List<Line>>,
   places: Map<Text, Place> = Map(),
   loaders: Map<Text, Loader> = Map(),
   routes: Map<Text, List<Route>> = Map(),  // by shed, with the most important first

@@ -15,7 +15,7 @@ data Refusal { message: Text }
 // Fails with every line that's wrong. Skipping one could make a shed look fuller than it is.
 pub fn read(files: [File]) -> Ledger {
   lines = files.flat_map(file => records_in(file))
-  var ledger = Ledger { lines }, mistakes = Map<LineId, Text>()
+  var ledger = Ledger { lines: Frozen.of(lines) }, mistakes = Map<LineId, Text>()
 
   // Names are read first, so that the files may come in any order.
   for id, line in lines {

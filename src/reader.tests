@@ -38,7 +38,7 @@ test "files are merged by time, and a tie keeps the order that it was given in" 
 
 test "comments, blank lines and a byte-order mark are passed over" {
   ledger = read_text("\u{feff}#fleet\r\n\r\n  truck\t#12  capacity 12t # the new one\r\n")
-  expect ledger.lines == [Line { file: "log", number: 3, text: "truck #12 capacity 12t" }]
+  expect ledger.lines[..] == [Line { file: "log", number: 3, text: "truck #12 capacity 12t" }]
 }
 
 test mistake_in {
