@@ -1,0 +1,153 @@
+// Makes up a true history, writes rough but honest records of it, and checks the program's rules.
+import random
+import ./amounts { Range }
+import ./assessment { Assessment, assess }
+import ./helpers { ledger_of }
+import ./routes
+
+const names: [Str; 5] = ["north", "south", "t1", "t2", "t3"]
+const capacities = [200_000, 90_000, 24_000, 24_000, 16_000]
+const loaders: [Str; 2] = ["cat", "deere"]
+const county = """
+  shed north capacity 100t
+  shed south capacity 45t
+  truck t1 capacity 12t
+  truck t2 capacity 12t
+  truck t3 capacity 8t
+  loader cat bucket 0.5..2t
+  loader deere bucket 0.5..2t
+  """
+
+// One event, and the measurements that could be taken of it. A survey has no other words.
+data Record { words: Text, measurements: List<Text>, is_survey: Bool = false }
+
+type History {
+  rng: random.Rng,
+  held: List<Int>,
+  bucket_sevenths: List<Int>,  // so that a bucket is seldom a whole number of pounds
+  on_roads: Int = 0,
+  records: List<Record> = [],
+}
+
+fn History.of(seed: u64) -> History {
+  var rng = random.new(seed)
+  held = capacities.map(capacity => rng.below(capacity + 1))
+  bucket_sevenths = loaders.map(_ => 7000 + rng.below(21_001))
+  var history = History { rng, held, bucket_sevenths }
+  for _ in 0..history.rng.below(60) { history.step() }
+  history
+}
+
+fn History.step(edit self) {
+  shed = @rng.below(2)
+  truck = 2 + @rng.below(3)
+  place = @rng.below(5)
+  match @rng.below(9) {
+    0 | 1 => {
+      measurements: List<Text> = [@weigh(@held[place])]
+      @records.push(Record { words: "survey {names[place]}", measurements, is_survey: true })
+    }
+    2 => _ = @move("delivery {names[shed]}", none, shed)
+    3..=5 => _ = @move("load {names[shed]} {names[truck]}", shed, truck)
+    6 => _ = @move("unload {names[truck]} {names[shed]}", truck, shed)
+    7 => @on_roads += @move("spread {names[truck]}", truck, none)
+    else => _ = @move("loss {names[place]}", place, none)
+  }
+}
+
+fn History.move(edit self, words: Str, from: Int?, to: Int?) -> Int {
+  available = from.map(place => @held[place]) else 50_000
+  most = min(available, to.map(place => capacities[place] - @held[place]) else available)
+  pounds = if @rng.below(3) == 0 { most } else { @rng.below(most + 1) }
+  if from is some(place) { @held[place] -= pounds }
+  if to is some(place) { @held[place] += pounds }
+
+  var measurements: List<Text> = [@weigh(pounds), @count(pounds)]
+  if from is not none and pounds == available { measurements.push("all") }
+  @records.push(Record { words, measurements })
+  pounds
+}
+
+// The truth is often at the very edge of a measurement, where a rounding mistake would show.
+fn History.error(edit self, most: Int) -> Int {
+  if @rng.below(2) == 0 { 0 } else { @rng.below(most) }
+}
+
+fn History.weigh(edit self, pounds: Int) -> Text {
+  "{max(pounds - @error(3000), 0)}..{pounds + @error(3000)}lb"
+}
+
+fn History.count(edit self, pounds: Int) -> Text {
+  loader = @rng.below(2)
+  low = max(pounds * 7000 / @bucket_sevenths[loader] - @error(700), 0)
+  high = (pounds * 7000).ceil_div(@bucket_sevenths[loader]) + @error(700)
+  "{Decimal3.units(low)}..{Decimal3.units(high)} buckets by {loaders[loader]}"
+}
+
+type Decimal3 = Decimal(3)
+
+// The records, with only some of the measurements. Those at one `detail` are in all the higher
+// ones.
+fn History.written(self, detail: Int, seed: u64) -> List<Text> {
+  var rng = random.new(seed), lines = List<Text>()
+  for record in @records {
+    taken = record.measurements.filter(_ => rng.below(most_detail) < detail)
+    if not taken.is_empty() {
+      lines.push("{record.words} {taken.join(" ")}")
+    } else if not record.is_survey {
+      lines.push("{record.words} ?")
+    }
+  }
+
+  lines
+}
+
+const most_detail = 6
+
+fn all_ranges(found: Assessment) -> List<Range> {
+  totals = found.totals else panic("honest records contradict each other")
+  names.map(name => found.held[name])
+    + loaders.map(name => found.buckets[name].size.range)
+    + [totals.in_county, totals.on_roads]
+}
+
+test "the truth is in every range, and more measurements never widen one" (seed: u64) {
+  set_time_limit(120s)
+  history = History.of(seed)
+  var rougher = all_ranges(assess(ledger_of(county, history.written(0, seed))))
+  for detail in 1..=most_detail {
+    found = assess(ledger_of(county, history.written(detail, seed)))
+    expect found.contradictions.is_empty()
+    for place, name in names { expect found.held[name].has(history.held[place]) }
+    for loader, name in loaders {
+      size = found.buckets[name].size.range
+      expect 7 * size.low <= history.bucket_sevenths[loader] <= 7 * size.high
+    }
+
+    expect found.totals is some(totals)
+      and totals.in_county.has(history.held.sum())
+      and totals.on_roads.has(history.on_roads)
+
+    ranges = all_ranges(found)
+    for index, range in ranges { expect range.is_within(rougher[index]) }
+    rougher = ranges
+  }
+}
+
+test "the shed really has the salt for all its covered routes" (seed: u64) {
+  history = History.of(seed)
+  found = assess(ledger_of(county, history.written(4, seed)))
+  needs: List<routes.Need> = List.filled(200, Range.exactly(1000))
+  covered = routes.cover(needs, found.held["north"]).count(route => route.verdict is :covered)
+  expect covered * 1000 <= history.held[0]
+}
+
+test "a move that certainly fits leaves the county's total as it was" (seed: u64, is_load: Bool) {
+  records = History.of(seed).written(4, seed)
+  before = assess(ledger_of(county, records))
+  (verb, from, to) = if is_load { ("load", 0, 2) } else { ("unload", 2, 0) }
+  most = min(before.held[names[from]].low, capacities[to] - before.held[names[to]].high)
+  amount = each("{most / 2}..{most}lb", "{most}..{most}lb", "?")
+  moved = assess(ledger_of(county, records + ["{verb} {names[from]} {names[to]} {amount}"]))
+  expect moved.totals is not none and moved.totals == before.totals
+}
