@@ -14,9 +14,6 @@ pub type Flow {
   surplus: List<Pounds>,  // what each node gets, less what it gives
 }
 
-// A step along the path that a search is on.
-data Push { arc: Size, amount: Pounds }
-
 // Starts with every edge at its lowest.
 pub fn Flow.new(network: Network) -> Flow {
   var arcs_from = List.filled(network.node_count, List<Size>()), heads = List<Size>()
@@ -45,35 +42,42 @@ pub fn Flow.mirror(edit self) {
 }
 
 // Passes on as much surplus as it can, to nodes that are short or to the outside.
+//
+// This is the push-relabel method. A shed's history is a long chain with a little slack at each
+// link, and a search by whole paths, such as the graph library's, takes a pass for each link.
 pub fn Flow.drain(edit self) {
   loop {
-    before = @total_surplus()
-    if before == 0 { return }
-    var next_arc: List<Size> = List.filled(@surplus.size, 0)
-    var is_on_path = List.filled(@surplus.size, false)
-    for node in 0..@surplus.size {
-      if @has_surplus(node) { @drain_node(node, edit next_arc, edit is_on_path) }
+    var heights = @distances_to_relief(), active = Deque<Size>()
+    for node, height in heights {
+      if @has_surplus(node) and height < heights.size { active.push_back(node) }
     }
 
-    if @total_surplus() == before { return }
+    if active.is_empty() { return }
+
+    // Heights drift from the true distances as arcs fill up, so they're measured again now and
+    // then.
+    for _ in 0..heights.size {
+      node = active.pop_front() else break
+      @discharge(node, edit heights, edit active)
+    }
   }
 }
 
 // Lowers the chosen edges as far as the others allow, and returns the region that holds them up.
 // The nodes have to balance already, and the chosen edges have to lead to the outside.
 pub fn Flow.lower(edit self, chosen: [Bool]) -> List<Bool> {
-  var closed = List<Push>()
+  var closed = Map<Size, Pounds>()
   for edge, is_chosen in chosen {
     if not is_chosen { continue }
     @shift(2 * edge + 1, @room[2 * edge + 1])
-    closed.push(Push { arc: 2 * edge, amount: replace(edit @room[2 * edge], 0) })
+    closed[2 * edge] = replace(edit @room[2 * edge], 0)
   }
 
   @drain()
   region = @open_arcs().descendants(@nodes_with_surplus())
 
   // What's left has no way out but the chosen edges.
-  for push in closed { @room[push.arc] = push.amount }
+  for arc, room in closed { @room[arc] = room }
   @drain()
   region
 }
@@ -96,36 +100,51 @@ pub fn Flow.stuck_regions(self) -> List<List<Bool>> {
   regions
 }
 
-// A depth-first search that carries the surplus with it, and brings back what it couldn't place.
-// A shed's history is a long chain with a little slack at each link. This uses all of that slack in
-// one pass, where the graph library's search by shortest paths would take a pass for each link.
-fn Flow.drain_node(edit self, start: Size, edit next_arc: [Size], edit is_on_path: [Bool]) {
-  var path = List<Push>(), node = start
-  is_on_path[start] = true
-  loop {
-    if @surplus[node] > 0 and @arcs_from[node].get(next_arc[node]) is some(arc) {
-      head = @heads[arc]
-      if @room[arc] == 0 or is_on_path[head] {
-        next_arc[node] += 1
-        continue
-      }
-
-      amount = min(@surplus[node], @room[arc])
-      @shift(arc, amount)
-      if head == outside { continue }
-      path.push(Push { arc, amount })
-      is_on_path[head] = true
-      node = head
-    } else {
-      is_on_path[node] = false
-      push = path.pop() else return
-      back = opposite(push.arc)
-      unplaced = @surplus[node].clamp(0, push.amount)
-      @shift(back, unplaced)
-      node = @heads[back]
-      if unplaced > 0 { next_arc[node] += 1 }
+// How many open arcs lead from each node to the outside or to a node that's short. If none do, it's
+// the number of nodes.
+fn Flow.distances_to_relief(self) -> List<Size> {
+  unreachable = @surplus.size
+  var distances: List<Size> = List.filled(@surplus.size, unreachable), queue = Deque<Size>()
+  for node, surplus in @surplus {
+    if node == outside or surplus < 0 {
+      distances[node] = 0
+      queue.push_back(node)
     }
   }
+
+  while queue.pop_front() is some(node) {
+    for arc in @arcs_from[node] {
+      neighbor = @heads[arc]
+      if distances[neighbor] == unreachable and @room[opposite(arc)] > 0 {
+        distances[neighbor] = distances[node] + 1
+        queue.push_back(neighbor)
+      }
+    }
+  }
+
+  distances
+}
+
+// Pushes a node's surplus downhill. If some is left, it raises the node for another turn.
+fn Flow.discharge(edit self, node: Size, edit heights: [Size], edit active: Deque<Size>) {
+  var lowest_open = heights.size
+  for index in 0..@arcs_from[node].size {
+    arc = @arcs_from[node][index]
+    if @room[arc] == 0 { continue }
+    head = @heads[arc]
+    if heights[head] >= heights[node] {
+      lowest_open = min(lowest_open, heights[head])
+      continue
+    }
+
+    was_active = @has_surplus(head)
+    @shift(arc, min(@surplus[node], @room[arc]))
+    if @has_surplus(head) and not was_active { active.push_back(head) }
+    if @surplus[node] == 0 { return }
+  }
+
+  heights[node] = min(lowest_open + 1, heights.size)
+  if heights[node] < heights.size { active.push_back(node) }
 }
 
 fn opposite(arc: Size) -> Size { arc ^ 1 }
@@ -142,15 +161,6 @@ fn Flow.has_surplus(self, node: Size) -> Bool { node != outside and @surplus[nod
 
 fn Flow.nodes_with_surplus(self) -> List<Bool> {
   List.filled_by(@surplus.size, node => @has_surplus(node))
-}
-
-fn Flow.total_surplus(self) -> Pounds {
-  var sum: Pounds = 0
-  for node, surplus in @surplus {
-    if @has_surplus(node) { sum += surplus }
-  }
-
-  sum
 }
 
 // The arcs that could still take some salt.

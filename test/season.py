@@ -1,0 +1,85 @@
+#!/usr/bin/env python3
+"""Runs a made-up county's whole season through the built program, $PROGRAM.
+
+usage: season.py [STORMS]
+"""
+import datetime
+import os
+import random
+import subprocess
+import sys
+import time
+
+SHEDS, TRUCKS = 10, 60
+STORMS = int(sys.argv[1]) if len(sys.argv) > 1 else 40
+
+
+def season(survey_every):
+    """Returns honest records, and the pounds that each place really holds after them."""
+    rng = random.Random(survey_every)
+    clock = datetime.datetime(2026, 11, 1)
+    held = {f"shed{n}": 2_000_000 for n in range(SHEDS)} | {f"truck{n}": 0 for n in range(TRUCKS)}
+    bucket = [rng.randrange(2500, 3500) for _ in range(SHEDS)]
+    lines = [f"shed shed{n} capacity 3000t" for n in range(SHEDS)]
+    lines += [f"truck truck{n} capacity 14t" for n in range(TRUCKS)]
+    lines += [f"loader loader{n} bucket 1..2t" for n in range(SHEDS)]
+    lines += [f"route route{n} from shed{n % SHEDS} needs 25t" for n in range(TRUCKS)]
+
+    def record(words):
+        nonlocal clock
+        clock += datetime.timedelta(minutes=1)
+        lines.append(f"{clock:%Y-%m-%d %H:%M} {words}")
+
+    def rough(value, percent):
+        return f"{value * (1 + rng.uniform(-0.8, 0.8) * percent / 100):.3f}"
+
+    for storm in range(STORMS):
+        for shed in list(held)[:SHEDS]:
+            if storm % survey_every == 0:
+                record(f"survey {shed} {rough(held[shed], 10)}lb±10%")
+            while held[shed] < 2_000_000:
+                pounds = rng.randrange(44_000, 52_000)
+                held[shed] += pounds
+                record(f"delivery {shed} {pounds + rng.randrange(-40, 41)}lb±40lb")
+        for trip in range(3):
+            for number in range(TRUCKS):
+                depot = number % SHEDS if rng.random() < 0.9 else rng.randrange(SHEDS)
+                shed, truck = f"shed{depot}", f"truck{number}"
+                pounds = rng.randrange(18_000, 24_000) - held[truck]
+                ticket = f" {pounds}lb±40lb" if rng.random() < 0.05 else ""
+                count = f"{rough(pounds / bucket[depot], 8)}±8% buckets by loader{depot}"
+                record(f"load {shed} {truck} {count}{ticket}")
+                spread = rng.randrange(12_000, 18_000)
+                record(f"spread {truck} {rough(spread, 5)}lb±5%")
+                held[shed] -= pounds
+                held[truck] += pounds - spread
+                if trip == 2 and rng.random() < 0.7:
+                    record(f"unload {truck} {shed} all")
+                    held[shed] += held[truck]
+                    held[truck] = 0
+    return lines, held
+
+
+def run(title, lines, exit_code):
+    started = time.monotonic()
+    done = subprocess.run(
+        [os.environ["PROGRAM"]], input="\n".join(lines), capture_output=True, encoding="utf-8"
+    )
+    print(f"{title}: {len(lines)} records in {time.monotonic() - started:.1f} s")
+    assert done.returncode == exit_code, (done.returncode, done.stderr)
+    return done.stdout
+
+
+for title, survey_every in [("surveyed often", 4), ("surveyed once", STORMS)]:
+    lines, held = season(survey_every)
+    rows = [row.replace(",", "").split() for row in run(title, lines, 0).splitlines()]
+    figures = {row[0]: (float(row[1]), float(row[3])) for row in rows if row and row[0] in held}
+    for place, pounds in held.items():
+        low, high = figures[place]
+        assert low <= pounds / 2000 <= high, (place, low, pounds, high)
+
+lines, _ = season(4)
+wrong = "2099-01-01 00:00 survey shed3 2900t±1%"
+assert wrong in run("one wrong survey", lines + [wrong], 1)
+run("every bucket wrong", [line.replace("bucket 1..2t", "bucket 0.5..0.6t") for line in lines], 1)
+run("no deliveries", [line for line in lines if " delivery " not in line], 1)
