@@ -82,19 +82,19 @@ pub fn Flow.lower(edit self, chosen: [Bool]) -> List<Bool> {
   region
 }
 
-// After a drain, returns regions whose surplus has no way out. One that takes in a smaller such
-// region is left out, since it would only tell of the same trouble with more records.
-pub fn Flow.stuck_regions(self) -> List<List<Bool>> {
+// After a drain, returns the nodes of each region whose surplus has no way out. One that takes in a
+// smaller such region is left out, since it would only tell of the same trouble with more records.
+pub fn Flow.stuck_regions(self) -> List<List<u32>> {
   open = @open_arcs()
   leads_to_surplus = open.ancestors(@nodes_with_surplus())
   components = open.strongly_connected_components()
-  var regions = List<List<Bool>>()
+  var regions = List<List<u32>>()
   for members in components.to_lists() {
     stuck = members.first_where(node => @has_surplus(node)) else continue
     label = components.labels[stuck]
     holds_another = members.any(node => open.successors(node)
       .any(next => { components.labels[next] != label and leads_to_surplus[next] }))
-    if not holds_another { regions.push(open.reached([stuck])) }
+    if not holds_another { regions.push(open.reachable([stuck])) }
   }
 
   regions

@@ -17,7 +17,7 @@ pub fn balance(network: Network) -> Outcome {
       and every amounts: List<Pounds> { not is_possible(network, amounts) }
   }
 
-  var flow = Flow.new(network), regions = List<List<Bool>>()
+  var flow = Flow.new(network), regions = List<List<u32>>()
   for _ in 0..2 {  // The first turn is for too much salt, and the second for too little.
     flow.drain()
     regions.append(flow.stuck_regions())
@@ -25,10 +25,12 @@ pub fn balance(network: Network) -> Outcome {
   }
 
   var conflicts = List<Conflict>()
-  for region in regions {
+  for nodes in regions {
     invariant conflicts.is_empty()
       or every amounts: List<Pounds> { not is_possible(network, amounts) }
 
+    var region = List.filled(network.node_count, false)
+    for node in nodes { region[node] = true }
     conflicts.push(conflict_at(network, region) else panic("a stuck region could balance"))
   }
 
