@@ -41,6 +41,7 @@ pub fn assess(ledger: Ledger) -> Assessment {
     }
   }
 
+  found.contradictions.sort_by(contradiction => contradiction.lines[..])
   if found.contradictions.is_empty() { found.totals = totals }
   found
 }

@@ -1,4 +1,4 @@
-// salt [FILE...]
+// salt [--all] [FILE...]
 //
 // Reads a county's records, and prints guaranteed bounds on its road salt.
 import cli
@@ -10,9 +10,14 @@ import ./report
 
 // Reports how much salt each shed certainly holds, which storm routes that covers, and any records
 // that contradict each other. It reads standard input if no file is named.
-data Options { files: List<cli.File> }
+data Options {
+  files: List<cli.File>,
+  all: Bool,  // list every contradiction in full
+}
 
 Options is cli.Cli { files as "FILE" }
+
+const short_list = 10
 
 const exit_contradiction = 1
 const exit_bad_input = 2
@@ -40,7 +45,8 @@ fn main() -> u8 {
   }
 
   found = assessment.assess(ledger)
-  io.with_stdout(add => add(report.write(ledger, found))) catch e {
+  limit = if options.all { system.no_limit } else { short_list }
+  io.with_stdout(add => add(report.write(ledger, found, limit))) catch e {
     return io.report(exit_output_lost, "salt: the report is incomplete: {e}")
   }
 

@@ -140,3 +140,29 @@ test "routes are judged by their own shed's lower bound, with no help from a tru
     expect run_command("", input: county + storm + input).stdout.contains(routes)
   })
 }
+
+// A record for each minute from 07:00.
+fn repeated(count: Int, record: Str) -> Text {
+  List.filled_by(count, minute => "2027-01-04 07:{minute.zero_pad(2)} {record}\n").join("")
+}
+
+test "a long contradiction is shortened, but keeps its surveys" with scenarios {
+  last = "2027-01-05 06:00 survey north 500t±1%"
+  input = "{county}2027-01-03 06:00 survey north 100t±1%\n{repeated(20, "loss north 1t±1%")}{last}"
+  with_tool(() => {
+    expect run_command("", input: input).stdout
+      .contains("{last}\n  ... and 12 more records, which --all shows\n")
+    in_full = run_command("--all", input: input).stdout
+    expect in_full.count("\n  input:") == 22 and not in_full.contains("...")
+  })
+}
+
+test "a long list of contradictions is shortened" with scenarios {
+  input = county + repeated(11, "delivery north 1t±1% 2t±1%")
+  with_tool(() => {
+    shortened = run_command("", input: input).stdout
+    expect shortened.count("These records") == 10
+      and shortened.contains("and 1 more contradiction,")
+    expect run_command("--all", input: input).stdout.count("These records") == 11
+  })
+}

@@ -5,10 +5,11 @@ import unicode
 import ./amounts { Pounds, Range }
 import ./assessment { Assessment, Contradiction }
 import ./figures { show_tons }
-import ./ledger { Ledger, Line, PlaceKind }
+import ./ledger { Ledger, Line, LineId, PlaceKind }
 import ./routes
 
-pub fn write(ledger: Ledger, found: Assessment) -> Text {
+// Shows up to `limit` contradictions, and as many records of each.
+pub fn write(ledger: Ledger, found: Assessment, limit: Size) -> Text {
   var sections: List<Text> = [
     heading(ledger),
     places(ledger, found, :shed, "Shed"),
@@ -17,8 +18,7 @@ pub fn write(ledger: Ledger, found: Assessment) -> Text {
     loaders(ledger, found),
     totals(found),
   ]
-  for contradiction in found.contradictions { sections.push(dispute(ledger, contradiction)) }
-  if not found.contradictions.is_empty() { sections.push(how_to_mend) }
+  sections.append(disputes(ledger, found.contradictions, limit))
   sections.filter(section => not section.is_empty()).join("\n")
 }
 
@@ -104,10 +104,40 @@ fn section(
   unicode.format_table(rows, columns)
 }
 
-fn dispute(ledger: Ledger, contradiction: Contradiction) -> Text {
+fn disputes(ledger: Ledger, contradictions: [Contradiction], limit: Size) -> List<Text> {
+  if contradictions.is_empty() { return [] }
+  surveys = Set.of(ledger.events.filter_map(event => if event.action is :survey(_, _) {
+    event.line
+  } else {
+    none
+  }))
+
+  var sections =
+    contradictions.first_items(limit).map(each => dispute(ledger, each, surveys, limit))
+  if contradictions.size > limit {
+    sections.push(left_out(contradictions.size - limit, "contradiction"))
+  }
+
+  sections.push(how_to_mend)
+  sections
+}
+
+// Two surveys may have hundreds of loads between them, so a shortened list keeps the surveys first.
+fn dispute(
+  ledger: Ledger,
+  contradiction: Contradiction,
+  surveys: Set<LineId>,
+  limit: Size,
+) -> Text {
+  lines = contradiction.lines.sorted_by(id => not surveys.has(id))
   var text = "These records contradict each other by at least {show_gap(contradiction.gap)}:\n"
-  for id in contradiction.lines { text.add("  {quote(ledger.lines[id])}\n") }
+  for id in lines.first_items(limit).sorted() { text.add("  {quote(ledger.lines[id])}\n") }
+  if lines.size > limit { text.add("  {left_out(lines.size - limit, "record")}") }
   text
+}
+
+fn left_out(count: Int, noun: Str) -> Text {
+  "... and {count.with_noun("more {noun}", "more {noun}s")}, which --all shows\n"
 }
 
 // A small gap would round down to no tons at all.
