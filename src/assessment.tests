@@ -4,11 +4,15 @@ const county = "shed north capacity 900t\ntruck t12 capacity 12t\nloader cat buc
 
 fn assessed(events: List<Text>) -> Assessment { assess(ledger_of(county, events)) }
 
+fn untimed(record: Str) -> Text {
+  if record.starts_with("2027") { record["2027-01-04 00:00 ".size..] } else { record }
+}
+
 // Each contradiction's records, without their times.
 fn disputes(events: List<Text>) -> List<List<Text>> {
   ledger = ledger_of(county, events)
   assess(ledger).contradictions.map(contradiction => {
-    contradiction.lines.map(id => copy ledger.lines[id].text.trim_prefix("2027-01-04 04:10 "))
+    contradiction.lines.map(id => untimed(ledger.lines[id].text))
   })
 }
 

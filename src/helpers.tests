@@ -2,9 +2,14 @@ import ./amounts { Range }
 import ./ledger { Ledger }
 import ./reader
 
-// Reads the declarations, and then events that all happen in the same minute.
+// Reads the declarations, and then events that happen a minute apart.
 pub fn ledger_of(declarations: Str, events: [Text]) -> Ledger {
-  log = events.map(event => "2027-01-04 04:10 {event}").join("\n")
+  log = List
+    .filled_by(
+      events.size,
+      i => "2027-01-04 {(i / 60).zero_pad(2)}:{(i % 60).zero_pad(2)} {events[i]}",
+    )
+    .join("\n")
   reader.read([
     reader.File { name: "county", text: declarations },
     reader.File { name: "log", text: log },

@@ -4,7 +4,9 @@ import ./amounts { Pounds, Range }
 // A record as it was written, so that a report can quote it.
 pub data Line { file: Text, number: Int, text: Text }
 
-// A position in `Ledger.lines`.
+pub fn Line.position(self) -> Text { "{@file}:{@number}" }
+
+// An index into `Ledger.lines`.
 pub type LineId = Size
 
 // A range, with the records that each of its ends comes from.

@@ -37,7 +37,7 @@ fn main() -> u8 {
   files = read_files(options.files) catch e { return io.report(exit_bad_input, "salt: {e}") }
   ledger = reader.read(files) catch e {
     for mistake in e.mistakes {
-      message = "{mistake.line.file}:{mistake.line.number}: {mistake.message}"
+      message = "{mistake.line.position()}: {mistake.message}"
       Log.line("salt: {system.unquoted_line(message)}")
     }
 

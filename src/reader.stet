@@ -12,34 +12,46 @@ pub data Unreadable { mistakes: List<Mistake> }
 
 data Refusal { message: Text }
 
-// Fails with every line that's wrong. Skipping one could make a shed look fuller than it is.
+// Fails if any line is wrong. Skipping one could make a shed look fuller than it is.
 pub fn read(files: [File]) -> Ledger {
   lines = files.flat_map(file => records_in(file))
-  var ledger = Ledger { lines: Frozen.of(lines) }, mistakes = Map<LineId, Text>()
+  var ledger = Ledger { lines: Frozen.of(lines) }
 
-  // Names are read first, so that the files may come in any order.
-  for id, line in lines {
-    if not uses_names(line) {
-      declare(edit ledger, line.text.words().list(), id) catch e { mistakes[id] = e.message }
-    }
-  }
+  // Names are read first, so that the files may come in any order. A mistake there ends the
+  // reading, since every record that uses the name would be refused too.
+  check_each(lines, (id, line) => if not uses_names(line) {
+    declare(edit ledger, line.text.words().list(), id)
+  })
 
-  for id, line in lines {
-    if uses_names(line) {
-      add_record(edit ledger, line.text.words().list(), id) catch e { mistakes[id] = e.message }
-    }
-  }
+  var moves = Map<Text, LineId>()
+  check_each(lines, (id, line) => if uses_names(line) {
+    words = line.text.words().list()
+    if words[0] == "route" {
+      add_route(edit ledger, words)
+    } else {
+      event = read_event(ledger, words, id)
 
-  if not mistakes.is_empty() {
-    fail Unreadable {
-      mistakes: mistakes.keys()
-        .sorted()
-        .map(id => Mistake { line: lines[id], message: mistakes[id] }),
+      // A log that's read twice would double its deliveries.
+      if event.action is :move(_) and moves.put(line.text, id) is some(earlier) {
+        refuse("this repeats {lines[earlier].position()}; if both happened, give each its own time")
+      }
+
+      ledger.events.push(event)
     }
-  }
+  })
 
   ledger.events.sort_by(event => event.at)
   ledger
+}
+
+// Goes through all the lines, and then fails with each one that was refused.
+fn check_each(lines: [Line], handle: fn(LineId, Line) fails Refusal) {
+  var mistakes = List<Mistake>()
+  for id, line in lines {
+    handle(id, line) catch e { mistakes.push(Mistake { line, message: e.message }) }
+  }
+
+  if not mistakes.is_empty() { fail Unreadable { mistakes } }
 }
 
 // After the start of a line, only a # by itself begins a comment, since a truck may be called #12.
@@ -83,19 +95,15 @@ fn declare_place(edit ledger: Ledger, kind: PlaceKind, name: Str, weight: Str, l
   ledger.places[name] = Place { kind, capacity: read_weight(weight).high, line }
 }
 
-fn add_record(edit ledger: Ledger, words: [Str], line: LineId) {
-  match words {
-    ["route", name, "from", shed, "needs", weight] => {
-      if ledger.routes.any((_, routes) => routes.any(route => route.name == name)) {
-        refuse("there's already a route called {name}")
-      }
-
-      route = Route { name, need: read_weight(weight) }
-      ledger.routes.get_or_insert(known(ledger, shed, :shed), []).push(route)
-    }
-    ["route", ..] => refuse("expected `route NAME from SHED needs WEIGHT`")
-    else => ledger.events.push(read_event(ledger, words, line))
+fn add_route(edit ledger: Ledger, words: [Str]) {
+  [_, name, "from", shed, "needs", weight] =
+    words else refuse("expected `route NAME from SHED needs WEIGHT`")
+  if ledger.routes.any((_, routes) => routes.any(route => route.name == name)) {
+    refuse("there's already a route called {name}")
   }
+
+  route = Route { name, need: read_weight(weight) }
+  ledger.routes.get_or_insert(known(ledger, shed, :shed), []).push(route)
 }
 
 fn read_event(ledger: Ledger, words: [Str], line: LineId) -> Event {

@@ -69,6 +69,17 @@ test mistake_in {
 }
 
 test "every mistake is reported, in the order of the lines" {
+  expect mistake_in("2027-01-04 04:10 loss east ?\nroute hill")
+    == "no shed or truck is called east; expected `route NAME from SHED needs WEIGHT`"
+}
+
+test "a wrong declaration isn't buried under the records that use it" {
   expect mistake_in("2027-01-04 04:10 loss east ?\nshed east")
-    == "no shed or truck is called east; expected `shed NAME capacity WEIGHT`"
+    == "expected `shed NAME capacity WEIGHT`"
+}
+
+test "a move can't be entered twice, but a survey can" {
+  expect mistake_in("2027-01-04 04:10 delivery north 25t±40lb\n".repeat(2))
+    == "this repeats log:4; if both happened, give each its own time"
+  expect mistake_in("2027-01-04 04:10 survey t12 empty\n".repeat(2)) == "no mistake"
 }

@@ -146,5 +146,5 @@ fn show_gap(gap: Pounds) -> Text {
 }
 
 fn quote(line: Line) -> Text {
-  printf.replace_control_chars("{line.file}:{line.number}: {line.text}")
+  printf.replace_control_chars("{line.position()}: {line.text}")
 }
