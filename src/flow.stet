@@ -54,8 +54,7 @@ pub fn Flow.drain(edit self) {
 
     if active.is_empty() { return }
 
-    // Heights drift from the true distances as arcs fill up, so they're measured again now and
-    // then.
+    // Heights drift from the true distances as arcs fill up, so they're soon measured again.
     for _ in 0..heights.size {
       node = active.pop_front() else break
       @discharge(node, edit heights, edit active)
@@ -92,8 +91,10 @@ pub fn Flow.stuck_regions(self) -> List<List<u32>> {
   for members in components.to_lists() {
     stuck = members.first_where(node => @has_surplus(node)) else continue
     label = components.labels[stuck]
-    holds_another = members.any(node => open.successors(node)
-      .any(next => { components.labels[next] != label and leads_to_surplus[next] }))
+    holds_another = members.any(node => {
+      open.successors(node).any(next => components.labels[next] != label and leads_to_surplus[next])
+    })
+
     if not holds_another { regions.push(open.reachable([stuck])) }
   }
 

@@ -3,7 +3,8 @@ import time
 import ./amounts { Range }
 import ./figures
 import ./ledger {
-  Action, Count, Event, Ledger, Line, LineId, Loader, Move, Place, PlaceKind, Route,
+  Action, Count, Destination, Event, Ledger, Line, LineId, Loader, Move, Origin, Place, PlaceKind,
+  Route,
 }
 
 pub data File { name: Text, text: Text }
@@ -117,29 +118,24 @@ fn read_action(ledger: Ledger, words: [Str]) -> Action {
   match words {
     ["survey", place, "empty"] => :survey(known(ledger, place), Range.exactly(0))
     ["survey", place, weight] => :survey(known(ledger, place), read_measured_weight(weight))
-    ["delivery", place, ..] =>
-      measured(ledger, Move { from: :supplier, to: :place(known(ledger, place)) }, words[2..])
-    ["load", shed, truck, ..] => {
-      from = known(ledger, shed, :shed)
-      measured(
-        ledger,
-        Move { from: :place(from), to: :place(known(ledger, truck, :truck)) },
-        words[3..],
-      )
-    }
-    ["unload", truck, shed, ..] => {
-      from = known(ledger, truck, :truck)
-      measured(
-        ledger,
-        Move { from: :place(from), to: :place(known(ledger, shed, :shed)) },
-        words[3..],
-      )
-    }
-    ["spread", truck, ..] =>
-      measured(ledger, Move { from: :place(known(ledger, truck, :truck)), to: :roads }, words[2..])
-    ["loss", place, ..] =>
-      measured(ledger, Move { from: :place(known(ledger, place)), to: :lost }, words[2..])
     ["survey", ..] => refuse("expected `survey PLACE WEIGHT` or `survey PLACE empty`")
+    else => {
+      (from, to, amount) = read_ends(ledger, words)
+      :move(measured(ledger, Move { from, to }, amount))
+    }
+  }
+}
+
+// Returns where a move is from and to, and the words that are left.
+fn read_ends(ledger: Ledger, words: [Str]) -> (Origin, Destination, [Str]) {
+  match words {
+    ["delivery", place, ..] => (:supplier, :place(known(ledger, place)), words[2..])
+    ["load", shed, truck, ..] =>
+      (:place(known(ledger, shed, :shed)), :place(known(ledger, truck, :truck)), words[3..])
+    ["unload", truck, shed, ..] =>
+      (:place(known(ledger, truck, :truck)), :place(known(ledger, shed, :shed)), words[3..])
+    ["spread", truck, ..] => (:place(known(ledger, truck, :truck)), :roads, words[2..])
+    ["loss", place, ..] => (:place(known(ledger, place)), :lost, words[2..])
     ["delivery" | "loss", ..] => refuse("expected `{words[0]} PLACE AMOUNT`")
     ["load", ..] => refuse("expected `load SHED TRUCK AMOUNT`")
     ["unload", ..] => refuse("expected `unload TRUCK SHED AMOUNT`")
@@ -159,9 +155,9 @@ fn known(ledger: Ledger, name: Str, kind: PlaceKind? = none) -> Text {
 }
 
 // Adds the measurements in `words` to a move.
-fn measured(ledger: Ledger, take move: Move, words: [Str]) -> Action {
+fn measured(ledger: Ledger, take move: Move, words: [Str]) -> Move {
   if words.is_empty() { refuse("expected an amount, or ? if nobody knows it") }
-  if words is ["?"] { return :move(move) }
+  if words is ["?"] { return move }
   var at = 0
   while at < words.size {
     match words[at..] {
@@ -178,7 +174,7 @@ fn measured(ledger: Ledger, take move: Move, words: [Str]) -> Action {
     at += 1
   }
 
-  :move(move)
+  move
 }
 
 fn read_count(ledger: Ledger, word: Str, loader: Str) -> Count {

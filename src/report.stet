@@ -59,12 +59,8 @@ fn storm_routes(ledger: Ledger, found: Assessment) -> Text {
     }
   }
 
-  section(["Route", "Shed", "Needs", "Running total", "Verdict"], rows, [
-    :left,
-    :left,
-    :right,
-    :right,
-  ])
+  header: List<Text> = ["Route", "Shed", "Needs", "Running total", "Verdict"]
+  section(header, rows, [:left, :left, :right, :right])
 }
 
 fn loaders(ledger: Ledger, found: Assessment) -> Text {
@@ -106,11 +102,10 @@ fn section(
 
 fn disputes(ledger: Ledger, contradictions: [Contradiction], limit: Size) -> List<Text> {
   if contradictions.is_empty() { return [] }
-  surveys = Set.of(ledger.events.filter_map(event => if event.action is :survey(_, _) {
-    event.line
-  } else {
-    none
-  }))
+  var surveys = Set<LineId>()
+  for event in ledger.events {
+    if event.action is :survey(_, _) { surveys.add(event.line) }
+  }
 
   var sections =
     contradictions.first_items(limit).map(each => dispute(ledger, each, surveys, limit))
