@@ -6,7 +6,10 @@ const pounds_per_ton = 2000
 
 // A figure has up to three decimals, so numbers are read in thousandths. Counts stay that way.
 pub const thousandths = 1000
+
+// These keep a count times a bucket's size far from overflow.
 const max_whole_digits = 9
+const max_percent = 1000
 
 table Unit | suffix: Str {
   tons     | "t"
@@ -48,6 +51,7 @@ fn read_range(word: Str, scale: fn(Unit) -> Int?) -> Range? {
     :between(low, high) =>
       outward(low.value * try scale(low.unit), high.value * try scale(high.unit), thousandths)
     :around(middle, tolerance) if tolerance.unit is :percent => {
+      if tolerance.value > max_percent * thousandths { return none }
       value = middle.value * try scale(middle.unit)
       whole = 100 * thousandths
       outward(

@@ -51,8 +51,9 @@ test "a weight that could be misread is refused" {
   expect read_weight(word) is none
 }
 
-test "the largest figure doesn't overflow" {
-  expect read_weight("999999999.999t±999999999.999%") == range(0, 20_000_001_999_959_999_999)
+test "the largest figure is read, and a larger tolerance isn't" {
+  expect read_weight("999999999.999t±1000%") == range(0, 21_999_999_999_978)
+  expect read_weight("1t±1000.001%") is none
 }
 
 test states_precision {

@@ -166,3 +166,14 @@ test "a long list of contradictions is shortened" with scenarios {
     expect run_command("--all", input: input).stdout.count("These records") == 11
   })
 }
+
+test "the largest figures don't overflow, and larger ones are refused" with scenarios {
+  (tolerance, exit_code) = each(("1000%", 0), ("999999999.999%", 2))
+  input = """
+    shed north capacity 999999999.999t±{tolerance}
+    loader cat bucket 999999999.999t±{tolerance}
+    2027-01-04 04:10 delivery north 999999999.999±{tolerance} buckets by cat
+    2027-01-04 04:11 loss north 0.001±{tolerance} buckets by cat 999999999.999t±{tolerance}
+    """
+  with_tool(() => { expect run_command("", input: input).exit_code == exit_code })
+}
