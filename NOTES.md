@@ -12,3 +12,15 @@
 3. Adding a consistent measurement never widens a range.
 4. Moving salt between a shed and a truck never changes the county's total.
 5. Records are said to contradict each other only if they can't all be true, and no figure rests on records that were found to.
+
+## Other rules
+- A shed or a truck that hasn't been surveyed may have begun with anything from nothing to its capacity.
+- Records with the same time are taken in the order of their files and lines. Times have no zone, so keep to one clock when the clocks go back.
+- Every record counts, even one that's dated in the future. The report's first line gives the latest record's time.
+- Salt that's on a truck counts toward the county's total, but toward no route.
+- If any line can't be read, there's no report. Wrong declarations are listed first, and other wrong lines once those are mended.
+- A move that repeats another word for word, time included, is refused.
+- A number has up to nine digits and three decimals, and a tolerance is at most 1000%. A tolerance that reaches below zero stops at zero.
+- Amounts are rounded outward to whole pounds, and shown rounded outward to 0.01 t. Routes are judged on the pounds.
+- A capacity that's given as a range counts as its upper end, and a route's need is shown by its upper end.
+- The county's totals are disputed if any shed or truck is.

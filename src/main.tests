@@ -177,3 +177,13 @@ test "the largest figures don't overflow, and larger ones are refused" with scen
     """
   with_tool(() => { expect run_command("", input: input).exit_code == exit_code })
 }
+
+const example: [u8] = embed "../examples/county.txt"
+const example_report: [u8] = embed "../examples/report.txt"
+
+test "the README's example" with scenarios {
+  with_tool(() => {
+    write_file("example", example)
+    expect run_command("example") == CommandResult { stdout: example_report.utf8_lossy() }
+  })
+}
