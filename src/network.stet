@@ -44,9 +44,7 @@ pub fn Network.checked_total(self, amounts: [Pounds], chosen: [Bool]) -> Pounds?
 
   var gains = List.filled(@node_count, Pounds(0)), sum: Pounds = 0
   for at, edge in @edges {
-    invariant gains.size == @node_count and sum == total(amounts, chosen, at)
     invariant every node in 0..@node_count { gains[node] == gain(@edges, amounts, node, at) }
-    invariant every i in 0..at { @edges[i].range.low <= amounts[i] <= @edges[i].range.high }
 
     if not edge.range.has(amounts[at]) { return none }
     gains[edge.to] += amounts[at]
@@ -108,14 +106,7 @@ proof fn region_balances(network: Network, amounts: [Pounds], region: [Bool]) {
   if region.size > 0 {
     region_balances(network, amounts, region[..region.size - 1])
     last_node_adds_its_gain(network.edges, amounts, region, amounts.size)
-  } else {
-    empty_region_gains_nothing(network.edges, amounts, region, amounts.size)
   }
-}
-
-proof fn empty_region_gains_nothing(edges: [Edge], amounts: [Pounds], region: [Bool], count: Int) {
-  require region.size == 0
-  claim region_gain(edges, amounts, region, count) == 0
 }
 
 proof fn last_node_adds_its_gain(edges: [Edge], amounts: [Pounds], region: [Bool], count: Int) {

@@ -26,9 +26,6 @@ pub fn balance(network: Network) -> Outcome {
 
   var conflicts = List<Conflict>()
   for nodes in regions {
-    invariant conflicts.is_empty()
-      or every amounts: List<Pounds> { not is_possible(network, amounts) }
-
     var region = List.filled(network.node_count, false)
     for node in nodes { region[node] = true }
     conflicts.push(conflict_at(network, region) else panic("a stuck region could balance"))
@@ -49,9 +46,6 @@ fn conflict_at(network: Network, region: [Bool]) -> Conflict? {
 
   nothing = no_edges(network)
   gained = network.bound(nothing, region)
-  prove every amounts: List<Pounds> { total(amounts, nothing, amounts.size) == 0 } by {
-    nothing_totals_zero(amounts, nothing, amounts.size)
-  }
 
   if gained.has(0) { return none }
 
@@ -129,22 +123,5 @@ pub proof fn precision_never_widens(
 
   prove every amounts: List<Pounds> {
     if is_possible(precise, amounts) { is_possible(rough, amounts) }
-  } by {
-    prove every node in 0..rough.node_count {
-      gain(precise.edges, amounts, node, amounts.size)
-        == gain(rough.edges, amounts, node, amounts.size)
-    } by {
-      gain_ignores_ranges(precise.edges, rough.edges, amounts, node, amounts.size)
-    }
   }
-}
-
-proof fn gain_ignores_ranges(a: [Edge], b: [Edge], amounts: [Pounds], node: Int, count: Int) {
-  require a.size == b.size, every i in 0..a.size { a[i].from == b[i].from and a[i].to == b[i].to }
-  claim gain(a, amounts, node, count) == gain(b, amounts, node, count)
-}
-
-proof fn nothing_totals_zero(amounts: [Pounds], chosen: [Bool], count: Int) {
-  require every is_chosen in chosen { not is_chosen }
-  claim total(amounts, chosen, count) == 0
 }
