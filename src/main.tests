@@ -73,6 +73,13 @@ test "records that contradict each other are quoted, and give no figures" with s
   })
 }
 
+test "with no events, a shed covers nothing" with scenarios {
+  with_tool(() => {
+    report = run_command("", input: "{county}route hill from north needs 1lb").stdout
+    expect report.starts_with("Nothing has been recorded yet.") and report.contains("uncertain")
+  })
+}
+
 test "a gap of a few pounds isn't shown as none" with scenarios {
   with_tool(() => {
     input = "{county}2027-01-03 06:00 delivery north 100..200lb 203..300lb"

@@ -55,6 +55,10 @@ test mistake_in {
   "route hill"                                        => "expected `route NAME from SHED needs WEIGHT`"
   "route hill from t12 needs 9t"                      => "t12 is a truck, but a shed belongs here"
   "route a from north needs 1t\nroute a from north needs 2t" => "there's already a route called a"
+  "2027-01-04 04:10 survey north"                     => "expected `survey PLACE WEIGHT` or `survey PLACE empty`"
+  "2027-01-04 04:10 delivery"                         => "expected `delivery PLACE AMOUNT`"
+  "2027-01-04 04:10 unload t12"                       => "expected `unload TRUCK SHED AMOUNT`"
+  "2027-01-04 04:10 spread"                           => "expected `spread TRUCK AMOUNT`"
   "2027-01-04"                                        => "expected a date, a time and what happened"
   "2027-02-30 04:10 loss north ?"                     => "`2027-02-30` isn't a date such as 2027-01-31"
   "2027-01-04 loss north ?"                           => "`loss` isn't a time such as 04:30"

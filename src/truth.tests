@@ -151,3 +151,19 @@ test "a move that certainly fits leaves the county's total as it was" (seed: u64
   moved = assess(ledger_of(county, records + ["{verb} {names[from]} {names[to]} {amount}"]))
   expect moved.totals is not none and moved.totals == before.totals
 }
+
+test "if one record is wrong, every contradiction names it" (seed: u64) {
+  var history = History.of(seed)
+  if history.records.is_empty() { return }
+  wrong = history.rng.below(history.records.size)
+  var measurements: List<Text> = [history.weigh(history.rng.below(30_000))]
+  if not history.records[wrong].is_survey {
+    measurements.push(history.count(history.rng.below(30_000)))
+  }
+
+  history.records[wrong].measurements = measurements
+
+  found = assess(ledger_of(county, history.written(most_detail, seed)))
+  line = county.lines().size + wrong
+  expect found.contradictions.all(contradiction => contradiction.lines.has(line))
+}
