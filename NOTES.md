@@ -22,5 +22,6 @@
 - A move that repeats another word for word, time included, is refused.
 - A number has up to nine digits and three decimals, and a tolerance is at most 1000%. A tolerance that reaches below zero stops at zero.
 - Amounts are rounded outward to whole pounds, and shown rounded outward to 0.01 t. Routes are judged on the pounds.
+- A load's count and weight agree if they're less than a pound apart. So a weighed load of less than one bucket narrows it a little less than exact arithmetic would: by 1 lb for half a bucket.
 - A capacity that's given as a range counts as its upper end, and a route's need is shown by its upper end.
 - The county's totals are disputed if any shed or truck is.

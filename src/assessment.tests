@@ -108,6 +108,17 @@ test "a load that no bucket explains is reported with what sized the bucket" {
   expect disputes(["delivery north 0±0 buckets by cat 9±1t"]).size == 1
 }
 
+// No size explains both loads, but they're only half a pound apart, which rounding forgives.
+test "a load that's within rounding of another doesn't push it out of the bucket's sizing" {
+  half: List<Text> = ["delivery north 0.5±0 buckets by cat 1501±0lb"]
+  whole: List<Text> = ["delivery north 1±0 buckets by cat 2000..3001lb"]
+  both = assessed(each(whole + half, half + whole))
+  expect both.contradictions.is_empty()
+  for alone in [half, whole] {
+    expect both.buckets["cat"].size.range.is_within(assessed(alone).buckets["cat"].size.range)
+  }
+}
+
 // North's surveys contradict each other, and south's is sound.
 fn south_after(events: List<Text>) -> Range? {
   surveys: List<Text> = ["survey north 100±1t", "survey north 300±1t", "survey south 50±1t"]

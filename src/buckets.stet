@@ -55,6 +55,19 @@ spec fn explains(top: Int, bottom: Int, count: Range, weight: Range) -> Bool {
     and weight.low * thousandths * bottom <= top * count.high
 }
 
+// Whether buckets of these sizes and counts can come to this weight, give or take less than a
+// pound.
+pub spec fn may_weigh(size: Range, count: Range, pounds: Int) -> Bool {
+  size.low * count.low < (pounds + 1) * thousandths
+    and (pounds - 1) * thousandths < size.high * count.high
+}
+
+// Whether a load's count and its weight have no amount in common.
+spec fn clashes(size: Range, count: Range, weight: Range) -> Bool {
+  size.low * count.low >= (weight.high + 1) * thousandths
+    or (weight.low - 1) * thousandths >= size.high * count.high
+}
+
 // The sizes that are left once a load has been weighed, or none if no size explains it.
 pub fn narrowed(size: Range, count: Range, weight: Range) -> Range? {
   require size.low >= 0, count.low >= 0, weight.low >= 0
@@ -69,10 +82,17 @@ pub fn narrowed(size: Range, count: Range, weight: Range) -> Range? {
     }
   }
 
+  // A load is only passed over if the timeline will report it.
+  claim if result is none { clashes(size, count, weight) }
+
   low = if count.high > 0 { max(size.low, smallest(count.high, weight.low)) } else { size.low }
   high = if count.low > 0 { min(size.high, largest(count.low, weight.high)) } else { size.high }
   if low <= high { Range { low, high } } else { none }
 }
+
+// A counted load is rounded outward by up to a pound, and so is a bucket. For less than one bucket
+// the second comes to less than the first, and this makes up the difference, in thousandths.
+fn leeway(count: i128) -> i128 { max(thousandths - count, 0) }
 
 // The smallest size at which this many buckets weigh enough, rounded down.
 fn smallest(count: i128, weight: Pounds) -> Pounds {
@@ -83,7 +103,7 @@ fn smallest(count: i128, weight: Pounds) -> Pounds {
     }
   }
 
-  (weight * thousandths).floor_div(count)
+  (weight * thousandths - leeway(count)).floor_div(count)
 }
 
 // The largest size at which this many buckets don't weigh too much, rounded up.
@@ -95,7 +115,7 @@ fn largest(count: i128, weight: Pounds) -> Pounds {
     }
   }
 
-  divide_up(weight * thousandths, count)
+  divide_up(weight * thousandths + leeway(count), count)
 }
 
 pub fn load_weight(size: Range, count: Range) -> Range {
@@ -105,8 +125,25 @@ pub fn load_weight(size: Range, count: Range) -> Range {
   claim result.low * thousandths <= size.low * count.low
   claim result.high * thousandths >= size.high * count.high
 
+  // It reaches no further than rounding takes it.
+  claim every pounds: Pounds { result.has(pounds) == may_weigh(size, count, pounds) }
+
   Range {
     low: (size.low * count.low).floor_div(thousandths),
     high: divide_up(size.high * count.high, thousandths),
+  }
+}
+
+// A narrower bucket, or a narrower count, gives a narrower load.
+pub proof fn narrower_bucket_narrows_load(
+  rough_size: Range,
+  rough_count: Range,
+  size: Range,
+  count: Range,
+) {
+  require rough_size.low >= 0, rough_count.low >= 0
+  require size.is_within(rough_size), count.is_within(rough_count)
+  claim if load_weight(rough_size, rough_count) returns before {
+    if load_weight(size, count) returns after { after.is_within(before) }
   }
 }
