@@ -5,6 +5,9 @@ pub type Pounds = i128
 
 pub data Range { low: Pounds, high: Pounds } where low <= high
 
+// A weight or a count as a record gives it.
+pub type Measure = Range where it.low >= 0
+
 pub fn Range.exactly(amount: Pounds) -> Range { Range { low: amount, high: amount } }
 
 pub fn Range.has(self, amount: Pounds) -> Bool { @low <= amount <= @high }

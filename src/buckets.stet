@@ -1,38 +1,155 @@
 // How much a loader's bucket holds. It has one size, and a count's precision covers how full
 // each scoop was.
-import ./amounts { Pounds, Range, divide_up }
+import ./amounts { Measure, Pounds, Range, divide_up }
 import ./figures { thousandths }
-import ./ledger { Count, Ledger, LineId, Reading }
+import ./ledger { Count, Event, Ledger, LineId, Loader, Reading }
 
 pub data Bucket { size: Reading, weighed_loads: Int = 0 }
+
+// A count and a weight of the same salt.
+pub data Weighing { count: Count, weight: Measure }
+
+pub spec fn is_weighed(events: [Event], load: Weighing) -> Bool {
+  any event in events {
+    event.action is :move(move) and move.counts.has(load.count) and move.weights.has(load.weight)
+  }
+}
+
+// Whether a test holds of every load that a loader counted and someone weighed.
+pub spec fn all_weighed(ledger: Ledger, loader: Str, holds: fn(Range, Range) -> Bool) -> Bool {
+  every load: Weighing {
+    if is_weighed(ledger.events, load) and load.count.loader == loader {
+      holds(load.count.buckets, load.weight)
+    }
+  }
+}
+
+// Whether a loader's records allow its bucket to hold `top / bottom` pounds.
+pub spec fn could_be_size(ledger: Ledger, loader: Str, top: Int, bottom: Int) -> Bool {
+  ledger.loaders.get(loader) is some(stated)
+    and has_fraction(stated.bucket, top, bottom)
+    and all_weighed(ledger, loader, (count, weight) => explains(top, bottom, count, weight))
+}
+
+// Whether a range has been narrowed by every weighed load that doesn't contradict it, and by
+// nothing else.
+pub spec fn is_calibrated(ledger: Ledger, loader: Str, size: Range) -> Bool {
+  ledger.loaders.get(loader) is some(stated)
+    and size.is_within(stated.bucket)
+    and all_weighed(ledger, loader, (count, weight) => is_settled(size, count, weight))
+    and every other: Range {
+      if other.is_within(stated.bucket)
+          and all_weighed(ledger, loader, (count, weight) => heeds(other, count, weight)) {
+        other.is_within(size)
+      }
+    }
+}
 
 // Narrows each loader's stated size by every load that was both counted and weighed, whenever
 // that was.
 pub fn calibrate(ledger: Ledger) -> Map<Text, Bucket> {
-  var buckets = Map<Text, Bucket>()
-  for name, loader in ledger.loaders {
-    buckets[name] = Bucket { size: Reading.of(loader.bucket, loader.line) }
+  claim every name: Text { result.has(name) == ledger.loaders.has(name) }
+  claim every name, bucket in result { is_calibrated(ledger, name, bucket.size.range) }
+
+  // A bucket's true size is never ruled out.
+  claim every name, bucket in result {
+    every top: Int {
+      every bottom: Int {
+        if could_be_size(ledger, name, top, bottom) { has_fraction(bucket.size.range, top, bottom) }
+      }
+    }
   }
 
-  for event in ledger.events {
-    :move(move) = event.action else continue
-    for count in move.counts {
-      edit bucket = buckets[count.loader]
-      if not move.weights.is_empty() { bucket.weighed_loads += 1 }
-      for weight in move.weights { bucket.learn(count.buckets, weight, event.line) }
-    }
+  loads = weighings(ledger.events)
+  var buckets = Map<Text, Bucket>()
+  for name, _ in ledger.loaders {
+    size = size_of(ledger, name, loads)
+    buckets[name] = Bucket { size, weighed_loads: count_weighed(ledger.events, name) }
   }
 
   buckets
 }
 
-// A load that no size explains teaches nothing. Its count and its weight then conflict in the
-// timeline, which reports them.
-fn Bucket.learn(edit self, count: Range, weight: Range, line: LineId) {
-  range = narrowed(@size.range, count, weight) else return
-  if range.low > @size.range.low { @size.low_from = [line] }
-  if range.high < @size.range.high { @size.high_from = [line] }
-  @size.range = range
+// Lists each pair of a count and a weight, with its record.
+fn weighings(events: [Event]) -> List<(Weighing, LineId)> {
+  claim every load: Weighing {
+    is_weighed(events, load) == any pair in result { pair.0 == load }
+  }
+
+  var loads = List<(Weighing, LineId)>()
+  for event in events {
+    :move(move) = event.action else continue
+    for count in move.counts {
+      for weight in move.weights { loads.push((Weighing { count, weight }, event.line)) }
+    }
+  }
+
+  loads
+}
+
+fn count_weighed(events: [Event], loader: Str) -> Int {
+  events.sum(event => {
+    :move(move) = event.action else return 0
+    if move.weights.is_empty() { 0 } else { move.counts.count(count => count.loader == loader) }
+  })
+}
+
+fn size_of(ledger: Ledger, name: Str, loads: [(Weighing, LineId)]) -> Reading {
+  proved require every load: Weighing {
+    is_weighed(ledger.events, load) == any pair in loads { pair.0 == load }
+  }
+
+  claim is_calibrated(ledger, name, result.range)
+  claim every top: Int {
+    every bottom: Int {
+      if could_be_size(ledger, name, top, bottom) { has_fraction(result.range, top, bottom) }
+    }
+  }
+
+  stated = ledger.loaders[name]
+  var size = Reading.of(stated.bucket, stated.line)
+  for at, (load, line) in loads {
+    invariant size.range.is_within(stated.bucket)
+    invariant every pair in loads[..at] {
+      if pair.0.count.loader == name { is_settled(size.range, pair.0.count.buckets, pair.0.weight) }
+    }
+
+    invariant every other: Range {
+      if other.is_within(stated.bucket)
+          and all_weighed(ledger, name, (count, weight) => heeds(other, count, weight)) {
+        other.is_within(size.range)
+      }
+    }
+
+    invariant every top: Int {
+      every bottom: Int {
+        if could_be_size(ledger, name, top, bottom) { has_fraction(size.range, top, bottom) }
+      }
+    }
+
+    if load.count.loader != name { continue }
+    prove is_weighed(ledger.events, load)
+
+    // A load that no size explains teaches nothing. Its count and its weight then conflict in the
+    // timeline, which reports them.
+    range = narrowed(size.range, load.count.buckets, load.weight) else continue
+    prove every pair in loads[..at] {
+      if pair.0.count.loader == name { is_settled(range, pair.0.count.buckets, pair.0.weight) }
+    } by {
+      stays_settled(size.range, range, pair.0.count.buckets, pair.0.weight)
+    }
+
+    if range.low > size.range.low { size.low_from = [line] }
+    if range.high < size.range.high { size.high_from = [line] }
+    size.range = range
+  }
+
+  size
+}
+
+proof fn stays_settled(rough: Range, size: Range, count: Measure, weight: Range) {
+  require size.is_within(rough)
+  claim if is_settled(rough, count, weight) { is_settled(size, count, weight) }
 }
 
 // The weight of a counted load, which rests on its own record and on those that sized the bucket.
@@ -68,6 +185,17 @@ spec fn clashes(size: Range, count: Range, weight: Range) -> Bool {
     or (weight.low - 1) * thousandths >= size.high * count.high
 }
 
+// Whether a range has no sizes that a weighed load rules out, apart from rounding.
+pub spec fn heeds(size: Range, count: Range, weight: Range) -> Bool {
+  (count.high == 0 or weight.low * thousandths - leeway(count.high) < (size.low + 1) * count.high)
+    and (count.low == 0
+      or (size.high - 1) * count.low < weight.high * thousandths + leeway(count.low))
+}
+
+pub spec fn is_settled(size: Range, count: Range, weight: Range) -> Bool {
+  heeds(size, count, weight) or clashes(size, count, weight)
+}
+
 // The sizes that are left once a load has been weighed, or none if no size explains it.
 pub fn narrowed(size: Range, count: Range, weight: Range) -> Range? {
   require size.low >= 0, count.low >= 0, weight.low >= 0
@@ -79,6 +207,14 @@ pub fn narrowed(size: Range, count: Range, weight: Range) -> Range? {
       if has_fraction(size, top, bottom) and explains(top, bottom, count, weight) {
         result is some(left) and has_fraction(left, top, bottom)
       }
+    }
+  }
+
+  // It's the widest range that heeds the load.
+  claim if result is some(left) { heeds(left, count, weight) }
+  claim every other: Range {
+    if other.is_within(size) and heeds(other, count, weight) {
+      result is some(left) and other.is_within(left)
     }
   }
 
@@ -145,5 +281,24 @@ pub proof fn narrower_bucket_narrows_load(
   require size.is_within(rough_size), count.is_within(rough_count)
   claim if load_weight(rough_size, rough_count) returns before {
     if load_weight(size, count) returns after { after.is_within(before) }
+  }
+}
+
+// More weighed loads never widen a bucket, so long as none of them contradicts it.
+pub proof fn more_loads_never_widen(rough: Ledger, precise: Ledger, loader: Str) {
+  require rough.loaders.get(loader) is some(vague)
+    and precise.loaders.get(loader) is some(stated)
+    and stated.bucket.is_within(vague.bucket)
+  require every load: Weighing {
+    if is_weighed(rough.events, load) { is_weighed(precise.events, load) }
+  }
+
+  claim if calibrate(rough) returns before {
+    if calibrate(precise) returns after {
+      size = after[loader].size.range
+      if all_weighed(precise, loader, (count, weight) => not clashes(size, count, weight)) {
+        size.is_within(before[loader].size.range)
+      }
+    }
   }
 }

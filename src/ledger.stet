@@ -1,5 +1,5 @@
 // The county's records, once they've been read.
-import ./amounts { Pounds, Range }
+import ./amounts { Measure, Pounds, Range }
 
 // A record as it was written, so that a report can quote it.
 pub data Line { file: Text, number: Int, text: Text }
@@ -20,10 +20,10 @@ pub type PlaceKind = shed | truck
 pub data Place { kind: PlaceKind, capacity: Pounds, line: LineId }
 pub data Route { name: Text, need: Range }
 
-pub data Loader { bucket: Range, line: LineId }
+pub data Loader { bucket: Measure, line: LineId }
 
 // `buckets` is in thousandths.
-pub data Count { loader: Text, buckets: Range }
+pub data Count { loader: Text, buckets: Measure }
 
 pub type Origin = supplier | place(Text)
 pub type Destination = place(Text) | roads | lost
@@ -32,7 +32,7 @@ pub type Destination = place(Text) | roads | lost
 pub data Move {
   from: Origin,
   to: Destination,
-  weights: List<Range> = [],
+  weights: List<Measure> = [],
   counts: List<Count> = [],
   empties: Bool = false,  // whether it took all that was there
 }

@@ -16,7 +16,7 @@ fn mistake_in(line: Str) -> Text {
 }
 
 test "each kind of event is read" {
-  weights: List<Range> = [Range { low: 1990, high: 2010 }]
+  weights: List<amounts.Measure> = [Range { low: 1990, high: 2010 }]
   expect action_of("survey north 1t±10lb") == :survey("north", weights[0])
   expect action_of("survey t12 empty") == :survey("t12", Range.exactly(0))
   expect action_of("delivery north 1t±10lb")
