@@ -28,11 +28,49 @@ pub fn states_precision(word: Str) -> Bool {
 }
 
 // Reads a weight, in pounds.
-pub fn read_weight(word: Str) -> Range? { read_range(word, pounds_per_unit) }
+pub fn read_weight(word: Str) -> Range? {
+  claim if result is some(range) {
+    read_figure(word) is some(figure)
+      and is_rounded_outward(figure, range, unit => if unit is :tons { 2000 } else { 1 })
+  }
+
+  read_range(word, pounds_per_unit)
+}
 
 // Reads a number of buckets, in thousandths.
 pub fn read_count(word: Str) -> Range? {
+  claim if result is some(range) {
+    read_figure(word) is some(figure) and is_rounded_outward(figure, range, _ => 1000)
+  }
+
   read_range(word, unit => if unit is :plain { thousandths } else { none })
+}
+
+// Whether this is the narrowest range of whole numbers that has every amount a figure allows.
+// `size` says how many of those a unit is.
+spec fn is_rounded_outward(figure: Figure, range: Range, size: fn(Unit) -> Int) -> Bool {
+  // A thousandth of a percent of a thousandth is the finest that a figure can be.
+  one = 100_000_000
+  (least, most) = match figure {
+    :bare(number) => (exactly(number, size), exactly(number, size))
+    :between(low, high) => (exactly(low, size), exactly(high, size))
+    :around(middle, tolerance) => {
+      error = if tolerance.unit is :percent {
+        middle.value * size(middle.unit) * tolerance.value
+      } else {
+        exactly(tolerance, size)
+      }
+
+      (exactly(middle, size) - error, exactly(middle, size) + error)
+    }
+  }
+
+  range.low * one <= max(least, 0) < (range.low + 1) * one
+    and (range.high - 1) * one < most <= range.high * one
+}
+
+spec fn exactly(number: Number, size: fn(Unit) -> Int) -> Int {
+  number.value * size(number.unit) * 100_000
 }
 
 table pounds_per_unit(unit: Unit) -> Int? {
@@ -103,9 +141,26 @@ fn read_number(text: Str) -> Number? {
   Number { value: ones * thousandths + try decimals.pad_end(3, '0').parse_digits(10), unit }
 }
 
+// How a number of hundredths of a ton is written.
+spec fn in_tons(hundredths: Int) -> [u8] {
+  signed_decimal(hundredths / 100) + ".".bytes + zero_padded(hundredths % 100, 2) + " t".bytes
+}
+
+// Whether a text shows the most hundredths of a ton that are no more than these pounds.
+pub spec fn shows_floor(text: Str, pounds: Int) -> Bool {
+  text.bytes == in_tons(pounds.floor_div(20))
+}
+
+// Whether a text shows the fewest hundredths of a ton that are no less than these pounds.
+pub spec fn shows_ceiling(text: Str, pounds: Int) -> Bool {
+  text.bytes == in_tons(pounds.ceil_div(20))
+}
+
 // Shows a weight in tons, to two decimals. Round a lower figure down, and an upper one up.
 pub fn show_tons(amount: Pounds, rounding: Round) -> Text {
   require amount >= 0
+  claim if rounding is :floor { shows_floor(result, amount) }
+  claim if rounding is :ceiling { shows_ceiling(result, amount) }
 
   hundredths = (amount * 100).div_round(pounds_per_ton, rounding) else panic("a ton isn't zero")
   "{hundredths / 100}.{Int(hundredths % 100).zero_pad(2)} t"

@@ -56,6 +56,30 @@ test "the largest figure is read, and a larger tolerance isn't" {
   expect read_weight("1t±1000.001%") is none
 }
 
+type Thousandths = Int where 0 <= it <= 999_999_999_999
+type Decimal3 = Decimal(3)
+
+fn written(number: Thousandths) -> Text { Decimal3.units(number).text().without_trailing_zeros() }
+
+// The claims start from the numbers that were read, so this tries the digits and the separators.
+test "a figure is read as the numbers that were written" (
+  first: Thousandths,
+  second: Thousandths,
+  first_unit: Unit,
+  second_unit: Unit,
+) {
+  left = Number { value: first, unit: first_unit }
+  right = Number { value: second, unit: second_unit }
+  start = written(first) + first_unit.suffix
+  end = written(second) + second_unit.suffix
+  expect read_figure(start) == :bare(left)
+
+  borrows_unit = first_unit is :plain and second_unit is :tons | :pounds
+  meant = if borrows_unit { Number { ..left, unit: second_unit } } else { left }
+  expect read_figure("{start}..{end}") == :between(meant, right)
+  expect read_figure("{start}{each("±", "+-")}{end}") == :around(meant, right)
+}
+
 test states_precision {
   "12t"     => false
   "12t±0t"  => true

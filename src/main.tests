@@ -148,6 +148,20 @@ test "routes are judged by their own shed's lower bound, with no help from a tru
   })
 }
 
+test "a need is shown rounded up, and judged on the pounds" with scenarios {
+  input = """
+    route hill from north needs 2001lb
+    route mill from north needs 0.5lb
+    2027-01-03 06:00 survey north 2001.5..2020.5lb
+    """
+  with_tool(() => {
+    report = run_command("", input: county + input).stdout
+    expect report.contains("north    1.00 t   1.02 t")
+    expect report.contains("hill   north  1.01 t         1.01 t  covered")
+    expect report.contains("mill   north  0.01 t         1.01 t  uncertain")
+  })
+}
+
 // A record for each minute from 07:00.
 fn repeated(count: Int, record: Str) -> Text {
   List.filled_by(count, minute => "2027-01-04 07:{minute.zero_pad(2)} {record}\n").join("")

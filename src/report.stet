@@ -4,7 +4,7 @@ import time
 import unicode
 import ./amounts { Pounds, Range }
 import ./assessment { Assessment, Contradiction }
-import ./figures { show_tons }
+import ./figures { show_tons, shows_ceiling, shows_floor }
 import ./ledger { Ledger, Line, LineId, PlaceKind }
 import ./routes
 
@@ -85,6 +85,12 @@ fn totals(found: Assessment) -> Text {
 }
 
 fn range_row(name: Str, range: Range?) -> List<Text> {
+  // What's shown as "At least" is rounded down, and "At most" up.
+  claim result.size == 3
+  claim if range is some(salt) {
+    shows_floor(result[1], salt.low) and shows_ceiling(result[2], salt.high)
+  }
+
   known = range else return [name, "disputed", "disputed"]
   [name, show_tons(known.low, :floor), show_tons(known.high, :ceiling)]
 }
@@ -137,6 +143,8 @@ fn left_out(count: Int, noun: Str) -> Text {
 
 // A small gap would round down to no tons at all.
 fn show_gap(gap: Pounds) -> Text {
+  claim gap < 200 or shows_floor(result, gap)
+
   if gap < 200 { "{gap} lb" } else { show_tons(gap, :floor) }
 }
 
