@@ -19,10 +19,16 @@ const county = """
   """
 
 // One event, and the measurements that could be taken of it. A survey has no other words.
-data Record { words: Text, measurements: List<Text>, is_survey: Bool = false }
+data Record {
+  words: Text,
+  measurements: List<Text>,
+  is_survey: Bool = false,
+  crossing: Int? = none,  // the pounds that came into the county or left it
+}
 
 type History {
   rng: random.Rng,
+  opening: List<Int>,
   held: List<Int>,
   bucket_sevenths: List<Int>,  // so that a bucket is seldom a whole number of pounds
   on_roads: Int = 0,
@@ -33,7 +39,7 @@ fn History.of(seed: u64) -> History {
   var rng = random.new(seed)
   held = capacities.map(capacity => rng.below(capacity + 1))
   bucket_sevenths = loaders.map(_ => 7000 + rng.below(21_001))
-  var history = History { rng, held, bucket_sevenths }
+  var history = History { rng, opening: held, held, bucket_sevenths }
   for _ in 0..history.rng.below(60) { history.step() }
   history
 }
@@ -64,7 +70,8 @@ fn History.move(edit self, words: Str, from: Int?, to: Int?) -> Int {
 
   var measurements: List<Text> = [@weigh(pounds), @count(pounds)]
   if from is not none and pounds == available { measurements.push("all") }
-  @records.push(Record { words, measurements })
+  crossing = if from is none or to is none { pounds } else { none }
+  @records.push(Record { words, measurements, crossing })
   pounds
 }
 
@@ -88,10 +95,11 @@ type Decimal3 = Decimal(3)
 
 // The records, with only some of the measurements. Those at one `detail` are in all the higher
 // ones.
-fn History.written(self, detail: Int, seed: u64) -> List<Text> {
+fn History.written(self, detail: Int, seed: u64, weighs_crossings: Bool = false) -> List<Text> {
   var rng = random.new(seed), lines = List<Text>()
   for record in @records {
-    taken = record.measurements.filter(_ => rng.below(most_detail) < detail)
+    var taken = record.measurements.filter(_ => rng.below(most_detail) < detail)
+    if weighs_crossings and record.crossing is some(pounds) { taken.push("{pounds}±0lb") }
     if not taken.is_empty() {
       lines.push("{record.words} {taken.join(" ")}")
     } else if not record.is_survey {
@@ -150,6 +158,47 @@ test "a move that certainly fits leaves the county's total as it was" (seed: u64
   amount = each("{most / 2}..{most}lb", "{most}..{most}lb", "?")
   moved = assess(ledger_of(county, records + ["{verb} {names[from]} {names[to]} {amount}"]))
   expect moved.totals is not none and moved.totals == before.totals
+}
+
+test "so does a run of moves that are counted or take all, at any point in a history" (seed: u64) {
+  set_time_limit(120s)
+  var rng = random.new(seed)
+  var records = History.of(seed).written(4, seed)
+  records.truncate(rng.below(records.size + 1))
+  var found = assess(ledger_of(county, records))
+  totals = found.totals
+  for _ in 0..6 {
+    (shed, truck, is_load) = (rng.below(2), 2 + rng.below(3), rng.below(2) == 0)
+    (verb, from, to) = if is_load { ("load", shed, truck) } else { ("unload", truck, shed) }
+    room = capacities[to] - found.held[names[to]].high
+    most = min(found.held[names[from]].low, room)
+    buckets = Decimal3.units(Int(most * 1000 / found.buckets["cat"].size.range.high))
+    amount = if found.held[names[from]].high <= room and rng.below(2) == 0 {
+      "all"
+    } else {
+      "{buckets}±0 buckets by cat"
+    }
+
+    records.push("{verb} {names[from]} {names[to]} {amount}")
+    found = assess(ledger_of(county, records))
+    expect totals is not none and found.totals == totals
+  }
+}
+
+test "however roughly loads and unloads are known, they add no doubt to the county's total" (
+  seed: u64,
+) {
+  set_time_limit(120s)
+  history = History.of(seed)
+
+  // What was there, and all that came in or went out, is known to the pound.
+  opening =
+    List.filled_by(names.size, place => "survey {names[place]} {history.opening[place]}±0lb")
+  for detail in 0..=most_detail {
+    records = history.written(detail, seed, weighs_crossings: true)
+    expect assess(ledger_of(county, opening + records)).totals?.in_county
+      == Range.exactly(history.held.sum())
+  }
 }
 
 test "if one record is wrong, every contradiction names it" (seed: u64) {
