@@ -44,6 +44,9 @@ pub fn Move.place(self) -> Str {
   panic("a delivery goes to a shed or a truck")
 }
 
+pub spec fn Move.is_from(self, place: Text) -> Bool { @from is :place(name) and name == place }
+pub spec fn Move.is_to(self, place: Text) -> Bool { @to is :place(name) and name == place }
+
 pub type Action = survey(place: Text, held: Range) | move(Move)
 pub data Event { at: Moment, action: Action, line: LineId }
 
@@ -52,6 +55,15 @@ pub fn Event.place(self) -> Str {
   match @action {
     :survey(place, _) => place
     :move(move) => move.place()
+  }
+}
+
+// Whether an event involves any of these places.
+pub spec fn Event.is_among(self, named: [Text]) -> Bool {
+  match @action {
+    :survey(place, _) => named.has(place)
+    :move(move) => (move.from is :place(giver) and named.has(giver))
+      or (move.to is :place(taker) and named.has(taker))
   }
 }
 
