@@ -21,18 +21,18 @@ pub data Assessment {
 }
 
 pub fn assess(ledger: Ledger) -> Assessment {
-  var found = Assessment {}
+  sizes = buckets.calibrate(ledger)
+  var found = Assessment { buckets: sizes }
   var totals = Totals { in_county: Range.exactly(0), on_roads: Range.exactly(0) }
   for part in groups.split(ledger) {
-    sizes = buckets.calibrate(part)
-    timeline = Timeline.of(part, sizes)
+    timeline = Timeline.of(ledger, sizes, part)
     match solver.balance(timeline.network) {
-      :impossible(conflicts) => for conflict in conflicts {
-        found.contradictions.push(explain(timeline, conflict))
+      :impossible(conflicts) => {
+        for conflict in conflicts { found.contradictions.push(explain(timeline, conflict)) }
+        for loader in part.loaders() { found.buckets.swap_remove(loader) }
       }
       :balanced(flow) => {
-        for name, bucket in sizes { found.buckets[name] = bucket }
-        for name, _ in part.places {
+        for name in part.places {
           found.held[name] = range_where(timeline, flow, role => role == :remains_in(name))
         }
 

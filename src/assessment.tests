@@ -136,6 +136,14 @@ test "a contradiction reaches a shed through a truck or a loader" {
   expect south_after(["loss north 1±0 buckets by cat", "loss south 1±0 buckets by cat"]) is none
 }
 
+test "a contradiction withholds the size of a bucket only if that loader is linked to it" {
+  found = assess(ledger_of("{county}\nloader deere bucket 1..2t\nloader idle bucket 1..2t", [
+    "delivery north 1±0 buckets by cat 9±0t",
+    "delivery t12 1±0 buckets by deere 2±0t",
+  ]))
+  expect found.buckets.keys().sorted() == ["deere", "idle"]
+}
+
 test "the county's total adds up depots that aren't linked" {
   expect assessed(["survey north 100±1t", "survey t12 5±1t"]).totals?.in_county == tons(103, 107)
 }

@@ -1,12 +1,109 @@
 // Splits a county into parts that have no bearing on each other, so that a contradiction in one
 // leaves the others' figures standing.
 import graph
-import ./ledger { Event, Ledger }
+import ./ledger { Event, Ledger, Move }
+
+// Some of the sheds and trucks, and what happened at them.
+pub data Part { places: List<Text>, events: List<Event> }
+
+// The loaders that counted its loads, which no other part uses.
+pub fn Part.loaders(self) -> Set<Text> {
+  var loaders = Set<Text>()
+  for event in @events {
+    :move(move) = event.action else continue
+    for count in move.counts { loaders.add(count.loader) }
+  }
+
+  loaders
+}
 
 type Member = place(Text) | loader(Text)
 
-// Two sheds are in one part if any chain of trucks and loaders links them. Routes are left out.
-pub fn split(ledger: Ledger) -> List<Ledger> {
+// Whether no salt moves between these places and the others.
+pub spec fn is_closed(places: [Text], events: [Event]) -> Bool {
+  every event in events {
+    if event.action is :move(move) and move.from is :place(giver) and move.to is :place(taker) {
+      places.has(giver) == places.has(taker)
+    }
+  }
+}
+
+pub spec fn Part.is_of(self, ledger: Ledger) -> Bool {
+  opaque
+  @places.all_distinct(name => name)
+    and every name in @places { ledger.places.has(name) }
+    and is_closed(@places, ledger.events)
+    and identical(@events, ledger.events.filter(event => event.is_among(@places)))
+}
+
+// Two sheds are in one part if any chain of trucks and loaders links them.
+pub fn split(ledger: Ledger) -> List<Part> {
+  claim every part in result { part.is_of(ledger) }
+
+  // Each place is in exactly one part.
+  claim every name, _ in ledger.places {
+    any part in result { part.places.has(name) }
+  }
+
+  claim every i, part in result {
+    every earlier in result[..i] {
+      every name in part.places { not earlier.places.has(name) }
+    }
+  }
+
+  labels = label_places(ledger)
+  if not ledger.events.all(event => has_one_label(event, labels)) {
+    panic("a move joins two parts")
+  }
+
+  places = ledger.places.keys().group_by(name => labels.get(name))
+  events = ledger.events.group_by(event => labels.get(event.place()))
+  prove every label, names in places {
+    Part { places: names, events: events.get(label) else [] }.is_of(ledger)
+  } by {
+    if not events.has(label) {
+      filter_none(ledger.events, event => labels.get(event.place()) == label)
+    }
+
+    one_label_makes_a_part(ledger, labels, label, Part {
+      places: names,
+      events: events.get(label) else [],
+    })
+  }
+
+  places.map((label, names) => Part { places: names, events: events.get(label) else [] })
+}
+
+proof fn one_label_makes_a_part(ledger: Ledger, labels: Map<Text, Size>, label: Size?, part: Part) {
+  require every name: Text { labels.has(name) == ledger.places.has(name) }
+  require every event in ledger.events { has_one_label(event, labels) }
+  require part.places == ledger.places.keys().filter(name => labels.get(name) == label)
+  require identical(part.events, ledger.events.filter(event => labels.get(event.place()) == label))
+  claim part.is_of(ledger)
+
+  prove every name: Text {
+    part.places.has(name) == (labels.has(name) and labels.get(name) == label)
+  }
+
+  prove is_closed(part.places, ledger.events)
+
+  filter_same(
+    ledger.events,
+    event => event.is_among(part.places),
+    event => labels.get(event.place()) == label,
+  )
+}
+
+fn has_one_label(event: Event, labels: Map<Text, Size>) -> Bool {
+  label = labels.get(event.place()) else return false
+  :move(Move { to: :place(taker), .. }) = event.action else return true
+  labels.get(taker) == label
+}
+
+// Gives places the same number if they're linked.
+fn label_places(ledger: Ledger) -> Map<Text, Size> {
+  claim every name: Text { result.has(name) == ledger.places.has(name) }
+
   var numbers = Map<Member, Size>()
   for name, _ in ledger.places { numbers[:place(name)] = numbers.size }
   for name, _ in ledger.loaders { numbers[:loader(name)] = numbers.size }
@@ -18,20 +115,9 @@ pub fn split(ledger: Ledger) -> List<Ledger> {
   }
 
   labels = links.labels(numbers.size)
-  var parts = Map<Size, Ledger>()
-  for member, number in numbers {
-    edit part = parts.get_or_insert(labels[number], Ledger { lines: ledger.lines })
-    match member {
-      :place(name) => part.places[name] = ledger.places[name]
-      :loader(name) => part.loaders[name] = ledger.loaders[name]
-    }
-  }
-
-  for event in ledger.events {
-    parts[labels[numbers[:place(event.place())]]].events.push(event)
-  }
-
-  parts.values()
+  var by_place = Map<Text, Size>()
+  for name, _ in ledger.places { by_place[name] = labels[numbers[:place(name)]] }
+  by_place
 }
 
 fn members_of(event: Event) -> List<Member> {

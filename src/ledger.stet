@@ -36,6 +36,10 @@ pub data Move {
   counts: List<Count> = [],
   empties: Bool = false,  // whether it took all that was there
 }
+  where match from {
+    :supplier => to is :place(_)
+    :place(giver) => not (to is :place(taker) and taker == giver)
+  }
 
 // One of the sheds or trucks that a move involves.
 pub fn Move.place(self) -> Str {

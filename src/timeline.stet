@@ -5,6 +5,7 @@
 // of the same salt are put end to end, so that it has to satisfy them all.
 import ./amounts { Pounds, Range }
 import ./buckets { Bucket }
+import ./groups { Part }
 import ./ledger { Ledger, LineId, Move, Place, Reading }
 import ./network { Edge, Network, outside }
 
@@ -14,10 +15,10 @@ pub type Role = remains_in(Text) | spread | other
 // `readings` and `roles` have an item for each edge.
 pub data Timeline { network: Network, readings: List<Reading>, roles: List<Role> }
 
-pub fn Timeline.of(ledger: Ledger, buckets: Map<Text, Bucket>) -> Timeline {
+pub fn Timeline.of(ledger: Ledger, buckets: Map<Text, Bucket>, part: Part) -> Timeline {
   var builder = Builder {}
-  for name, place in ledger.places { builder.open(name, place) }
-  for event in ledger.events {
+  for name in part.places { builder.open(name, ledger.places[name]) }
+  for event in part.events {
     match event.action {
       :survey(place, held) => builder.survey(place, Reading.of(held, event.line))
       :move(move) => {
@@ -29,7 +30,7 @@ pub fn Timeline.of(ledger: Ledger, buckets: Map<Text, Bucket>) -> Timeline {
     }
   }
 
-  for name, _ in ledger.places { builder.close(name) }
+  for name in part.places { builder.close(name) }
   network = Network { node_count: builder.node_count, edges: builder.edges }
   Timeline { network, readings: builder.readings, roles: builder.roles }
 }
