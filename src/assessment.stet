@@ -5,7 +5,8 @@ import ./flow { Flow }
 import ./groups
 import ./ledger { Ledger, LineId }
 import ./solver { Conflict }
-import ./timeline { Role, Timeline }
+import ./stock { Question }
+import ./timeline { Timeline }
 
 // Records that can't all be true, unless one is missing. They're at least `gap` apart.
 pub data Contradiction { lines: List<LineId>, gap: Pounds }
@@ -32,9 +33,7 @@ pub fn assess(ledger: Ledger) -> Assessment {
         for loader in part.loaders() { found.buckets.swap_remove(loader) }
       }
       :balanced(flow) => {
-        for name in part.places {
-          found.held[name] = range_where(timeline, flow, role => role == :remains_in(name))
-        }
+        for name in part.places { found.held[name] = range_for(timeline, flow, :held_in(name)) }
 
         totals.add(timeline, flow)
       }
@@ -49,12 +48,12 @@ pub fn assess(ledger: Ledger) -> Assessment {
 // A part's total is bounded as a whole. Adding up its places' ranges would count the doubt about a
 // load twice, once in the shed and once in the truck.
 fn Totals.add(edit self, timeline: Timeline, flow: Flow) {
-  @in_county = @in_county.plus(range_where(timeline, flow, role => role is :remains_in(_)))
-  @on_roads = @on_roads.plus(range_where(timeline, flow, role => role is :spread))
+  @in_county = @in_county.plus(range_for(timeline, flow, :in_county))
+  @on_roads = @on_roads.plus(range_for(timeline, flow, :on_roads))
 }
 
-fn range_where(timeline: Timeline, flow: Flow, is_chosen: fn(Role) -> Bool) -> Range {
-  solver.range_of(timeline.network, flow, timeline.roles.map(is_chosen))
+fn range_for(timeline: Timeline, flow: Flow, question: Question) -> Range {
+  solver.range_of(timeline.network, flow, timeline.chosen(question))
 }
 
 fn explain(timeline: Timeline, conflict: Conflict) -> Contradiction {

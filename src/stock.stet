@@ -61,11 +61,11 @@ pub spec fn County.has_room(self, stock: Stock) -> Bool {
 }
 
 // Whether all of a move's weights and counts allow it to have been so many pounds.
-pub spec fn County.allows(self, move: Move, pounds: Int) -> Bool {
+pub spec fn allows(buckets: Map<Text, Bucket>, move: Move, pounds: Int) -> Bool {
   pounds >= 0
     and every weight in move.weights { weight.low <= pounds <= weight.high }
     and every count in move.counts {
-      @buckets.get(count.loader) is some(bucket)
+      buckets.get(count.loader) is some(bucket)
         and may_weigh(bucket.size.range, count.buckets, pounds)
     }
 }
@@ -82,7 +82,7 @@ pub spec fn County.could_hold(self, events: [Event], stock: Stock) -> Bool {
   match last.action {
     :survey(place, held) => held.low <= stock.at(place) <= held.high and @could_hold(earlier, stock)
     :move(move) => is_emptied(move, stock) and any pounds: Pounds {
-      @allows(move, pounds) and @could_hold(earlier, stock.before(move, pounds))
+      allows(@buckets, move, pounds) and @could_hold(earlier, stock.before(move, pounds))
     }
   }
 }
@@ -189,8 +189,10 @@ pub proof fn measuring_rules_out(
   prove known.is_among(rough.named) == last.is_among(precise.named)
   if last.is_among(precise.named) and last.action is :move(move) and known.action is :move(vague) {
     prove every pounds: Pounds {
-      if precise.allows(move, pounds) and precise.could_hold(earlier, stock.before(move, pounds)) {
-        rough.allows(vague, pounds) and rough.could_hold(rough_earlier, stock.before(vague, pounds))
+      if allows(precise.buckets, move, pounds)
+          and precise.could_hold(earlier, stock.before(move, pounds)) {
+        allows(rough.buckets, vague, pounds)
+          and rough.could_hold(rough_earlier, stock.before(vague, pounds))
       }
     } by {
       allows_fewer(rough, vague, precise, move, pounds)
@@ -207,8 +209,8 @@ pub proof fn measuring_rules_out(
 
 proof fn allows_fewer(rough: County, vague: Move, precise: County, move: Move, pounds: Int) {
   require knows_as_much(rough, precise), says_as_much(:move(vague), :move(move))
-  require precise.allows(move, pounds)
-  claim rough.allows(vague, pounds)
+  require allows(precise.buckets, move, pounds)
+  claim allows(rough.buckets, vague, pounds)
 }
 
 // Salt that's moved between two places is in the county both before and after.

@@ -7,13 +7,35 @@ import ./amounts { Pounds, Range }
 import ./buckets { Bucket }
 import ./groups { Part }
 import ./ledger { Ledger, LineId, Move, Place, Reading }
-import ./network { Edge, Network, outside }
+import ./network { Edge, Network, gain, outside, total }
+import ./stock { Question, Stock }
+
+part proofs/timeline
 
 // What an edge that leads to the outside stands for, if a report asks about it.
 pub type Role = remains_in(Text) | spread | other
 
 // `readings` and `roles` have an item for each edge.
 pub data Timeline { network: Network, readings: List<Reading>, roles: List<Role> }
+
+fn Role.answers(self, question: Question) -> Bool {
+  match question {
+    :held_in(place) => self is :remains_in(name) and name == place
+    :in_county => self is :remains_in(_)
+    :on_roads => self is :spread
+  }
+}
+
+pub spec fn picks(roles: [Role], question: Question) -> [Bool] {
+  roles.map(role => role.answers(question))
+}
+
+// The edges that add up to a question's answer.
+pub fn Timeline.chosen(self, question: Question) -> List<Bool> {
+  claim result == picks(@roles, question)
+
+  @roles.map(role => role.answers(question))
+}
 
 pub fn Timeline.of(ledger: Ledger, buckets: Map<Text, Bucket>, part: Part) -> Timeline {
   var builder = Builder {}
@@ -58,6 +80,9 @@ fn room_in(place: Place) -> Reading {
 // Any node but the outside.
 type Inside = Size where it > outside
 
+// The place whose chain ends at each node.
+type Owners = SpecMap<Size, Text>
+
 data Chain { room: Reading, end: Inside }
 
 type Builder {
@@ -66,12 +91,26 @@ type Builder {
   readings: List<Reading> = [],
   roles: List<Role> = [],
   chains: Map<Text, Chain> = Map(),
+  owners: ProofOnly<Owners> = proof_only(SpecMap<Size, Text>()),
 }
 
 // A place begins with any amount that fits in it.
 fn Builder.open(edit self, name: Str, place: Place) {
+  spec is_ready = (old self).is_tidy() and not (old @chains).has(name)
+  claim if is_ready { @is_tidy() }
+  claim @room(name) is some(room) and room.low == 0 and room.high == place.capacity
+  claim every other: Text { other == name or @room(other) == (old self).room(other) }
+  claim every stock: Stock {
+    if is_ready {
+      @can_hold(stock) == ((old self).can_hold(stock) and 0 <= stock.at(name) <= place.capacity)
+    }
+  } by {
+    adds_to_chain(old self, self, name, stock)
+  }
+
   chain = Chain { room: room_in(place), end: @new_node() }
   @join(outside, chain.end, chain.room)
+  @owners = proof_only(@owners.with_entry(chain.end, name))
   @chains[name] = chain
 }
 
@@ -111,8 +150,23 @@ fn Builder.move(edit self, move: Move, readings: [Reading]) {
 
 // Adds an edge to a place's chain, and returns the chain's new end.
 fn Builder.extend(edit self, place: Str, held: Reading) -> Inside {
+  claim if (old self).is_tidy() { @is_tidy() }
+  claim @has_same_rooms(old self), @end(place) == result
+  claim every other: Text { other == place or @end(other) == (old self).end(other) }
+  claim @edges.size == old @edges.size + 1, @edges[..old @edges.size] == old @edges
+  claim @edges[old @edges.size].from != outside, @edges[old @edges.size].to != outside
+  claim every stock: Stock {
+    if (old self).is_tidy() {
+      @can_hold(stock) == ((old self).can_hold(stock) and is_in(held.range, stock.at(place)))
+    }
+  } by {
+    adds_to_chain(old self, self, place, stock)
+  }
+
   end = @new_node()
-  @join(replace(edit @chains[place].end, end), end, held)
+  last = replace(edit @chains[place].end, end)
+  @join(last, end, held)
+  @owners = proof_only(@owners.without(last).with_entry(end, place))
   end
 }
 
