@@ -154,6 +154,12 @@ proof fn stays_settled(rough: Range, size: Range, count: Measure, weight: Range)
 
 // The weight of a counted load, which rests on its own record and on those that sized the bucket.
 pub fn Bucket.weigh(self, count: Count, line: LineId) -> Reading {
+  claim every pounds: Pounds {
+    result.range.has(pounds) == may_weigh(@size.range, count.buckets, pounds)
+  }
+
+  claim result.range.low >= 0
+
   Reading {
     range: load_weight(@size.range, count.buckets),
     low_from: @size.low_from + [line],

@@ -6,9 +6,9 @@
 import ./amounts { Pounds, Range }
 import ./buckets { Bucket }
 import ./groups { Part }
-import ./ledger { Ledger, LineId, Move, Place, Reading }
+import ./ledger { Event, Ledger, LineId, Move, Place, Reading }
 import ./network { Edge, Network, gain, outside, total }
-import ./stock { Question, Stock }
+import ./stock { County, Question, Stock, allows, is_emptied }
 
 part proofs/timeline
 
@@ -38,20 +38,9 @@ pub fn Timeline.chosen(self, question: Question) -> List<Bool> {
 }
 
 pub fn Timeline.of(ledger: Ledger, buckets: Map<Text, Bucket>, part: Part) -> Timeline {
-  var builder = Builder {}
-  for name in part.places { builder.open(name, ledger.places[name]) }
-  for event in part.events {
-    match event.action {
-      :survey(place, held) => builder.survey(place, Reading.of(held, event.line))
-      :move(move) => {
-        builder.move(move, readings_of(ledger, buckets, move, event.line))
-        if move.empties and move.from is :place(place) {
-          builder.survey(place, Reading.of(Range.exactly(0), event.line))
-        }
-      }
-    }
-  }
+  proved require part.is_of(ledger)
 
+  var builder = Builder.of(ledger, buckets, part)
   for name in part.places { builder.close(name) }
   network = Network { node_count: builder.node_count, edges: builder.edges }
   Timeline { network, readings: builder.readings, roles: builder.roles }
@@ -63,6 +52,8 @@ fn readings_of(
   move: Move,
   line: LineId,
 ) -> List<Reading> {
+  claim stand_for(result, ledger.places, buckets, move)
+
   readings = move.weights.map(weight => Reading.of(weight, line))
     + move.counts.map(count => buckets[count.loader].weigh(count, line))
   if not readings.is_empty() { return readings }
@@ -94,16 +85,60 @@ type Builder {
   owners: ProofOnly<Owners> = proof_only(SpecMap<Size, Text>()),
 }
 
+// Lays out all but the edges by which the chains end.
+fn Builder.of(ledger: Ledger, buckets: Map<Text, Bucket>, part: Part) -> Builder {
+  spec county = County { places: ledger.places, buckets, named: part.places }
+  proved require part.is_of(ledger)
+  claim result.is_tidy(), result.follows(county, part.events)
+
+  proof unfold part.is_of(ledger)
+  var builder = Builder {}
+  proof starts_empty(builder)
+  for at, name in part.places {
+    invariant builder.is_tidy(), builder.has_rooms(ledger.places, part.places[..at])
+    invariant every stock: Stock {
+      builder.can_hold(stock)
+        == (stock.on_roads == 0
+          and every earlier in part.places[..at] { county.fits(earlier, stock.at(earlier)) })
+    }
+
+    builder.open(name, ledger.places[name])
+  }
+
+  proof follows_nothing(builder, county, part.events[..0])
+  for at, event in part.events {
+    invariant builder.is_tidy(), builder.follows(county, part.events[..at])
+
+    spec before = builder
+    match event.action {
+      :survey(place, held) => {
+        builder.survey(place, Reading.of(held, event.line))
+        proof follows_survey(before, builder, county, part.events[..at + 1], place, held)
+      }
+      :move(move) => {
+        readings = readings_of(ledger, buckets, move, event.line)
+        builder.move(move, readings)
+        spec moved = builder
+        if move.empties and move.from is :place(place) {
+          builder.survey(place, Reading.of(Range.exactly(0), event.line))
+        }
+
+        proof follows_move(before, moved, builder, county, part.events[..at + 1], move, readings)
+      }
+    }
+  }
+
+  builder
+}
+
 // A place begins with any amount that fits in it.
 fn Builder.open(edit self, name: Str, place: Place) {
-  spec is_ready = (old self).is_tidy() and not (old @chains).has(name)
-  claim if is_ready { @is_tidy() }
+  proved require @is_tidy() and not @chains.has(name)
+  claim @is_tidy()
   claim @room(name) is some(room) and room.low == 0 and room.high == place.capacity
   claim every other: Text { other == name or @room(other) == (old self).room(other) }
   claim every stock: Stock {
-    if is_ready {
-      @can_hold(stock) == ((old self).can_hold(stock) and 0 <= stock.at(name) <= place.capacity)
-    }
+    @can_hold(stock) == ((old self).can_hold(stock) and 0 <= stock.at(name) <= place.capacity)
   } by {
     adds_to_chain(old self, self, name, stock)
   }
@@ -120,45 +155,83 @@ fn Builder.close(edit self, place: Str) {
 }
 
 fn Builder.survey(edit self, place: Str, held: Reading) {
+  proved require @is_tidy()
+  claim @is_tidy(), @is_surveyed(old self, place, held.range)
+
   _ = @extend(place, @chains[place].room)
   _ = @extend(place, held)
 }
 
 fn Builder.move(edit self, move: Move, readings: [Reading]) {
   require not readings.is_empty()
+  proved require @is_tidy()
+  claim @is_tidy(), @is_moved(old self, move, readings)
 
   // Between a shed and a truck, no salt comes into the county and none leaves it.
   claim if move.from is :place(_) and move.to is :place(_) {
     every edge in @edges[old @edges.size..] { edge.from != outside and edge.to != outside }
   }
 
-  var from: Size = if move.from is :place(giver) {
+  from: Size = if move.from is :place(giver) {
     @extend(giver, @chains[giver].room)
   } else {
     outside
   }
 
   to: Size = if move.to is :place(taker) { @extend(taker, @chains[taker].room) } else { outside }
-  for reading in readings[..readings.size - 1] {
+  prove every stock: Stock { @can_hold(stock) == (old self).can_start(move, stock) }
+  @carry(move, from, to, readings)
+}
+
+// Joins a move's two ends by a path that has an edge for each reading.
+fn Builder.carry(edit self, move: Move, from: Size, to: Size, readings: [Reading]) {
+  require not readings.is_empty()
+  proved require @is_tidy() and @has_ends(move, from, to)
+  claim @is_tidy(), @has_same_ends(old self), @is_carried(old self, move, readings)
+  claim @edges.size > old @edges.size, @edges[..old @edges.size] == old @edges
+  claim from == outside
+    or to == outside
+    or every edge in @edges[old @edges.size..] { edge.from != outside and edge.to != outside }
+
+  var reached = from
+  proof sets_out(self, from, readings[..0])
+  for at, reading in readings[..readings.size - 1] {
+    invariant @is_tidy(), @has_same_ends(old self), reached < @node_count
+    invariant @is_under_way(old self, from, reached, readings[..at])
+    invariant @edges.size >= old @edges.size, @edges[..old @edges.size] == old @edges
+    invariant from == outside
+      or (reached != outside
+        and every edge in @edges[old @edges.size..] { edge.from != outside and edge.to != outside })
+
+    spec before = self
     between = @new_node()
-    @join(from, between, reading)
-    from = between
+    @join(reached, between, reading)
+    proof goes_further(old self, before, self, from, reached, readings[..at + 1])
+    reached = between
   }
 
-  @join(from, to, readings[readings.size - 1], if move.to is :roads { :spread } else { :other })
+  spec before = self
+  @join(reached, to, readings[readings.size - 1], if move.to is :roads { :spread } else { :other })
+  prove @is_carried(old self, move, readings) by {
+    prove every stock: Stock {
+      @can_hold(stock) == any pounds: Pounds {
+        all_have(readings, pounds) and (old self).can_hold(stock.before(move, pounds))
+      }
+    } by {
+      arrives(old self, before, self, move, from, @edges[@edges.size - 1], readings, stock)
+    }
+  }
 }
 
 // Adds an edge to a place's chain, and returns the chain's new end.
 fn Builder.extend(edit self, place: Str, held: Reading) -> Inside {
-  claim if (old self).is_tidy() { @is_tidy() }
-  claim @has_same_rooms(old self), @end(place) == result
+  proved require @is_tidy()
+  claim @is_tidy(), @has_same_rooms(old self), @end(place) == result
   claim every other: Text { other == place or @end(other) == (old self).end(other) }
   claim @edges.size == old @edges.size + 1, @edges[..old @edges.size] == old @edges
   claim @edges[old @edges.size].from != outside, @edges[old @edges.size].to != outside
   claim every stock: Stock {
-    if (old self).is_tidy() {
-      @can_hold(stock) == ((old self).can_hold(stock) and is_in(held.range, stock.at(place)))
-    }
+    @can_hold(stock) == ((old self).can_hold(stock) and is_in(held.range, stock.at(place)))
   } by {
     adds_to_chain(old self, self, place, stock)
   }

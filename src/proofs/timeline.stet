@@ -7,6 +7,10 @@ part of timeline
 
 spec fn is_in(range: Range, pounds: Int) -> Bool { range.low <= pounds <= range.high }
 
+spec fn all_have(readings: [Reading], pounds: Int) -> Bool {
+  every reading in readings { is_in(reading.range, pounds) }
+}
+
 // A stock at the ends of the chains, but with so many pounds of it taken from one node to another.
 spec data Waiting { owners: Owners, stock: Stock, from: Int = 0, to: Int = 0, pounds: Int = 0 }
 
@@ -62,6 +66,34 @@ spec fn Builder.is_tidy(self) -> Bool {
 
 spec fn Builder.has_same_rooms(self, before: Builder) -> Bool {
   every name: Text { @room(name) == before.room(name) }
+}
+
+spec fn Builder.has_same_ends(self, before: Builder) -> Bool {
+  identical(@chains, before.chains)
+    and identical(@owners, before.owners)
+    and @node_count >= before.node_count
+}
+
+// Whether the chains are those of the named places, with room for their capacities.
+spec fn Builder.has_rooms(self, places: Map<Text, Place>, named: [Text]) -> Bool {
+  every name: Text {
+    if named.has(name) {
+      @room(name) is some(room)
+        and places.get(name) is some(place)
+        and room.low == 0
+        and room.high == place.capacity
+    } else {
+      @room(name) is none
+    }
+  }
+}
+
+proof fn starts_empty(builder: Builder) {
+  require builder.edges.is_empty(), builder.roles.is_empty(), builder.owners.is_empty()
+  claim every stock: Stock { builder.can_hold(stock) == (stock.on_roads == 0) } by {
+    prove builder.leaves([], Waiting { owners: builder.owners, stock }) == (stock.on_roads == 0)
+    unfold builder.can_leave(Waiting { owners: builder.owners, stock })
+  }
 }
 
 // One more edge.
@@ -218,4 +250,343 @@ proof fn adds_to_chain(before: Builder, after: Builder, place: Text, stock: Stoc
 
   was = Waiting { owners: before.owners, stock }
   leads_to_new_node(before, after, edge, was, Waiting { owners: after.owners, stock })
+}
+
+// A move's path.
+
+// Whether salt has got from one node to another, by edges that have these readings.
+spec fn Builder.is_under_way(
+  self,
+  start: Builder,
+  from: Size,
+  reached: Size,
+  readings: [Reading],
+) -> Bool {
+  every stock: Stock {
+    every pounds: Pounds {
+      @can_leave(Waiting { owners: start.owners, stock, from, to: reached, pounds })
+        == (start.can_hold(stock) and all_have(readings, pounds))
+    }
+  }
+}
+
+proof fn waits_alike(builder: Builder, first: Waiting, second: Waiting) {
+  require first.stock.on_roads == second.stock.on_roads
+  require every node: Size { node == outside or first.at(node) == second.at(node) }
+  claim builder.can_leave(first) == builder.can_leave(second)
+
+  prove every amounts: List<Pounds> {
+    builder.leaves(amounts, first) == builder.leaves(amounts, second)
+  }
+
+  unfold builder.can_leave(first)
+  unfold builder.can_leave(second)
+}
+
+proof fn sets_out(start: Builder, from: Size, readings: [Reading]) {
+  require readings.is_empty()
+  claim start.is_under_way(start, from, from, readings)
+
+  prove every stock: Stock {
+    every pounds: Pounds {
+      start.can_leave(Waiting { owners: start.owners, stock, from, to: from, pounds })
+        == start.can_hold(stock)
+    }
+  } by {
+    waits_alike(
+      start,
+      Waiting { owners: start.owners, stock, from, to: from, pounds },
+      Waiting { owners: start.owners, stock },
+    )
+  }
+}
+
+proof fn goes_further(
+  start: Builder,
+  before: Builder,
+  after: Builder,
+  from: Size,
+  reached: Size,
+  readings: [Reading],
+) {
+  require not readings.is_empty(), before.is_tidy(), before.has_same_ends(start)
+  require from < before.node_count, reached < before.node_count
+  require before.is_under_way(start, from, reached, readings[..readings.size - 1])
+
+  spec edge = Edge {
+    from: reached,
+    to: before.node_count,
+    range: readings[readings.size - 1].range,
+  }
+
+  require after.has_one_more(before, edge, :other)
+
+  claim after.is_under_way(start, from, before.node_count, readings)
+
+  prove every stock: Stock {
+    every pounds: Pounds {
+      after.can_leave(Waiting { owners: start.owners, stock, from, to: edge.to, pounds })
+        == (start.can_hold(stock) and all_have(readings, pounds))
+    }
+  } by {
+    was = Waiting { owners: start.owners, stock, from, to: reached, pounds }
+    now = Waiting { owners: start.owners, stock, from, to: edge.to, pounds }
+    prove now.at(edge.to) == pounds
+    leads_to_new_node(before, after, edge, was, now)
+    prove all_have(readings, pounds)
+      == (all_have(readings[..readings.size - 1], pounds) and is_in(edge.range, pounds))
+  }
+}
+
+// Whether a move is from the end of one chain, or the outside, to another.
+spec fn Builder.has_ends(self, move: Move, from: Size, to: Size) -> Bool {
+  (if move.from is :place(giver) {
+    @end(giver) == from and from != outside
+  } else {
+    from == outside
+  })
+    and (if move.to is :place(taker) { @end(taker) == to and to != outside } else { to == outside })
+}
+
+spec fn Builder.is_carried(self, start: Builder, move: Move, readings: [Reading]) -> Bool {
+  every stock: Stock {
+    @can_hold(stock) == any pounds: Pounds {
+      all_have(readings, pounds) and start.can_hold(stock.before(move, pounds))
+    }
+  }
+}
+
+proof fn arrives(
+  start: Builder,
+  before: Builder,
+  after: Builder,
+  move: Move,
+  from: Size,
+  edge: Edge,
+  readings: [Reading],
+  stock: Stock,
+) {
+  require not readings.is_empty(), start.is_tidy(), start.has_ends(move, from, edge.to)
+  require before.is_under_way(start, from, edge.from, readings[..readings.size - 1])
+  require edge.range == readings[readings.size - 1].range, identical(after.owners, start.owners)
+
+  spec role = if move.to is :roads { Role.spread } else { Role.other }
+
+  require after.has_one_more(before, edge, role)
+
+  claim after.can_hold(stock) == any pounds: Pounds {
+    all_have(readings, pounds) and start.can_hold(stock.before(move, pounds))
+  }
+
+  now = Waiting { owners: start.owners, stock }
+  prove every pounds: Pounds {
+    if all_have(readings, pounds) and start.can_hold(stock.before(move, pounds)) {
+      after.can_hold(stock)
+    }
+  } by {
+    was = Waiting {
+      owners: start.owners,
+      stock: stock.before(move, pounds),
+      from,
+      to: edge.from,
+      pounds,
+    }
+
+    undoes_move(start, move, from, edge, stock, pounds)
+    prove all_have(readings[..readings.size - 1], pounds)
+    can_go_along(before, after, edge, role, pounds, was, now)
+  }
+
+  prove every amounts: List<Pounds> {
+    if after.leaves(amounts, now) {
+      all_have(readings, amounts[amounts.size - 1])
+        and start.can_hold(stock.before(move, amounts[amounts.size - 1]))
+    }
+  } by {
+    pounds = amounts[amounts.size - 1]
+    was = Waiting {
+      owners: start.owners,
+      stock: stock.before(move, pounds),
+      from,
+      to: edge.from,
+      pounds,
+    }
+
+    undoes_move(start, move, from, edge, stock, pounds)
+    last_amount(before, after, edge, role, amounts, was, now)
+    witnesses(before, amounts[..amounts.size - 1], was)
+    prove all_have(readings[..readings.size - 1], pounds)
+  }
+
+  unfold after.can_leave(now)
+}
+
+proof fn undoes_move(
+  start: Builder,
+  move: Move,
+  from: Size,
+  edge: Edge,
+  stock: Stock,
+  pounds: Int,
+) {
+  require start.is_tidy(), start.has_ends(move, from, edge.to)
+  claim accounts_for(
+    edge,
+    if move.to is :roads { Role.spread } else { Role.other },
+    pounds,
+    Waiting {
+      owners: start.owners,
+      stock: stock.before(move, pounds),
+      from,
+      to: edge.from,
+      pounds,
+    },
+    Waiting { owners: start.owners, stock },
+  )
+}
+
+// Whole records.
+
+spec fn Builder.has_room_at(self, place: Text, stock: Stock) -> Bool {
+  @room(place) is some(room) and is_in(room, stock.at(place))
+}
+
+spec fn Builder.is_surveyed(self, before: Builder, place: Text, held: Range) -> Bool {
+  @has_same_rooms(before) and before.room(place) is not none and every stock: Stock {
+    @can_hold(stock)
+      == (before.can_hold(stock)
+        and before.has_room_at(place, stock)
+        and is_in(held, stock.at(place)))
+  }
+}
+
+// Whether it can hold this stock, with room at both ends of a move.
+spec fn Builder.can_start(self, move: Move, stock: Stock) -> Bool {
+  @can_hold(stock)
+    and (if move.from is :place(giver) { @has_room_at(giver, stock) } else { true })
+    and (if move.to is :place(taker) { @has_room_at(taker, stock) } else { true })
+}
+
+spec fn Builder.is_moved(self, before: Builder, move: Move, readings: [Reading]) -> Bool {
+  @has_same_rooms(before)
+    and (if move.from is :place(giver) { before.room(giver) is not none } else { true })
+    and (if move.to is :place(taker) { before.room(taker) is not none } else { true })
+    and every stock: Stock {
+      @can_hold(stock) == any pounds: Pounds {
+        all_have(readings, pounds) and before.can_start(move, stock.before(move, pounds))
+      }
+    }
+}
+
+// Whether some readings allow the same amounts as a move's measurements, of those that fit.
+spec fn stand_for(
+  readings: [Reading],
+  places: Map<Text, Place>,
+  buckets: Map<Text, Bucket>,
+  move: Move,
+) -> Bool {
+  every pounds: Pounds {
+    (if all_have(readings, pounds) { allows(buckets, move, pounds) } else { true })
+      and (if allows(buckets, move, pounds)
+          and places.get(move.place()) is some(place)
+          and pounds <= place.capacity {
+            all_have(readings, pounds)
+          } else {
+            true
+          })
+  }
+}
+
+// A place's room is only laid out when something next happens there.
+spec fn Builder.follows(self, county: County, events: [Event]) -> Bool {
+  @has_rooms(county.places, county.named) and every stock: Stock {
+    county.could_hold(events, stock) == (@can_hold(stock) and county.has_room(stock))
+  }
+}
+
+proof fn follows_nothing(builder: Builder, county: County, events: [Event]) {
+  require events.is_empty(), builder.has_rooms(county.places, county.named)
+  require every stock: Stock {
+    builder.can_hold(stock) == (stock.on_roads == 0 and county.has_room(stock))
+  }
+
+  claim builder.follows(county, events)
+}
+
+proof fn follows_survey(
+  before: Builder,
+  after: Builder,
+  county: County,
+  events: [Event],
+  place: Text,
+  held: Range,
+) {
+  require events.last() is some(last) and last.action == :survey(place, held)
+  require before.follows(county, events[..events.size - 1]), after.is_surveyed(before, place, held)
+  claim after.follows(county, events)
+
+  prove county.named.has(place)
+}
+
+proof fn follows_move(
+  before: Builder,
+  moved: Builder,
+  after: Builder,
+  county: County,
+  events: [Event],
+  move: Move,
+  readings: [Reading],
+) {
+  require events.last() is some(last) and last.action == :move(move)
+  require before.follows(county, events[..events.size - 1]), moved.is_moved(before, move, readings)
+  require stand_for(readings, county.places, county.buckets, move)
+  require if move.empties and move.from is :place(giver) {
+    after.is_surveyed(moved, giver, Range { low: 0, high: 0 })
+  } else {
+    identical(after, moved)
+  }
+
+  claim after.follows(county, events)
+
+  earlier = events[..events.size - 1]
+  prove events[events.size - 1].is_among(county.named)
+  prove after.has_rooms(county.places, county.named)
+  prove every stock: Stock {
+    county.could_hold(events, stock) == (after.can_hold(stock) and county.has_room(stock))
+  } by {
+    if county.has_room(stock) {
+      prove after.can_hold(stock) == (moved.can_hold(stock) and is_emptied(move, stock))
+      prove every pounds: Pounds {
+        (all_have(readings, pounds) and before.can_start(move, stock.before(move, pounds)))
+          == (allows(county.buckets, move, pounds)
+            and county.could_hold(earlier, stock.before(move, pounds)))
+      } by {
+        same_moves(before, county, earlier, move, readings, stock, pounds)
+      }
+    }
+  }
+}
+
+proof fn same_moves(
+  before: Builder,
+  county: County,
+  earlier: [Event],
+  move: Move,
+  readings: [Reading],
+  stock: Stock,
+  pounds: Pounds,
+) {
+  require before.follows(county, earlier), county.has_room(stock)
+  require stand_for(readings, county.places, county.buckets, move)
+  require if move.from is :place(giver) { county.named.has(giver) }
+  require if move.to is :place(taker) { county.named.has(taker) }
+  claim (all_have(readings, pounds) and before.can_start(move, stock.before(move, pounds)))
+    == (allows(county.buckets, move, pounds)
+      and county.could_hold(earlier, stock.before(move, pounds)))
+
+  start = stock.before(move, pounds)
+  prove before.can_start(move, start) == (before.can_hold(start) and county.has_room(start))
+  prove if county.has_room(start) {
+    county.places.get(move.place()) is some(place) and pounds <= place.capacity
+  }
 }
