@@ -117,3 +117,37 @@ proof fn last_node_adds_its_gain(edges: [Edge], amounts: [Pounds], region: [Bool
 
   if count > 0 { last_node_adds_its_gain(edges, amounts, region, count - 1) }
 }
+
+// What leaves one node arrives at another, so the outside balances once all the others do.
+pub proof fn outside_balances(network: Network, amounts: [Pounds]) {
+  require network.node_count > 0
+  require every node in 1..network.node_count {
+    gain(network.edges, amounts, node, amounts.size) == 0
+  }
+
+  claim gain(network.edges, amounts, outside, amounts.size) == 0
+
+  everywhere = range_list(0, network.node_count).map(_ => true)
+  only_outside_gains(network, amounts, everywhere)
+  nothing_crosses(network, amounts, everywhere, amounts.size)
+}
+
+proof fn only_outside_gains(network: Network, amounts: [Pounds], region: [Bool]) {
+  require every node in 1..region.size { gain(network.edges, amounts, node, amounts.size) == 0 }
+  require region.size > 0, region[0]
+  claim region_gain(network.edges, amounts, region, amounts.size)
+    == gain(network.edges, amounts, outside, amounts.size)
+  decreases region.size
+
+  if region.size > 1 {
+    only_outside_gains(network, amounts, region[..region.size - 1])
+    last_node_adds_its_gain(network.edges, amounts, region, amounts.size)
+  }
+}
+
+proof fn nothing_crosses(network: Network, amounts: [Pounds], region: [Bool], count: Int) {
+  require region.size == network.node_count, every is_inside in region { is_inside }
+  claim region_gain(network.edges, amounts, region, count) == 0
+
+  if count > 0 { nothing_crosses(network, amounts, region, count - 1) }
+}

@@ -7,8 +7,8 @@ import ./amounts { Pounds, Range }
 import ./buckets { Bucket }
 import ./groups { Part }
 import ./ledger { Event, Ledger, LineId, Move, Place, Reading }
-import ./network { Edge, Network, gain, outside, total }
-import ./stock { County, Question, Stock, allows, is_emptied }
+import ./network { Edge, Network, gain, is_possible, outside, outside_balances, total }
+import ./stock { County, Question, Stock, allows, answer, is_emptied }
 
 part proofs/timeline
 
@@ -37,13 +37,48 @@ pub fn Timeline.chosen(self, question: Question) -> List<Bool> {
   @roles.map(role => role.answers(question))
 }
 
+// Whether these amounts are possible, and give the same answers as the stock does.
+pub spec fn Timeline.agrees(self, amounts: [Pounds], named: [Text], stock: Stock) -> Bool {
+  is_possible(@network, amounts) and every question: Question {
+    total(amounts, picks(@roles, question), amounts.size) == answer(question, named, stock)
+  }
+}
+
+// Whether the network allows all that the records do, and nothing else.
+pub spec fn Timeline.is_faithful(self, county: County, events: [Event]) -> Bool {
+  every stock: Stock {
+    if county.could_hold(events, stock) {
+      any amounts: List<Pounds> { @agrees(amounts, county.named, stock) }
+    }
+  }
+    and every amounts: List<Pounds> {
+      if is_possible(@network, amounts) {
+        any stock: Stock {
+          county.could_hold(events, stock) and @agrees(amounts, county.named, stock)
+        }
+      }
+    }
+}
+
 pub fn Timeline.of(ledger: Ledger, buckets: Map<Text, Bucket>, part: Part) -> Timeline {
+  spec county = County { places: ledger.places, buckets, named: part.places }
   proved require part.is_of(ledger)
+  claim result.is_faithful(county, part.events)
 
   var builder = Builder.of(ledger, buckets, part)
-  for name in part.places { builder.close(name) }
+  spec open = builder
+  for at, name in part.places {
+    invariant builder.node_count == open.node_count, identical(builder.chains, open.chains)
+    invariant open.is_closed_by(builder.edges, builder.roles, part.places[..at])
+
+    builder.close(name)
+  }
+
   network = Network { node_count: builder.node_count, edges: builder.edges }
-  Timeline { network, readings: builder.readings, roles: builder.roles }
+  timeline = Timeline { network, readings: builder.readings, roles: builder.roles }
+  proof unfold part.is_of(ledger)
+  proof closing_is_faithful(open, timeline, county, part.events)
+  timeline
 }
 
 fn readings_of(

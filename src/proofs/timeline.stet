@@ -590,3 +590,214 @@ proof fn same_moves(
     county.places.get(move.place()) is some(place) and pounds <= place.capacity
   }
 }
+
+// The edges by which the chains end.
+
+spec fn Builder.is_closed_by(self, edges: [Edge], roles: [Role], named: [Text]) -> Bool {
+  edges.size == @edges.size + named.size
+    and roles.size == edges.size
+    and edges[..@edges.size] == @edges
+    and roles[..@edges.size] == @roles
+    and every i, name in named {
+      edge = edges[@edges.size + i]
+      @end(name) == edge.from
+        and edge.to == outside
+        and @room(name) == edge.range
+        and roles[@edges.size + i] == :remains_in(name)
+    }
+}
+
+spec fn is_ready(open: Builder, timeline: Timeline, county: County) -> Bool {
+  open.is_tidy()
+    and open.has_rooms(county.places, county.named)
+    and county.named.all_distinct(name => name)
+    and timeline.network.node_count == open.node_count
+    and open.is_closed_by(timeline.network.edges, timeline.roles, county.named)
+}
+
+// Whether the last amounts are what the named places hold.
+spec fn ends_with(amounts: [Pounds], named: [Text], stock: Stock) -> Bool {
+  amounts.size >= named.size
+    and every i, name in named { amounts[amounts.size - named.size + i] == stock.at(name) }
+}
+
+proof fn closing_drains(
+  open: Builder,
+  timeline: Timeline,
+  county: County,
+  amounts: [Pounds],
+  stock: Stock,
+  node: Size,
+  closed: Int,
+) {
+  require is_ready(open, timeline, county), 0 <= closed <= county.named.size, node != outside
+  require amounts.size == timeline.network.edges.size, ends_with(amounts, county.named, stock)
+  claim gain(timeline.network.edges, amounts, node, open.edges.size + closed)
+    == gain(timeline.network.edges, amounts, node, open.edges.size)
+      - if open.owners.get(node) is some(name) and county.named[..closed].has(name) {
+        stock.at(name)
+      } else {
+        0
+      }
+
+  decreases closed
+
+  if closed > 0 {
+    closing_drains(open, timeline, county, amounts, stock, node, closed - 1)
+    last = county.named[closed - 1]
+    prove not county.named[..closed - 1].has(last)
+    prove county.named[..closed] == county.named[..closed - 1] + [last]
+    prove (timeline.network.edges[open.edges.size + closed - 1].from == node)
+      == (open.owners.get(node) == last)
+  }
+}
+
+proof fn closing_answers(
+  open: Builder,
+  timeline: Timeline,
+  county: County,
+  amounts: [Pounds],
+  stock: Stock,
+  question: Question,
+  closed: Int,
+) {
+  require is_ready(open, timeline, county), 0 <= closed <= county.named.size
+  require amounts.size == timeline.network.edges.size, ends_with(amounts, county.named, stock)
+  claim total(amounts, picks(timeline.roles, question), open.edges.size + closed)
+    == total(amounts, picks(timeline.roles, question), open.edges.size)
+      + if question is :on_roads { 0 } else { answer(question, county.named[..closed], stock) }
+  decreases closed
+
+  if closed > 0 {
+    closing_answers(open, timeline, county, amounts, stock, question, closed - 1)
+    last = county.named[closed - 1]
+    prove not county.named[..closed - 1].has(last)
+    prove county.named[..closed] == county.named[..closed - 1] + [last]
+    prove timeline.roles[open.edges.size + closed - 1] == :remains_in(last)
+  }
+}
+
+proof fn nothing_remains_yet(open: Builder, amounts: [Pounds], question: Question, count: Int) {
+  require open.is_tidy(), question is not :on_roads
+  claim total(amounts, picks(open.roles, question), count) == 0
+
+  if count > 0 { nothing_remains_yet(open, amounts, question, count - 1) }
+}
+
+// The closed network agrees with a stock just when the open one leaves it waiting, and it fits.
+proof fn closing_agrees(
+  open: Builder,
+  timeline: Timeline,
+  county: County,
+  amounts: [Pounds],
+  stock: Stock,
+) {
+  require is_ready(open, timeline, county)
+  require amounts.size == timeline.network.edges.size, ends_with(amounts, county.named, stock)
+
+  spec start = amounts[..open.edges.size]
+  spec is_left =
+    open.leaves(start, Waiting { owners: open.owners, stock }) and county.has_room(stock)
+  claim if is_left { timeline.agrees(amounts, county.named, stock) }
+  claim if is_possible(timeline.network, amounts)
+      and stock.on_roads == total(start, picks(open.roles, :on_roads), start.size) {
+    is_left
+  }
+
+  edges = timeline.network.edges
+  prove county.named[..county.named.size] == county.named
+  prove every node: Size {
+    node == outside
+      or gain(edges, amounts, node, amounts.size)
+        == gain(open.edges, start, node, start.size) - pile(open.owners, stock, node)
+  } by {
+    closing_drains(open, timeline, county, amounts, stock, node, county.named.size)
+    gain_of_start(edges, amounts, open.edges, node, start.size)
+  }
+
+  if is_left {
+    outside_balances(timeline.network, amounts)
+    prove every i, edge in edges { is_in(edge.range, amounts[i]) } by {
+      if i >= start.size { prove county.fits(county.named[i - start.size], amounts[i]) }
+    }
+
+    prove is_possible(timeline.network, amounts)
+    prove every question: Question {
+      total(amounts, picks(timeline.roles, question), amounts.size)
+        == answer(question, county.named, stock)
+    } by {
+      closing_answers(open, timeline, county, amounts, stock, question, county.named.size)
+      total_of_start(amounts, timeline.roles, open.roles, question, start.size)
+      if question is not :on_roads { nothing_remains_yet(open, start, question, start.size) }
+    }
+  }
+
+  if is_possible(timeline.network, amounts) {
+    prove every i, name in county.named { county.fits(name, stock.at(name)) } by {
+      prove is_in(edges[start.size + i].range, amounts[start.size + i])
+    }
+
+    prove every node: Size {
+      node == outside or gain(open.edges, start, node, start.size) == pile(open.owners, stock, node)
+    } by {
+      if node >= open.node_count { untouched(open.edges, start, node, start.size) }
+    }
+  }
+}
+
+// The stock in which the named places hold these amounts.
+spec fn stock_of(named: [Text], amounts: [Pounds], on_roads: Int) -> Stock {
+  claim result.on_roads == on_roads
+  claim if named.size == amounts.size and named.all_distinct(name => name) {
+    every i, name in named { result.at(name) == amounts[i] }
+  }
+
+  if named.is_empty() or amounts.is_empty() { return Stock { on_roads } }
+  stock_of(named[..named.size - 1], amounts[..amounts.size - 1], on_roads)
+    .holding(named[named.size - 1], amounts[amounts.size - 1])
+}
+
+// What the named places hold, if it's no more than they have room for.
+spec fn amounts_of(named: [Text], stock: Stock) -> [Pounds] {
+  named.map(name => if 0 <= stock.at(name) <= Pounds.max_value() { stock.at(name) } else { 0 })
+}
+
+proof fn closing_is_faithful(open: Builder, timeline: Timeline, county: County, events: [Event]) {
+  require is_ready(open, timeline, county), open.follows(county, events)
+  claim timeline.is_faithful(county, events)
+
+  prove every stock: Stock {
+    if county.could_hold(events, stock) {
+      any amounts: List<Pounds> { timeline.agrees(amounts, county.named, stock) }
+    }
+  } by {
+    waiting = Waiting { owners: open.owners, stock }
+    prove every start: List<Pounds> {
+      if open.leaves(start, waiting) {
+        any amounts: List<Pounds> { timeline.agrees(amounts, county.named, stock) }
+      }
+    } by {
+      whole = start + amounts_of(county.named, stock)
+      prove whole[..open.edges.size] == start
+      closing_agrees(open, timeline, county, whole, stock)
+      prove timeline.agrees(whole, county.named, stock)
+    }
+
+    unfold open.can_leave(waiting)
+  }
+
+  prove every amounts: List<Pounds> {
+    if is_possible(timeline.network, amounts) {
+      any stock: Stock {
+        county.could_hold(events, stock) and timeline.agrees(amounts, county.named, stock)
+      }
+    }
+  } by {
+    start = amounts[..open.edges.size]
+    on_roads = total(start, picks(open.roles, :on_roads), start.size)
+    left = stock_of(county.named, amounts[start.size..], on_roads)
+    closing_agrees(open, timeline, county, amounts, left)
+    witnesses(open, start, Waiting { owners: open.owners, stock: left })
+    prove county.could_hold(events, left) and timeline.agrees(amounts, county.named, left)
+  }
+}
