@@ -1,7 +1,11 @@
 // Splits a county into parts that have no bearing on each other, so that a contradiction in one
 // leaves the others' figures standing.
 import graph
+import ./amounts { Pounds, Range }
 import ./ledger { Event, Ledger, Move }
+import ./stock { County, Question, Stock, allows, answer }
+
+part proofs/groups
 
 // Some of the sheds and trucks, and what happened at them.
 pub data Part { places: List<Text>, events: List<Event> }
