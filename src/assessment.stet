@@ -2,11 +2,14 @@
 import ./amounts { Pounds, Range }
 import ./buckets { Bucket }
 import ./flow { Flow }
-import ./groups
-import ./ledger { Ledger, LineId }
-import ./solver { Conflict }
-import ./stock { Question }
-import ./timeline { Timeline }
+import ./groups { Part, has_no_repeats, is_closed }
+import ./ledger { Event, Ledger, LineId }
+import ./network { is_possible, total }
+import ./solver { Conflict, can_total }
+import ./stock { County, Question, Stock, answer }
+import ./timeline { Timeline, picks }
+
+part proofs/assessment
 
 // Records that can't all be true, unless one is missing. They're at least `gap` apart.
 pub data Contradiction { lines: List<LineId>, gap: Pounds }
@@ -21,38 +24,155 @@ pub data Assessment {
   contradictions: List<Contradiction> = [],
 }
 
+// Whether there are figures for everything, and each is just the range that the records allow.
+pub spec fn Assessment.is_exact(self, county: County, events: [Event]) -> Bool {
+  @totals is some(totals)
+    and totals.is_exact(county, events)
+    and identical(@buckets, county.buckets)
+    and every name in county.named {
+      @held.get(name) is some(range) and county.is_exact(events, :held_in(name), range)
+    }
+}
+
+spec fn Totals.is_exact(self, county: County, events: [Event]) -> Bool {
+  county.is_exact(events, :in_county, @in_county) and county.is_exact(events, :on_roads, @on_roads)
+}
+
+// Whether a place's range is exact for its own part of the county, whose records are consistent.
+spec fn is_exact_in_part(
+  ledger: Ledger,
+  sizes: Map<Text, Bucket>,
+  name: Text,
+  range: Range,
+) -> Bool {
+  opaque
+  any part: Part {
+    part.is_of(ledger)
+      and part.places.has(name)
+      and County { places: ledger.places, buckets: sizes, named: part.places }.is_exact(
+        ledger.events,
+        :held_in(name),
+        range,
+      )
+  }
+}
+
+pub spec fn Assessment.is_right(self, ledger: Ledger, sizes: Map<Text, Bucket>) -> Bool {
+  county = County.of(ledger, sizes)
+  if county.is_consistent(ledger.events) {
+    @contradictions.is_empty() and @is_exact(county, ledger.events)
+  } else {
+    not @contradictions.is_empty()
+      and @totals is none
+      and every name, range in @held { is_exact_in_part(ledger, sizes, name, range) }
+  }
+}
+
 pub fn assess(ledger: Ledger) -> Assessment {
+  claim result.is_right(ledger, buckets.calibrate(ledger))
+
   sizes = buckets.calibrate(ledger)
+  spec county = County.of(ledger, sizes)
   var found = Assessment { buckets: sizes }
   var totals = Totals { in_county: Range.exactly(0), on_roads: Range.exactly(0) }
-  for part in groups.split(ledger) {
-    timeline = Timeline.of(ledger, sizes, part)
-    match solver.balance(timeline.network) {
-      :impossible(conflicts) => {
-        for conflict in conflicts { found.contradictions.push(explain(timeline, conflict)) }
+  parts = groups.split(ledger)
+  spec var done = County { ..county, named: [] }
+  proof starts_with_nothing(done, ledger.events, totals)
+  for at, part in parts {
+    invariant is_done(done, county, ledger.events, parts[..at])
+    invariant every name, range in found.held { is_exact_in_part(ledger, sizes, name, range) }
+    invariant found.totals is none
+    invariant if found.contradictions.is_empty() {
+      totals.is_exact(done, ledger.events)
+        and identical(found.buckets, sizes)
+        and every name in done.named { found.held.has(name) }
+    } else {
+      not county.is_consistent(ledger.events)
+    }
+
+    spec own = County { ..county, named: part.places }
+    spec next = County { ..county, named: done.named + part.places }
+    proof does_one_more(ledger, sizes, done, parts[..at + 1])
+    match assess_part(ledger, sizes, part) {
+      :disputed(contradictions) => {
+        found.contradictions.append(contradictions)
         for loader in part.loaders() { found.buckets.swap_remove(loader) }
       }
-      :balanced(flow) => {
-        for name in part.places { found.held[name] = range_for(timeline, flow, :held_in(name)) }
-
-        totals.add(timeline, flow)
+      :bounded(held, share) => {
+        put_all(edit found.held, held)
+        spec before = totals
+        totals.add(share)
+        proof totals_add_up(next, done, own, ledger.events, before, share, totals)
       }
     }
+
+    spec done = next
   }
 
   found.contradictions.sort_by(contradiction => contradiction.lines[..])
   if found.contradictions.is_empty() { found.totals = totals }
+  proof all_done(ledger, sizes, done, parts, found)
   found
 }
 
-// A part's total is bounded as a whole. Adding up its places' ranges would count the doubt about a
-// load twice, once in the shed and once in the truck.
-fn Totals.add(edit self, timeline: Timeline, flow: Flow) {
-  @in_county = @in_county.plus(range_for(timeline, flow, :in_county))
-  @on_roads = @on_roads.plus(range_for(timeline, flow, :on_roads))
+fn put_all(edit held: Map<Text, Range>, more: Map<Text, Range>) {
+  claim every name: Text { held.get(name) == (more.get(name) else (old held).get(name)) }
+
+  for name, range in more { held[name] = range }
+}
+
+fn Totals.add(edit self, other: Totals) {
+  claim @is_sum_of(old self, other)
+
+  @in_county = @in_county.plus(other.in_county)
+  @on_roads = @on_roads.plus(other.on_roads)
+}
+
+type Finding = bounded(held: Map<Text, Range>, Totals) | disputed(List<Contradiction>)
+
+fn assess_part(ledger: Ledger, sizes: Map<Text, Bucket>, part: Part) -> Finding {
+  spec own = County { places: ledger.places, buckets: sizes, named: part.places }
+  proved require part.is_of(ledger) and is_closed(ledger.places.keys(), ledger.events)
+  claim match result {
+    :bounded(held, totals) => totals.is_exact(own, ledger.events)
+      and every name in part.places { held.has(name) }
+      and every name, range in held { is_exact_in_part(ledger, sizes, name, range) }
+    :disputed(contradictions) =>
+      not contradictions.is_empty() and not County.of(ledger, sizes).is_consistent(ledger.events)
+  }
+
+  timeline = Timeline.of(ledger, sizes, part)
+  proof is_faithful_to_ledger(ledger, own, part, timeline)
+  match solver.balance(timeline.network) {
+    :impossible(conflicts) => {
+      proof part_contradicts(ledger, sizes, part, timeline)
+      :disputed(conflicts.map(conflict => explain(timeline, conflict)))
+    }
+    :balanced(flow) => {
+      var held = Map<Text, Range>()
+      for name in part.places {
+        invariant every earlier, range in held { is_exact_in_part(ledger, sizes, earlier, range) }
+
+        range = range_for(timeline, flow, :held_in(name))
+        proof exact_for_records(timeline, own, ledger.events, :held_in(name), range)
+        proof unfold is_exact_in_part(ledger, sizes, name, range)
+        held[name] = range
+      }
+
+      // A part's total is bounded as a whole. Adding up its places' ranges would count the doubt
+      // about a load twice, once in the shed and once in the truck.
+      in_county = range_for(timeline, flow, :in_county)
+      on_roads = range_for(timeline, flow, :on_roads)
+      proof exact_for_records(timeline, own, ledger.events, :in_county, in_county)
+      proof exact_for_records(timeline, own, ledger.events, :on_roads, on_roads)
+      :bounded(held, Totals { in_county, on_roads })
+    }
+  }
 }
 
 fn range_for(timeline: Timeline, flow: Flow, question: Question) -> Range {
+  claim is_exact_for_network(timeline, question, result)
+
   solver.range_of(timeline.network, flow, timeline.chosen(question))
 }
 

@@ -43,6 +43,7 @@ pub spec fn Part.is_of(self, ledger: Ledger) -> Bool {
 // Two sheds are in one part if any chain of trucks and loaders links them.
 pub fn split(ledger: Ledger) -> List<Part> {
   claim every part in result { part.is_of(ledger) }
+  claim is_closed(ledger.places.keys(), ledger.events)
 
   // Each place is in exactly one part.
   claim every name, _ in ledger.places {

@@ -1,0 +1,206 @@
+// How the networks' answers come to be the county's.
+part of assessment
+
+spec fn is_exact_for_network(timeline: Timeline, question: Question, range: Range) -> Bool {
+  chosen = picks(timeline.roles, question)
+  can_total(timeline.network, chosen, range.low)
+    and can_total(timeline.network, chosen, range.high)
+    and every amounts: List<Pounds> {
+      if is_possible(timeline.network, amounts) {
+        range.low <= total(amounts, chosen, amounts.size) <= range.high
+      }
+    }
+}
+
+proof fn exact_for_records(
+  timeline: Timeline,
+  county: County,
+  events: [Event],
+  question: Question,
+  range: Range,
+) {
+  require timeline.is_faithful(county, events), is_exact_for_network(timeline, question, range)
+  claim county.is_exact(events, question, range)
+}
+
+proof fn is_faithful_to_ledger(ledger: Ledger, own: County, part: Part, timeline: Timeline) {
+  require part.is_of(ledger), own.named == part.places, timeline.is_faithful(own, part.events)
+  claim timeline.is_faithful(own, ledger.events)
+
+  unfold part.is_of(ledger)
+  prove every stock: Stock {
+    own.could_hold(part.events, stock) == own.could_hold(ledger.events, stock)
+  } by {
+    groups.others_are_passed_over(own, ledger.events, stock)
+  }
+}
+
+proof fn part_contradicts(
+  ledger: Ledger,
+  sizes: Map<Text, Bucket>,
+  part: Part,
+  timeline: Timeline,
+) {
+  spec own = County { places: ledger.places, buckets: sizes, named: part.places }
+
+  require part.is_of(ledger), timeline.is_faithful(own, ledger.events)
+  require is_closed(ledger.places.keys(), ledger.events)
+  require every amounts: List<Pounds> { not is_possible(timeline.network, amounts) }
+
+  claim not County.of(ledger, sizes).is_consistent(ledger.events)
+
+  unfold part.is_of(ledger)
+  if County.of(ledger, sizes).is_consistent(ledger.events) {
+    groups.part_speaks_for_county(County.of(ledger, sizes), own, ledger.events, "", Range {
+      low: 0,
+      high: 0,
+    })
+  }
+}
+
+// Whether `done` is the part of a county that these parts make up.
+spec fn is_done(done: County, county: County, events: [Event], parts: [Part]) -> Bool {
+  identical(done, County { ..county, named: done.named })
+    and has_no_repeats(done)
+    and is_closed(done.named, events)
+    and every name in done.named {
+      county.named.has(name) and any part in parts { part.places.has(name) }
+    }
+    and every part in parts {
+      every name in part.places { done.named.has(name) }
+    }
+}
+
+proof fn starts_with_nothing(done: County, events: [Event], totals: Totals) {
+  require done.named.is_empty()
+  require totals.in_county == Range { low: 0, high: 0 },
+    totals.on_roads == Range { low: 0, high: 0 }
+  claim totals.is_exact(done, events)
+
+  groups.nowhere_holds_nothing(done, events, :in_county)
+  groups.nowhere_holds_nothing(done, events, :on_roads)
+}
+
+proof fn does_one_more(ledger: Ledger, sizes: Map<Text, Bucket>, done: County, parts: [Part]) {
+  require not parts.is_empty()
+
+  spec county = County.of(ledger, sizes)
+  spec part = parts[parts.size - 1]
+  spec own = County { ..county, named: part.places }
+  spec next = County { ..county, named: done.named + part.places }
+
+  require is_done(done, county, ledger.events, parts[..parts.size - 1]), part.is_of(ledger)
+  require every earlier in parts[..parts.size - 1] {
+    every name in part.places { not earlier.places.has(name) }
+  }
+
+  claim is_done(next, county, ledger.events, parts)
+  claim groups.is_split(next, done, own, ledger.events), has_no_repeats(own)
+
+  unfold part.is_of(ledger)
+  prove every name in part.places { not done.named.has(name) }
+}
+
+spec fn Totals.is_sum_of(self, one: Totals, other: Totals) -> Bool {
+  @in_county.low == one.in_county.low + other.in_county.low
+    and @in_county.high == one.in_county.high + other.in_county.high
+    and @on_roads.low == one.on_roads.low + other.on_roads.low
+    and @on_roads.high == one.on_roads.high + other.on_roads.high
+}
+
+proof fn totals_add_up(
+  whole: County,
+  first: County,
+  second: County,
+  events: [Event],
+  one: Totals,
+  other: Totals,
+  sum: Totals,
+) {
+  require groups.is_split(whole, first, second, events)
+  require has_no_repeats(whole), has_no_repeats(first), has_no_repeats(second)
+  require second.is_exact(events, :in_county, other.in_county),
+    second.is_exact(events, :on_roads, other.on_roads)
+  require sum.is_sum_of(one, other)
+  claim if one.is_exact(first, events) { sum.is_exact(whole, events) }
+
+  if one.is_exact(first, events) {
+    groups.ranges_add_up(
+      whole, first, second, events, :in_county, one.in_county, other.in_county, sum.in_county,
+    )
+    groups.ranges_add_up(
+      whole, first, second, events, :on_roads, one.on_roads, other.on_roads, sum.on_roads,
+    )
+  }
+}
+
+proof fn all_done(
+  ledger: Ledger,
+  sizes: Map<Text, Bucket>,
+  done: County,
+  parts: [Part],
+  found: Assessment,
+) {
+  spec county = County.of(ledger, sizes)
+
+  require is_done(done, county, ledger.events, parts), is_closed(county.named, ledger.events)
+  require every name, _ in ledger.places {
+    any part in parts { part.places.has(name) }
+  }
+
+  require every name, range in found.held { is_exact_in_part(ledger, sizes, name, range) }
+  require if found.contradictions.is_empty() {
+    found.totals is some(totals)
+      and totals.is_exact(done, ledger.events)
+      and identical(found.buckets, sizes)
+      and every name in done.named { found.held.has(name) }
+  } else {
+    found.totals is none and not county.is_consistent(ledger.events)
+  }
+
+  claim found.is_right(ledger, sizes)
+
+  totals = found.totals else return
+
+  // The places are those of the county, in another order.
+  prove every name in county.named { done.named.has(name) }
+  nowhere = County { ..county, named: [] }
+  nothing = Totals { in_county: Range { low: 0, high: 0 }, on_roads: Range { low: 0, high: 0 } }
+  starts_with_nothing(nowhere, ledger.events, nothing)
+  totals_add_up(county, done, nowhere, ledger.events, totals, nothing, totals)
+  prove county.is_consistent(ledger.events)
+  prove every name in county.named {
+    found.held.get(name) is some(range) and county.is_exact(ledger.events, :held_in(name), range)
+  } by {
+    prove found.held.has(name)
+    exact_in_county(ledger, sizes, name, found.held[name])
+  }
+}
+
+proof fn exact_in_county(ledger: Ledger, sizes: Map<Text, Bucket>, name: Text, range: Range) {
+  spec county = County.of(ledger, sizes)
+
+  require is_exact_in_part(ledger, sizes, name, range)
+  require is_closed(county.named, ledger.events), county.is_consistent(ledger.events)
+
+  claim county.is_exact(ledger.events, :held_in(name), range)
+
+  prove every part: Part {
+    if part.is_of(ledger)
+        and part.places.has(name)
+        and County { ..county, named: part.places }.is_exact(ledger.events, :held_in(name), range) {
+      county.is_exact(ledger.events, :held_in(name), range)
+    }
+  } by {
+    unfold part.is_of(ledger)
+    groups.part_speaks_for_county(
+      county,
+      County { ..county, named: part.places },
+      ledger.events,
+      name,
+      range,
+    )
+  }
+
+  unfold is_exact_in_part(ledger, sizes, name, range)
+}
