@@ -34,7 +34,7 @@ pub spec fn Assessment.is_exact(self, county: County, events: [Event]) -> Bool {
     }
 }
 
-spec fn Totals.is_exact(self, county: County, events: [Event]) -> Bool {
+pub spec fn Totals.is_exact(self, county: County, events: [Event]) -> Bool {
   county.is_exact(events, :in_county, @in_county) and county.is_exact(events, :on_roads, @on_roads)
 }
 
@@ -70,6 +70,9 @@ pub spec fn Assessment.is_right(self, ledger: Ledger, sizes: Map<Text, Bucket>) 
 
 pub fn assess(ledger: Ledger) -> Assessment {
   claim result.is_right(ledger, buckets.calibrate(ledger))
+
+  // So no event is passed over.
+  claim every event in ledger.events { event.is_among(ledger.places.keys()) }
 
   sizes = buckets.calibrate(ledger)
   spec county = County.of(ledger, sizes)

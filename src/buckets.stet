@@ -168,7 +168,7 @@ pub fn Bucket.weigh(self, count: Count, line: LineId) -> Reading {
 }
 
 // Whether a range has the fraction `top / bottom` in it. Real sizes needn't be whole pounds.
-spec fn has_fraction(range: Range, top: Int, bottom: Int) -> Bool {
+pub spec fn has_fraction(range: Range, top: Int, bottom: Int) -> Bool {
   bottom > 0 and range.low * bottom <= top <= range.high * bottom
 }
 
@@ -186,7 +186,7 @@ pub spec fn may_weigh(size: Range, count: Range, pounds: Int) -> Bool {
 }
 
 // Whether a load's count and its weight have no amount in common.
-spec fn clashes(size: Range, count: Range, weight: Range) -> Bool {
+pub spec fn clashes(size: Range, count: Range, weight: Range) -> Bool {
   size.low * count.low >= (weight.high + 1) * thousandths
     or (weight.low - 1) * thousandths >= size.high * count.high
 }

@@ -44,6 +44,7 @@ pub spec fn Part.is_of(self, ledger: Ledger) -> Bool {
 pub fn split(ledger: Ledger) -> List<Part> {
   claim every part in result { part.is_of(ledger) }
   claim is_closed(ledger.places.keys(), ledger.events)
+  claim every event in ledger.events { event.is_among(ledger.places.keys()) }
 
   // Each place is in exactly one part.
   claim every name, _ in ledger.places {

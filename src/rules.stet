@@ -1,0 +1,154 @@
+// The rules in NOTES.md, from a ledger to the figures that are worked out for it.
+import ./amounts { Pounds }
+import ./assessment { Assessment, assess }
+import ./buckets {
+  Bucket, Weighing, all_weighed, calibrate, clashes, could_be_size, is_weighed, may_weigh,
+}
+import ./ledger { Count, Event, Ledger }
+import ./routes { Need }
+import ./stock { County, Stock, adds_measurements, allows, knows_as_much, measuring_rules_out }
+
+part proofs/rules
+
+// If the records are true, no contradiction is reported, and the salt is between the two figures.
+pub proof fn the_truth_is_in_range(ledger: Ledger, truth: Stock) {
+  claim if calibrate(ledger) returns sizes {
+    if assess(ledger) returns found {
+      if County.of(ledger, sizes).could_hold(ledger.events, truth) {
+        found.contradictions.is_empty()
+          and every name, _ in ledger.places {
+            found.held.get(name) is some(range) and range.low <= truth.at(name) <= range.high
+          }
+          and found.totals is some(totals)
+          and totals.in_county.low
+            <= ledger.places.keys().sum(name => truth.at(name))
+            <= totals.in_county.high
+          and totals.on_roads.low <= truth.on_roads <= totals.on_roads.high
+      }
+    }
+  }
+}
+
+// Those records may count a load in buckets, whose true size is `top / bottom` pounds.
+pub proof fn a_true_count_is_allowed(
+  ledger: Ledger,
+  count: Count,
+  top: Int,
+  bottom: Int,
+  pounds: Pounds,
+) {
+  require Int.min_value() <= top <= Int.max_value(), 0 < bottom <= Int.max_value()
+  require could_be_size(ledger, count.loader, top, bottom)
+  require top * count.buckets.low <= pounds * 1000 * bottom <= top * count.buckets.high
+  claim if calibrate(ledger) returns sizes {
+    may_weigh(sizes[count.loader].size.range, count.buckets, pounds)
+  }
+}
+
+// A shed really has the salt for a covered route and all those before it.
+pub proof fn covered_routes_have_their_salt(
+  ledger: Ledger,
+  truth: Stock,
+  shed: Text,
+  needs: [Need],
+) {
+  require ledger.places.has(shed)
+  claim if calibrate(ledger) returns sizes {
+    if assess(ledger) returns found {
+      if routes.cover(needs, found.held.get(shed)) returns coverage {
+        if County.of(ledger, sizes).could_hold(ledger.events, truth) {
+          every i, route in coverage {
+            if route.verdict is :covered { needs[..i + 1].sum(need => need.high) <= truth.at(shed) }
+          }
+        }
+      }
+    }
+  }
+
+  the_truth_is_in_range(ledger, truth)
+}
+
+// Whether two ledgers have the same sheds, trucks and loaders, on whatever lines.
+spec fn declares_the_same(first: Ledger, second: Ledger) -> Bool {
+  first.places.keys() == second.places.keys()
+    and every name, place in first.places {
+      second.places.get(name) is some(same) and same.capacity == place.capacity
+    }
+    and every name, loader in second.loaders {
+      first.loaders.get(name) is some(same) and same.bucket == loader.bucket
+    }
+}
+
+// Whether both have all their figures, and none is wider in `after`.
+spec fn is_no_wider(after: Assessment, before: Assessment, ledger: Ledger) -> Bool {
+  has_no_wider_totals(after, before)
+    and every name, _ in ledger.places {
+      after.held.get(name) is some(now)
+        and before.held.get(name) is some(was)
+        and now.is_within(was)
+    }
+    and every name, _ in ledger.loaders {
+      after.buckets.get(name) is some(now)
+        and before.buckets.get(name) is some(was)
+        and now.size.range.is_within(was.size.range)
+    }
+}
+
+spec fn has_no_wider_totals(after: Assessment, before: Assessment) -> Bool {
+  after.totals is some(now)
+    and before.totals is some(was)
+    and now.in_county.is_within(was.in_county)
+    and now.on_roads.is_within(was.on_roads)
+}
+
+// Adding measurements never widens a range, unless they're reported as a contradiction.
+pub proof fn measuring_never_widens(rough: Ledger, precise: Ledger) {
+  require declares_the_same(rough, precise), adds_measurements(rough.events, precise.events)
+  require calibrate(rough) returns _, calibrate(precise) returns _  // as `assess` needs them to
+  claim if assess(rough) returns before {
+    if assess(precise) returns after {
+      if after.contradictions.is_empty() { is_no_wider(after, before, precise) }
+    }
+  }
+
+  if assess(rough) returns before {
+    if assess(precise) returns after {
+      if after.contradictions.is_empty() {
+        keeps_weighings(rough.events, precise.events)
+        knows_more(rough, precise)
+        all_narrow(rough, calibrate(rough), before, precise, calibrate(precise), after)
+      }
+    }
+  }
+}
+
+// The ordinary ways to add one: a survey at any point, and more words on any move.
+pub proof fn a_survey_is_a_measurement(earlier: [Event], survey: Event, later: [Event]) {
+  require survey.action is :survey(_, _)
+  claim adds_measurements(earlier + later, earlier + [survey] + later)
+
+  adds_nothing(earlier)
+  prove (earlier + [survey])[..earlier.size] == earlier
+  keeps_later(earlier, earlier + [survey], later)
+}
+
+pub proof fn so_is_a_weight_or_a_count(
+  earlier: [Event],
+  rough: Event,
+  precise: Event,
+  later: [Event],
+) {
+  require rough.action is :move(vague)
+    and precise.action is :move(move)
+    and move.from == vague.from
+    and move.to == vague.to
+    and vague.weights.is_prefix_of(move.weights)
+    and vague.counts.is_prefix_of(move.counts)
+    and (move.empties or not vague.empties)
+  claim adds_measurements(earlier + [rough] + later, earlier + [precise] + later)
+
+  adds_nothing(earlier)
+  prove (earlier + [rough])[..earlier.size] == earlier,
+    (earlier + [precise])[..earlier.size] == earlier
+  keeps_later(earlier + [rough], earlier + [precise], later)
+}
