@@ -73,6 +73,7 @@ pub fn assess(ledger: Ledger) -> Assessment {
 
   // So no event is passed over.
   claim every event in ledger.events { event.is_among(ledger.places.keys()) }
+  claim is_closed(ledger.places.keys(), ledger.events)
 
   sizes = buckets.calibrate(ledger)
   spec county = County.of(ledger, sizes)

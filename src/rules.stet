@@ -4,9 +4,13 @@ import ./assessment { Assessment, assess }
 import ./buckets {
   Bucket, Weighing, all_weighed, calibrate, clashes, could_be_size, is_weighed, may_weigh,
 }
-import ./ledger { Count, Event, Ledger }
+import ./groups { is_closed }
+import ./ledger { Count, Event, Ledger, Move }
 import ./routes { Need }
-import ./stock { County, Stock, adds_measurements, allows, knows_as_much, measuring_rules_out }
+import ./stock {
+  County, Stock, adds_measurements, allows, answer, knows_as_much, measuring_rules_out,
+  moving_keeps_the_total,
+}
 
 part proofs/rules
 
@@ -151,4 +155,78 @@ pub proof fn so_is_a_weight_or_a_count(
   prove (earlier + [rough])[..earlier.size] == earlier,
     (earlier + [precise])[..earlier.size] == earlier
   keeps_later(earlier + [rough], earlier + [precise], later)
+}
+
+// Whether `moved` is `still` with one more record: a move from one of its places to another.
+spec fn ends_with_move(moved: Ledger, still: Ledger, move: Move) -> Bool {
+  declares_the_same(still, moved)
+    and moved.events.last() is some(last)
+    and last.action == :move(move)
+    and moved.events[..moved.events.size - 1] == still.events
+    and move.from is :place(giver)
+    and moved.places.has(giver)
+    and move.to is :place(taker)
+    and moved.places.has(taker)
+}
+
+// However a load or an unload is measured, it allows no total that wasn't allowed before. It may
+// rule some out, by showing that the salt or the room was there, or by sizing a bucket.
+pub proof fn moving_adds_no_total(still: Ledger, moved: Ledger, move: Move) {
+  require ends_with_move(moved, still, move)
+  require calibrate(still) returns _, calibrate(moved) returns _
+  claim if assess(still) returns before {
+    if assess(moved) returns after {
+      if after.contradictions.is_empty() { has_no_wider_totals(after, before) }
+    }
+  }
+
+  if assess(still) returns before {
+    if assess(moved) returns after {
+      if after.contradictions.is_empty() {
+        knows_more(still, moved)
+        totals_narrow(still, calibrate(still), before, moved, calibrate(moved), after, move)
+      }
+    }
+  }
+}
+
+// If it shows nothing new, the totals stay just as they were. That's so if it sizes no bucket, and
+// may have been of an amount for which there's certainly both the salt and the room.
+pub proof fn moving_what_fits_changes_no_total(
+  still: Ledger,
+  moved: Ledger,
+  move: Move,
+  pounds: Pounds,
+) {
+  require ends_with_move(moved, still, move), declares_the_same(moved, still)
+  require calibrate(still) returns _, calibrate(moved) returns _
+  require not move.empties, move.counts.is_empty() or move.weights.is_empty()
+  require allows(calibrate(still), move, pounds)
+  claim if assess(still) returns before {
+    if assess(moved) returns after {
+      if before.contradictions.is_empty() and certainly_fits(still, before, move, pounds) {
+        after.totals == before.totals
+      }
+    }
+  }
+
+  if assess(still) returns before {
+    if assess(moved) returns after {
+      if before.contradictions.is_empty() and certainly_fits(still, before, move, pounds) {
+        sizes_no_bucket(still, moved, move)
+        totals_stay(still, calibrate(still), before, moved, calibrate(moved), after, move, pounds)
+        moving_adds_no_total(still, moved, move)
+      }
+    }
+  }
+}
+
+spec fn certainly_fits(ledger: Ledger, found: Assessment, move: Move, pounds: Int) -> Bool {
+  move.from is :place(giver)
+    and move.to is :place(taker)
+    and found.held.get(giver) is some(salt)
+    and pounds <= salt.low
+    and found.held.get(taker) is some(taken)
+    and ledger.places.get(taker) is some(place)
+    and taken.high + pounds <= place.capacity
 }

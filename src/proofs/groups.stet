@@ -40,7 +40,7 @@ pub spec fn is_split(whole: County, first: County, second: County, events: [Even
     and is_closed(second.named, events)
 }
 
-spec fn holds_alike(named: [Text], first: Stock, second: Stock) -> Bool {
+pub spec fn holds_alike(named: [Text], first: Stock, second: Stock) -> Bool {
   every name in named { first.at(name) == second.at(name) }
 }
 
@@ -64,7 +64,12 @@ proof fn rooms_combine(
   claim whole.has_room(stock) == (first.has_room(left) and second.has_room(right))
 }
 
-proof fn only_named_places_matter(county: County, events: [Event], first: Stock, second: Stock) {
+pub proof fn only_named_places_matter(
+  county: County,
+  events: [Event],
+  first: Stock,
+  second: Stock,
+) {
   require is_closed(county.named, events), county.could_hold(events, first)
   require holds_alike(county.named, first, second), first.on_roads == second.on_roads
   claim county.could_hold(events, second)
@@ -278,7 +283,7 @@ spec fn merged(named: [Text], left: Stock, right: Stock) -> Stock {
 
 pub spec fn has_no_repeats(county: County) -> Bool { county.named.all_distinct(name => name) }
 
-proof fn counted_once(named: [Text], name: Text) {
+pub proof fn counted_once(named: [Text], name: Text) {
   require named.all_distinct(each => each)
   claim named.count_of(name) == if named.has(name) { 1 } else { 0 }
 

@@ -142,3 +142,138 @@ proof fn keeps_later(rough: [Event], precise: [Event], later: [Event]) {
     prove (precise + later)[..precise.size + later.size - 1] == precise + later[..later.size - 1]
   }
 }
+
+spec fn has_same_totals(named: [Text], first: Stock, second: Stock) -> Bool {
+  answer(:in_county, named, first) == answer(:in_county, named, second)
+    and first.on_roads == second.on_roads
+}
+
+proof fn keeps_totals(still: Ledger, moved: Ledger, move: Move, stock: Stock, pounds: Int) {
+  require ends_with_move(moved, still, move)
+  claim has_same_totals(moved.places.keys(), stock.before(move, pounds), stock)
+
+  if move.from is :place(giver) and move.to is :place(taker) {
+    groups.counted_once(moved.places.keys(), giver)
+    groups.counted_once(moved.places.keys(), taker)
+    moving_keeps_the_total(moved.places.keys(), stock, move, pounds)
+  }
+}
+
+proof fn totals_narrow(
+  still: Ledger,
+  old_sizes: Map<Text, Bucket>,
+  before: Assessment,
+  moved: Ledger,
+  sizes: Map<Text, Bucket>,
+  after: Assessment,
+  move: Move,
+) {
+  spec was = County.of(still, old_sizes)
+  spec now = County.of(moved, sizes)
+
+  require ends_with_move(moved, still, move), knows_as_much(was, now)
+  require before.is_right(still, old_sizes), after.is_exact(now, moved.events)
+
+  claim has_no_wider_totals(after, before)
+
+  adds_nothing(still.events)
+  prove every stock: Stock {
+    if now.could_hold(moved.events, stock) {
+      any earlier: Stock {
+        was.could_hold(still.events, earlier) and has_same_totals(now.named, earlier, stock)
+      }
+    }
+  } by {
+    prove every pounds: Pounds {
+      if now.could_hold(still.events, stock.before(move, pounds)) {
+        was.could_hold(still.events, stock.before(move, pounds))
+          and has_same_totals(now.named, stock.before(move, pounds), stock)
+      }
+    } by {
+      measuring_rules_out(was, still.events, now, still.events, stock.before(move, pounds))
+      keeps_totals(still, moved, move, stock, pounds)
+    }
+  }
+
+  prove before.is_exact(was, still.events)
+}
+
+proof fn sizes_no_bucket(still: Ledger, moved: Ledger, move: Move) {
+  require calibrate(still) returns _, calibrate(moved) returns _
+  require ends_with_move(moved, still, move), declares_the_same(moved, still)
+  require move.counts.is_empty() or move.weights.is_empty()
+  require County.of(still, calibrate(still)).is_consistent(still.events)
+  require every event in still.events { event.is_among(still.places.keys()) }
+  claim knows_as_much(County.of(moved, calibrate(moved)), County.of(still, calibrate(still)))
+
+  knows_more(moved, still)
+}
+
+proof fn totals_stay(
+  still: Ledger,
+  old_sizes: Map<Text, Bucket>,
+  before: Assessment,
+  moved: Ledger,
+  sizes: Map<Text, Bucket>,
+  after: Assessment,
+  move: Move,
+  pounds: Pounds,
+) {
+  spec was = County.of(still, old_sizes)
+  spec now = County.of(moved, sizes)
+
+  require ends_with_move(moved, still, move), knows_as_much(now, was), not move.empties
+  require allows(old_sizes, move, pounds), certainly_fits(still, before, move, pounds)
+  require is_closed(was.named, still.events)
+  require before.is_exact(was, still.events), after.is_right(moved, sizes)
+
+  claim after.contradictions.is_empty(), has_no_wider_totals(before, after)
+
+  adds_nothing(moved.events)
+  prove every earlier: Stock {
+    if was.could_hold(still.events, earlier) {
+      any stock: Stock {
+        now.could_hold(moved.events, stock) and has_same_totals(now.named, stock, earlier)
+      }
+    }
+  } by {
+    later = earlier.before(move, -pounds)
+    can_move(was, moved.events, before, still, earlier, move, pounds)
+    measuring_rules_out(now, moved.events, was, moved.events, later)
+    keeps_totals(still, moved, move, earlier, -pounds)
+  }
+
+  prove after.is_exact(now, moved.events)
+}
+
+proof fn can_move(
+  county: County,
+  events: [Event],
+  found: Assessment,
+  still: Ledger,
+  stock: Stock,
+  move: Move,
+  pounds: Pounds,
+) {
+  require identical(county.places, still.places), county.named == still.places.keys()
+  require events.last() is some(last)
+    and last.action == :move(move)
+    and events[..events.size - 1] == still.events
+  require move.from is :place(giver) and county.named.has(giver)
+  require is_closed(county.named, still.events)
+  require county.could_hold(still.events, stock), found.is_exact(county, still.events)
+  require not move.empties,
+    allows(county.buckets, move, pounds),
+    certainly_fits(still, found, move, pounds)
+  claim county.could_hold(events, stock.before(move, -pounds))
+
+  later = stock.before(move, -pounds)
+  groups.only_named_places_matter(county, still.events, stock, later.before(move, pounds))
+  if move.from is :place(from) and move.to is :place(to) {
+    prove county.named.has(to)
+    prove answer(:held_in(from), county.named, stock) >= pounds
+    prove answer(:held_in(to), county.named, stock) + pounds <= still.places[to].capacity
+  }
+
+  prove county.has_room(later)
+}
