@@ -90,6 +90,11 @@ test "a weighed load tightens the loads that were only counted, even earlier one
   expect found.held["north"] == tons(86, 88)
 }
 
+test "a load that's weighed twice is one weighed load, and both weights narrow the bucket" {
+  bucket = assessed(["delivery north 2±0 buckets by cat 3..5t 4..6t"]).buckets["cat"]
+  expect bucket.weighed_loads == 1 and bucket.size.range == Range { low: 4000, high: 5000 }
+}
+
 test "a bucket that isn't a whole number of pounds contradicts nothing" {
   load = "delivery north 3±0 buckets by cat 4±0t"
   expect assessed([load, load + " 4±1t"]).buckets["cat"].size.range

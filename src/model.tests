@@ -129,12 +129,14 @@ fn Step.written(self) -> Text {
 
 data World { held: [Int; 4], on_roads: Int = 0 }
 
-fn first_worlds() -> List<World> {
+type Rooms = List<Int>
+
+fn first_worlds(rooms: Rooms) -> List<World> {
   var worlds = List<World>()
-  for north in 0..=5 {
-    for south in 0..=3 {
-      for trucks in 0..12 {
-        worlds.push(World { held: [north, south, trucks / 3, trucks % 3] })
+  for north in 0..=rooms[0] {
+    for south in 0..=rooms[1] {
+      for first in 0..=rooms[2] {
+        for second in 0..=rooms[3] { worlds.push(World { held: [north, south, first, second] }) }
       }
     }
   }
@@ -143,7 +145,7 @@ fn first_worlds() -> List<World> {
 }
 
 // The worlds that can follow these. A step that isn't trusted happened, but may be of any amount.
-fn after(worlds: [World], step: Step, sizes: Sizes, is_trusted: Bool) -> List<World> {
+fn after(worlds: [World], step: Step, rooms: Rooms, sizes: Sizes, is_trusted: Bool) -> List<World> {
   var from: Size? = none, to: Size? = none
   match step {
     :survey(place, weight) =>
@@ -158,14 +160,14 @@ fn after(worlds: [World], step: Step, sizes: Sizes, is_trusted: Bool) -> List<Wo
   amount = step.amount()
   var next = Set<World>()
   for world in worlds {
-    for pounds in 0..=5 {
+    for pounds in 0..=rooms[Shed.north.place] {
       available = from.map(place => world.held[place])
       if is_trusted and not amount.allows(pounds, available, sizes) { continue }
       var changed = world
       if from is some(place) { changed.held[place] -= pounds }
       if to is some(place) { changed.held[place] += pounds }
       if step is :spread(_, _) { changed.on_roads += pounds }
-      if every i in 0..4 { 0 <= changed.held[i] <= capacities[i] } { next.add(changed) }
+      if every i in 0..4 { 0 <= changed.held[i] <= rooms[i] } { next.add(changed) }
     }
   }
 
@@ -177,7 +179,7 @@ fn line_of_loader(loader: Loader) -> Size { names.size + Int(loader) }
 fn line_of_step(index: Size) -> Size { names.size + Loader.all.size + index }
 
 // Half a bucket of this size overfills any place, so a larger one would allow nothing new.
-const any_size = 12
+const any_size = 14
 
 // The sizes that the trusted lines leave, or none if they leave a loader with no size.
 fn sizes_from(history: [Step], is_trusted: fn(Size) -> Bool) -> Sizes? {
@@ -204,9 +206,13 @@ fn sizes_from(history: [Step], is_trusted: fn(Size) -> Bool) -> Sizes? {
 // A weighed load bears on the earlier loads too, so each history is gone through from its start.
 fn worlds_after(history: [Step], is_trusted: fn(Size) -> Bool) -> List<World> {
   sizes = sizes_from(history, is_trusted) else return []
-  var worlds = first_worlds()
+
+  // A place may be a little larger than its line says, unless that's trusted.
+  rooms =
+    List.filled_by(names.size, place => capacities[place] + if is_trusted(place) { 0 } else { 1 })
+  var worlds = first_worlds(rooms)
   for index, step in history {
-    worlds = after(worlds, step, sizes, is_trusted(line_of_step(index)))
+    worlds = after(worlds, step, rooms, sizes, is_trusted(line_of_step(index)))
   }
 
   worlds

@@ -15,6 +15,10 @@ data Refusal { message: Text }
 
 // Fails if any line is wrong. Skipping one could make a shed look fuller than it is.
 pub fn read(files: [File]) -> Ledger {
+  claim if succeeds {
+    every i in 1..result.events.size { result.events[i - 1].at <= result.events[i].at }
+  }
+
   lines = files.flat_map(file => records_in(file))
   var ledger = Ledger { lines: Frozen.of(lines) }
 

@@ -28,6 +28,38 @@ test "each kind of event is read" {
   expect action_of("loss north ?") == :move(Move { from: :place("north"), to: :lost })
 }
 
+type Word = weight(u8) | count(u8) | all
+
+// The proof that a measurement never widens a range starts from a move that has kept them all.
+test "a move keeps every measurement, in whatever order they're written" (
+  first: Word,
+  rest: List<Word>,
+) {
+  var record = "load north t12", move = Move { from: :place("north"), to: :place("t12") }
+  for word in [first] + rest {
+    match word {
+      :weight(pounds) => {
+        record.add(" {pounds}±0lb")
+        move.weights.push(Range.exactly(pounds))
+      }
+      :count(buckets) => {
+        record.add(" {buckets}±0 buckets by cat")
+        move.counts.push(Count { loader: "cat", buckets: Range.exactly(Int(buckets) * 1000) })
+      }
+      :all => {
+        record.add(" all")
+        move.empties = true
+      }
+    }
+  }
+
+  expect action_of(record) == :move(move)
+}
+
+test "a capacity that's a range counts as its upper end" {
+  expect read_text("shed east capacity 9..10t").places["east"].capacity == 20_000
+}
+
 test "files are merged by time, and a tie keeps the order that it was given in" {
   ledger = read([
     File { name: "a", text: "2027-01-05 01:00 loss north ?\n2027-01-04 09:00 loss north ?" },
@@ -65,6 +97,11 @@ test mistake_in {
   "2027-01-04 04:10"                                  => "expected survey, delivery, load, unload, spread or loss after the time"
   "2027-01-04 04:10 loss east ?"                      => "no shed or truck is called east"
   "2027-01-04 04:10 load t12 north ?"                 => "t12 is a truck, but a shed belongs here"
+  "2027-01-04 04:10 load north north ?"               => "north is a shed, but a truck belongs here"
+  "2027-01-04 04:10 unload north north ?"             => "north is a shed, but a truck belongs here"
+  "2027-01-04 04:10 unload t12 t12 ?"                 => "t12 is a truck, but a shed belongs here"
+  "2027-01-04 04:10 spread north ?"                   => "north is a shed, but a truck belongs here"
+  "2027-01-04 04:10 delivery north 25t"               => "say how precise `25t` is, as in 25t±5%"
   "2027-01-04 04:10 load north"                       => "expected `load SHED TRUCK AMOUNT`"
   "2027-01-04 04:10 spread t12"                       => "expected an amount, or ? if nobody knows it"
   "2027-01-04 04:10 delivery north all"               => "a delivery can't be `all`"

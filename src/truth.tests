@@ -142,6 +142,16 @@ test "the truth is in every range, and more measurements never widen one" (seed:
   }
 }
 
+// The proved rules are about a county with no contradiction anywhere.
+test "a contradiction at another depot changes none of these figures" (seed: u64) {
+  records = History.of(seed).written(4, seed)
+  larger = "{county}\nshed east capacity 9t"
+  alone = assess(ledger_of(larger, records))
+  beside = assess(ledger_of(larger, records + ["survey east 1±0t", "survey east 2±0t"]))
+  expect beside.contradictions.size == 1 and beside.buckets == alone.buckets
+  expect beside.held == alone.held.filter((name, _) => name != "east")
+}
+
 test "the shed really has the salt for all its covered routes" (seed: u64) {
   history = History.of(seed)
   found = assess(ledger_of(county, history.written(4, seed)))

@@ -29,6 +29,11 @@ echo '2027-01-04 06:00 survey north 50t±10%' >> records
 expect_exit 1 "$PROGRAM" < records
 expect_text out 'contradict each other by at least 35.00 t'
 
+if [ -w /dev/full ]; then
+  expect_exit 3 sh -c '"$PROGRAM" records > /dev/full'
+  expect_text err 'the report is incomplete'
+fi
+
 printf '\377' > binary
 expect_exit 2 "$PROGRAM" < binary
 expect_text err 'UTF-8'
