@@ -83,9 +83,8 @@ pub fn assess(ledger: Ledger) -> Assessment {
   spec var done = County { ..county, named: [] }
   proof starts_with_nothing(done, ledger.events, totals)
   for at, part in parts {
+    // The totals so far are those of a smaller county, made of the parts that are done.
     invariant is_done(done, county, ledger.events, parts[..at])
-    invariant every name, range in found.held { is_exact_in_part(ledger, sizes, name, range) }
-    invariant found.totals is none
     invariant if found.contradictions.is_empty() {
       totals.is_exact(done, ledger.events)
         and identical(found.buckets, sizes)
@@ -159,7 +158,6 @@ fn assess_part(ledger: Ledger, sizes: Map<Text, Bucket>, part: Part) -> Finding 
 
         range = range_for(timeline, flow, :held_in(name))
         proof exact_for_records(timeline, own, ledger.events, :held_in(name), range)
-        proof unfold is_exact_in_part(ledger, sizes, name, range)
         held[name] = range
       }
 
@@ -167,8 +165,6 @@ fn assess_part(ledger: Ledger, sizes: Map<Text, Bucket>, part: Part) -> Finding 
       // about a load twice, once in the shed and once in the truck.
       in_county = range_for(timeline, flow, :in_county)
       on_roads = range_for(timeline, flow, :on_roads)
-      proof exact_for_records(timeline, own, ledger.events, :in_county, in_county)
-      proof exact_for_records(timeline, own, ledger.events, :on_roads, on_roads)
       :bounded(held, Totals { in_county, on_roads })
     }
   }

@@ -121,14 +121,7 @@ fn size_of(ledger: Ledger, name: Str, loads: [(Weighing, LineId)]) -> Reading {
       }
     }
 
-    invariant every top: Int {
-      every bottom: Int {
-        if could_be_size(ledger, name, top, bottom) { has_fraction(size.range, top, bottom) }
-      }
-    }
-
     if load.count.loader != name { continue }
-    prove is_weighed(ledger.events, load)
 
     // A load that no size explains teaches nothing. Its count and its weight then conflict in the
     // timeline, which reports them.

@@ -91,8 +91,6 @@ proof fn one_label_makes_a_part(ledger: Ledger, labels: Map<Text, Size>, label: 
     part.places.has(name) == (labels.has(name) and labels.get(name) == label)
   }
 
-  prove is_closed(part.places, ledger.events)
-
   filter_same(
     ledger.events,
     event => event.is_among(part.places),

@@ -129,7 +129,6 @@ pub proof fn outside_balances(network: Network, amounts: [Pounds]) {
 
   everywhere = range_list(0, network.node_count).map(_ => true)
   only_outside_gains(network, amounts, everywhere)
-  nothing_crosses(network, amounts, everywhere, amounts.size)
 }
 
 proof fn only_outside_gains(network: Network, amounts: [Pounds], region: [Bool]) {
@@ -143,11 +142,4 @@ proof fn only_outside_gains(network: Network, amounts: [Pounds], region: [Bool])
     only_outside_gains(network, amounts, region[..region.size - 1])
     last_node_adds_its_gain(network.edges, amounts, region, amounts.size)
   }
-}
-
-proof fn nothing_crosses(network: Network, amounts: [Pounds], region: [Bool], count: Int) {
-  require region.size == network.node_count, every is_inside in region { is_inside }
-  claim region_gain(network.edges, amounts, region, count) == 0
-
-  if count > 0 { nothing_crosses(network, amounts, region, count - 1) }
 }

@@ -132,7 +132,6 @@ pub proof fn a_survey_is_a_measurement(earlier: [Event], survey: Event, later: [
   claim adds_measurements(earlier + later, earlier + [survey] + later)
 
   adds_nothing(earlier)
-  prove (earlier + [survey])[..earlier.size] == earlier
   keeps_later(earlier, earlier + [survey], later)
 }
 
@@ -151,9 +150,6 @@ pub proof fn so_is_a_weight_or_a_count(
     and (move.empties or not vague.empties)
   claim adds_measurements(earlier + [rough] + later, earlier + [precise] + later)
 
-  adds_nothing(earlier)
-  prove (earlier + [rough])[..earlier.size] == earlier,
-    (earlier + [precise])[..earlier.size] == earlier
   keeps_later(earlier + [rough], earlier + [precise], later)
 }
 

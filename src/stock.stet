@@ -175,8 +175,6 @@ pub proof fn measuring_rules_out(
   claim rough.could_hold(rough_events, stock)
   decreases events.size
 
-  prove rough.has_room(stock)
-
   last = events.last() else return
   earlier = events[..events.size - 1]
   if last.action is :survey(_, _) and adds_measurements(rough_events, earlier) {
@@ -186,7 +184,6 @@ pub proof fn measuring_rules_out(
 
   known = rough_events[rough_events.size - 1]
   rough_earlier = rough_events[..rough_events.size - 1]
-  prove known.is_among(rough.named) == last.is_among(precise.named)
   if last.is_among(precise.named) and last.action is :move(move) and known.action is :move(vague) {
     prove every pounds: Pounds {
       if allows(precise.buckets, move, pounds)
@@ -197,10 +194,6 @@ pub proof fn measuring_rules_out(
     } by {
       allows_fewer(rough, vague, precise, move, pounds)
       measuring_rules_out(rough, rough_earlier, precise, earlier, stock.before(move, pounds))
-      prove identical(stock.before(move, pounds), stock.before(vague, pounds)) by {
-        unfold stock.before(move, pounds)
-        unfold stock.before(vague, pounds)
-      }
     }
   } else {
     measuring_rules_out(rough, rough_earlier, precise, earlier, stock)

@@ -68,7 +68,6 @@ pub fn Timeline.of(ledger: Ledger, buckets: Map<Text, Bucket>, part: Part) -> Ti
   var builder = Builder.of(ledger, buckets, part)
   spec open = builder
   for at, name in part.places {
-    invariant builder.node_count == open.node_count, identical(builder.chains, open.chains)
     invariant open.is_closed_by(builder.edges, builder.roles, part.places[..at])
 
     builder.close(name)
@@ -76,7 +75,6 @@ pub fn Timeline.of(ledger: Ledger, buckets: Map<Text, Bucket>, part: Part) -> Ti
 
   network = Network { node_count: builder.node_count, edges: builder.edges }
   timeline = Timeline { network, readings: builder.readings, roles: builder.roles }
-  proof unfold part.is_of(ledger)
   proof closing_is_faithful(open, timeline, county, part.events)
   timeline
 }
@@ -126,7 +124,6 @@ fn Builder.of(ledger: Ledger, buckets: Map<Text, Bucket>, part: Part) -> Builder
   proved require part.is_of(ledger)
   claim result.is_tidy(), result.follows(county, part.events)
 
-  proof unfold part.is_of(ledger)
   var builder = Builder {}
   proof starts_empty(builder)
   for at, name in part.places {
@@ -140,8 +137,8 @@ fn Builder.of(ledger: Ledger, buckets: Map<Text, Bucket>, part: Part) -> Builder
     builder.open(name, ledger.places[name])
   }
 
-  proof follows_nothing(builder, county, part.events[..0])
   for at, event in part.events {
+    // The network so far allows the same stocks as the records so far.
     invariant builder.is_tidy(), builder.follows(county, part.events[..at])
 
     spec before = builder
@@ -214,7 +211,6 @@ fn Builder.move(edit self, move: Move, readings: [Reading]) {
   }
 
   to: Size = if move.to is :place(taker) { @extend(taker, @chains[taker].room) } else { outside }
-  prove every stock: Stock { @can_hold(stock) == (old self).can_start(move, stock) }
   @carry(move, from, to, readings)
 }
 
@@ -231,12 +227,8 @@ fn Builder.carry(edit self, move: Move, from: Size, to: Size, readings: [Reading
   var reached = from
   proof sets_out(self, from, readings[..0])
   for at, reading in readings[..readings.size - 1] {
-    invariant @is_tidy(), @has_same_ends(old self), reached < @node_count
+    // Any amount that the readings so far allow can have got this far.
     invariant @is_under_way(old self, from, reached, readings[..at])
-    invariant @edges.size >= old @edges.size, @edges[..old @edges.size] == old @edges
-    invariant from == outside
-      or (reached != outside
-        and every edge in @edges[old @edges.size..] { edge.from != outside and edge.to != outside })
 
     spec before = self
     between = @new_node()

@@ -27,7 +27,6 @@ proof fn is_faithful_to_ledger(ledger: Ledger, own: County, part: Part, timeline
   require part.is_of(ledger), own.named == part.places, timeline.is_faithful(own, part.events)
   claim timeline.is_faithful(own, ledger.events)
 
-  unfold part.is_of(ledger)
   prove every stock: Stock {
     own.could_hold(part.events, stock) == own.could_hold(ledger.events, stock)
   } by {
@@ -49,7 +48,6 @@ proof fn part_contradicts(
 
   claim not County.of(ledger, sizes).is_consistent(ledger.events)
 
-  unfold part.is_of(ledger)
   if County.of(ledger, sizes).is_consistent(ledger.events) {
     groups.part_speaks_for_county(County.of(ledger, sizes), own, ledger.events, "", Range {
       low: 0,
@@ -76,9 +74,6 @@ proof fn starts_with_nothing(done: County, events: [Event], totals: Totals) {
   require totals.in_county == Range { low: 0, high: 0 },
     totals.on_roads == Range { low: 0, high: 0 }
   claim totals.is_exact(done, events)
-
-  groups.nowhere_holds_nothing(done, events, :in_county)
-  groups.nowhere_holds_nothing(done, events, :on_roads)
 }
 
 proof fn does_one_more(ledger: Ledger, sizes: Map<Text, Bucket>, done: County, parts: [Part]) {
@@ -96,9 +91,6 @@ proof fn does_one_more(ledger: Ledger, sizes: Map<Text, Bucket>, done: County, p
 
   claim is_done(next, county, ledger.events, parts)
   claim groups.is_split(next, done, own, ledger.events), has_no_repeats(own)
-
-  unfold part.is_of(ledger)
-  prove every name in part.places { not done.named.has(name) }
 }
 
 spec fn Totals.is_sum_of(self, one: Totals, other: Totals) -> Bool {
@@ -168,11 +160,9 @@ proof fn all_done(
   nothing = Totals { in_county: Range { low: 0, high: 0 }, on_roads: Range { low: 0, high: 0 } }
   starts_with_nothing(nowhere, ledger.events, nothing)
   totals_add_up(county, done, nowhere, ledger.events, totals, nothing, totals)
-  prove county.is_consistent(ledger.events)
   prove every name in county.named {
     found.held.get(name) is some(range) and county.is_exact(ledger.events, :held_in(name), range)
   } by {
-    prove found.held.has(name)
     exact_in_county(ledger, sizes, name, found.held[name])
   }
 }
@@ -192,7 +182,6 @@ proof fn exact_in_county(ledger: Ledger, sizes: Map<Text, Bucket>, name: Text, r
       county.is_exact(ledger.events, :held_in(name), range)
     }
   } by {
-    unfold part.is_of(ledger)
     groups.part_speaks_for_county(
       county,
       County { ..county, named: part.places },
@@ -201,6 +190,4 @@ proof fn exact_in_county(ledger: Ledger, sizes: Map<Text, Bucket>, name: Text, r
       range,
     )
   }
-
-  unfold is_exact_in_part(ledger, sizes, name, range)
 }

@@ -9,16 +9,10 @@ pub proof fn others_are_passed_over(county: County, events: [Event], stock: Stoc
 
   last = events.last() else return
   earlier = events[..events.size - 1]
-  own = events.filter(event => event.is_among(county.named))
   own_earlier = earlier.filter(event => event.is_among(county.named))
   others_are_passed_over(county, earlier, stock)
-  if not last.is_among(county.named) {
-    prove own == own_earlier
-    return
-  }
+  if not last.is_among(county.named) { return }
 
-  prove own == own_earlier + [last]
-  prove own[..own.size - 1] == own_earlier
   if last.action is :move(move) {
     prove every pounds: Pounds {
       county.could_hold(own_earlier, stock.before(move, pounds))
@@ -113,9 +107,7 @@ proof fn parts_combine(
 
   last = events.last() else return
   earlier = events[..events.size - 1]
-  prove is_split(whole, first, second, earlier)
   prove last.is_among(whole.named) == (last.is_among(first.named) or last.is_among(second.named))
-  prove not (last.is_among(first.named) and last.is_among(second.named))
   if last.is_among(first.named) and last.action is :move(move) {
     prove every pounds: Pounds {
       if first.could_hold(earlier, left.before(move, pounds)) {
@@ -176,11 +168,6 @@ proof fn shares(
   require combines(stock, first, left, second, right)
   require first.could_hold(events, left), second.could_hold(events, right)
   claim can_share(first, second, events, stock), can_share(second, first, events, stock)
-
-  prove combines(stock, second, right, first, left)
-
-  unfold can_share(first, second, events, stock)
-  unfold can_share(second, first, events, stock)
 }
 
 proof fn whole_is_shared(
@@ -194,15 +181,10 @@ proof fn whole_is_shared(
   claim can_share(first, second, events, stock), can_share(second, first, events, stock)
   decreases events.size
 
-  if events.is_empty() {
-    rooms_combine(whole, first, second, events, stock, stock, stock)
-    shares(first, second, events, stock, stock, stock)
-    return
-  }
+  if events.is_empty() { return }
 
   last = events[events.size - 1]
   earlier = events[..events.size - 1]
-  prove is_split(whole, first, second, earlier)
   if last.is_among(whole.named) and last.action is :move(move) {
     prove every pounds: Pounds {
       if allows(whole.buckets, move, pounds)
@@ -230,8 +212,6 @@ proof fn whole_is_shared(
     } by {
       shares(first, second, events, stock, left, right)
     }
-
-    unfold can_share(first, second, earlier, stock)
   }
 }
 
@@ -308,14 +288,9 @@ proof fn answers_add_up(
   both = first.named + second.named
   prove every name in whole.named + both { whole.named.count_of(name) == both.count_of(name) } by {
     counted_once(whole.named, name)
-    counted_once(first.named, name)
-    counted_once(second.named, name)
   }
 
   prove is_permutation(whole.named, both)
-  permutation_sum(whole.named, both, name => stock.at(name))
-  sum_same(first.named, name => stock.at(name), name => left.at(name))
-  sum_same(second.named, name => stock.at(name), name => right.at(name))
 }
 
 proof fn could_answer_both(
@@ -384,21 +359,12 @@ pub proof fn ranges_add_up(
     } by {
       answers_add_up(whole, first, second, events, question, stock, left, right)
     }
-
-    unfold can_share(first, second, events, stock)
   }
 }
 
 pub proof fn nowhere_holds_nothing(county: County, events: [Event], question: Question) {
   require county.named.is_empty()
   claim county.is_exact(events, question, Range { low: 0, high: 0 })
-
-  prove every stock: Stock { county.could_hold(events, stock) == (stock.on_roads == 0) } by {
-    others_are_passed_over(county, events, stock)
-    filter_none(events, event => event.is_among(county.named))
-  }
-
-  prove county.could_hold(events, Stock {})
 }
 
 // If a county's records are consistent, so are a part's, and its places have the same ranges.
@@ -419,12 +385,10 @@ pub proof fn part_speaks_for_county(
   }
 
   rest = County { ..whole, named: whole.named.filter(name => not part.named.has(name)) }
-  prove is_split(whole, part, rest, events)
   prove every stock: Stock {
     if whole.could_hold(events, stock) { part.is_consistent(events) and rest.is_consistent(events) }
   } by {
     whole_is_shared(whole, part, rest, events, stock)
-    unfold can_share(part, rest, events, stock)
   }
 
   if part.named.has(place) and part.is_exact(events, :held_in(place), range) {

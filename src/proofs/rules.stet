@@ -5,26 +5,6 @@ proof fn keeps_weighings(rough: [Event], precise: [Event]) {
   require adds_measurements(rough, precise)
   claim every load: Weighing {
     if is_weighed(rough, load) { is_weighed(precise, load) }
-  } by {
-    keeps_weighing(rough, precise, load)
-  }
-}
-
-proof fn keeps_weighing(rough: [Event], precise: [Event], load: Weighing) {
-  require adds_measurements(rough, precise), is_weighed(rough, load)
-  claim is_weighed(precise, load)
-  decreases precise.size
-
-  last = precise.last() else return
-  earlier = precise[..precise.size - 1]
-  if last.action is :survey(_, _) and adds_measurements(rough, earlier) {
-    keeps_weighing(rough, earlier, load)
-  } else if is_weighed(rough[..rough.size - 1], load) {
-    keeps_weighing(rough[..rough.size - 1], earlier, load)
-  } else {
-    prove last.action is :move(move)
-      and move.counts.has(load.count)
-      and move.weights.has(load.weight)
   }
 }
 
@@ -48,8 +28,6 @@ proof fn no_load_clashes(county: County, events: [Event], stock: Stock, load: We
     } by {
       if is_weighed(earlier, load) {
         no_load_clashes(county, earlier, stock.before(move, pounds), load)
-      } else {
-        prove move.counts.has(load.count) and move.weights.has(load.weight)
       }
     }
   } else {
@@ -86,13 +64,6 @@ proof fn knows_more(rough: Ledger, precise: Ledger) {
     calibrate(rough).get(name) is some(vague)
       and vague.size.range.low >= 0
       and bucket.size.range.is_within(vague.size.range)
-  } by {
-    prove all_weighed(
-      precise,
-      name,
-      (count, weight) => not clashes(bucket.size.range, count, weight),
-    )
-    buckets.more_loads_never_widen(rough, precise, name)
   }
 }
 
@@ -118,12 +89,6 @@ proof fn all_narrow(
   } by {
     measuring_rules_out(vague, rough.events, county, precise.events, stock)
   }
-
-  prove before.is_exact(vague, rough.events)
-  prove has_no_wider_totals(after, before)
-  prove every name in county.named {
-    after.held.get(name) is some(now) and before.held.get(name) is some(was) and now.is_within(was)
-  }
 }
 
 proof fn adds_nothing(events: [Event]) {
@@ -136,11 +101,7 @@ proof fn keeps_later(rough: [Event], precise: [Event], later: [Event]) {
   require adds_measurements(rough, precise)
   claim adds_measurements(rough + later, precise + later)
 
-  if later.size > 0 {
-    keeps_later(rough, precise, later[..later.size - 1])
-    prove (rough + later)[..rough.size + later.size - 1] == rough + later[..later.size - 1]
-    prove (precise + later)[..precise.size + later.size - 1] == precise + later[..later.size - 1]
-  }
+  if later.size > 0 { keeps_later(rough, precise, later[..later.size - 1]) }
 }
 
 spec fn has_same_totals(named: [Text], first: Stock, second: Stock) -> Bool {
@@ -153,8 +114,6 @@ proof fn keeps_totals(still: Ledger, moved: Ledger, move: Move, stock: Stock, po
   claim has_same_totals(moved.places.keys(), stock.before(move, pounds), stock)
 
   if move.from is :place(giver) and move.to is :place(taker) {
-    groups.counted_once(moved.places.keys(), giver)
-    groups.counted_once(moved.places.keys(), taker)
     moving_keeps_the_total(moved.places.keys(), stock, move, pounds)
   }
 }
@@ -194,8 +153,6 @@ proof fn totals_narrow(
       keeps_totals(still, moved, move, stock, pounds)
     }
   }
-
-  prove before.is_exact(was, still.events)
 }
 
 proof fn sizes_no_bucket(still: Ledger, moved: Ledger, move: Move) {
@@ -269,11 +226,6 @@ proof fn can_move(
 
   later = stock.before(move, -pounds)
   groups.only_named_places_matter(county, still.events, stock, later.before(move, pounds))
-  if move.from is :place(from) and move.to is :place(to) {
-    prove county.named.has(to)
-    prove answer(:held_in(from), county.named, stock) >= pounds
-    prove answer(:held_in(to), county.named, stock) + pounds <= still.places[to].capacity
-  }
 
   prove county.has_room(later)
 }

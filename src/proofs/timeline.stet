@@ -90,10 +90,7 @@ spec fn Builder.has_rooms(self, places: Map<Text, Place>, named: [Text]) -> Bool
 
 proof fn starts_empty(builder: Builder) {
   require builder.edges.is_empty(), builder.roles.is_empty(), builder.owners.is_empty()
-  claim every stock: Stock { builder.can_hold(stock) == (stock.on_roads == 0) } by {
-    prove builder.leaves([], Waiting { owners: builder.owners, stock }) == (stock.on_roads == 0)
-    unfold builder.can_leave(Waiting { owners: builder.owners, stock })
-  }
+  claim every stock: Stock { builder.can_hold(stock) == (stock.on_roads == 0) }
 }
 
 // One more edge.
@@ -132,19 +129,9 @@ proof fn last_amount(
     gain(after.edges, amounts, node, count + 1)
       == gain(before.edges, amounts[..count], node, count)
         + shift(edge.from, edge.to, amounts[count], node)
-  } by {
-    gain_of_start(after.edges, amounts, before.edges, node, count)
   }
 
   total_of_start(amounts, after.roles, before.roles, :on_roads, count)
-}
-
-proof fn gain_of_start(edges: [Edge], amounts: [Pounds], start: [Edge], node: Int, count: Int) {
-  require 0 <= count <= start.size <= edges.size, start.size <= amounts.size
-  require edges[..start.size] == start
-  claim gain(edges, amounts, node, count) == gain(start, amounts[..start.size], node, count)
-
-  if count > 0 { gain_of_start(edges, amounts, start, node, count - 1) }
 }
 
 proof fn total_of_start(
@@ -162,13 +149,6 @@ proof fn total_of_start(
   if count > 0 { total_of_start(amounts, roles, start, question, count - 1) }
 }
 
-proof fn untouched(edges: [Edge], amounts: [Pounds], node: Int, count: Int) {
-  require every edge in edges { edge.from != node and edge.to != node }
-  claim gain(edges, amounts, node, count) == 0
-
-  if count > 0 { untouched(edges, amounts, node, count - 1) }
-}
-
 proof fn can_go_along(
   before: Builder,
   after: Builder,
@@ -182,19 +162,11 @@ proof fn can_go_along(
   require is_in(edge.range, pounds), before.can_leave(was)
   claim after.can_leave(now)
 
-  unfold before.can_leave(was)
   prove every amounts: List<Pounds> {
     if before.leaves(amounts, was) { after.can_leave(now) }
   } by {
-    prove (amounts + [pounds])[..amounts.size] == amounts
     last_amount(before, after, edge, role, amounts + [pounds], was, now)
-    witnesses(after, amounts + [pounds], now)
   }
-}
-
-proof fn witnesses(builder: Builder, amounts: [Pounds], waiting: Waiting) {
-  require builder.leaves(amounts, waiting)
-  claim builder.can_leave(waiting) by { unfold builder.can_leave(waiting) }
 }
 
 // An edge to a new node has to carry all that waits there.
@@ -214,18 +186,11 @@ proof fn leads_to_new_node(
     can_go_along(before, after, edge, :other, now.at(edge.to), was, now)
   }
 
-  count = before.edges.size
   prove every amounts: List<Pounds> {
     if after.leaves(amounts, now) { before.can_leave(was) and is_in(edge.range, now.at(edge.to)) }
   } by {
-    gain_of_start(after.edges, amounts, before.edges, edge.to, count)
-    untouched(before.edges, amounts[..count], edge.to, count)
-    prove amounts[count] == now.at(edge.to)
     last_amount(before, after, edge, :other, amounts, was, now)
-    witnesses(before, amounts[..count], was)
   }
-
-  unfold after.can_leave(now)
 }
 
 proof fn adds_to_chain(before: Builder, after: Builder, place: Text, stock: Stock) {
@@ -270,35 +235,9 @@ spec fn Builder.is_under_way(
   }
 }
 
-proof fn waits_alike(builder: Builder, first: Waiting, second: Waiting) {
-  require first.stock.on_roads == second.stock.on_roads
-  require every node: Size { node == outside or first.at(node) == second.at(node) }
-  claim builder.can_leave(first) == builder.can_leave(second)
-
-  prove every amounts: List<Pounds> {
-    builder.leaves(amounts, first) == builder.leaves(amounts, second)
-  }
-
-  unfold builder.can_leave(first)
-  unfold builder.can_leave(second)
-}
-
 proof fn sets_out(start: Builder, from: Size, readings: [Reading]) {
   require readings.is_empty()
   claim start.is_under_way(start, from, from, readings)
-
-  prove every stock: Stock {
-    every pounds: Pounds {
-      start.can_leave(Waiting { owners: start.owners, stock, from, to: from, pounds })
-        == start.can_hold(stock)
-    }
-  } by {
-    waits_alike(
-      start,
-      Waiting { owners: start.owners, stock, from, to: from, pounds },
-      Waiting { owners: start.owners, stock },
-    )
-  }
 }
 
 proof fn goes_further(
@@ -331,10 +270,7 @@ proof fn goes_further(
   } by {
     was = Waiting { owners: start.owners, stock, from, to: reached, pounds }
     now = Waiting { owners: start.owners, stock, from, to: edge.to, pounds }
-    prove now.at(edge.to) == pounds
     leads_to_new_node(before, after, edge, was, now)
-    prove all_have(readings, pounds)
-      == (all_have(readings[..readings.size - 1], pounds) and is_in(edge.range, pounds))
   }
 }
 
@@ -392,8 +328,6 @@ proof fn arrives(
       pounds,
     }
 
-    undoes_move(start, move, from, edge, stock, pounds)
-    prove all_have(readings[..readings.size - 1], pounds)
     can_go_along(before, after, edge, role, pounds, was, now)
   }
 
@@ -412,37 +346,8 @@ proof fn arrives(
       pounds,
     }
 
-    undoes_move(start, move, from, edge, stock, pounds)
     last_amount(before, after, edge, role, amounts, was, now)
-    witnesses(before, amounts[..amounts.size - 1], was)
-    prove all_have(readings[..readings.size - 1], pounds)
   }
-
-  unfold after.can_leave(now)
-}
-
-proof fn undoes_move(
-  start: Builder,
-  move: Move,
-  from: Size,
-  edge: Edge,
-  stock: Stock,
-  pounds: Int,
-) {
-  require start.is_tidy(), start.has_ends(move, from, edge.to)
-  claim accounts_for(
-    edge,
-    if move.to is :roads { Role.spread } else { Role.other },
-    pounds,
-    Waiting {
-      owners: start.owners,
-      stock: stock.before(move, pounds),
-      from,
-      to: edge.from,
-      pounds,
-    },
-    Waiting { owners: start.owners, stock },
-  )
 }
 
 // Whole records.
@@ -504,15 +409,6 @@ spec fn Builder.follows(self, county: County, events: [Event]) -> Bool {
   }
 }
 
-proof fn follows_nothing(builder: Builder, county: County, events: [Event]) {
-  require events.is_empty(), builder.has_rooms(county.places, county.named)
-  require every stock: Stock {
-    builder.can_hold(stock) == (stock.on_roads == 0 and county.has_room(stock))
-  }
-
-  claim builder.follows(county, events)
-}
-
 proof fn follows_survey(
   before: Builder,
   after: Builder,
@@ -524,8 +420,6 @@ proof fn follows_survey(
   require events.last() is some(last) and last.action == :survey(place, held)
   require before.follows(county, events[..events.size - 1]), after.is_surveyed(before, place, held)
   claim after.follows(county, events)
-
-  prove county.named.has(place)
 }
 
 proof fn follows_move(
@@ -549,13 +443,10 @@ proof fn follows_move(
   claim after.follows(county, events)
 
   earlier = events[..events.size - 1]
-  prove events[events.size - 1].is_among(county.named)
-  prove after.has_rooms(county.places, county.named)
   prove every stock: Stock {
     county.could_hold(events, stock) == (after.can_hold(stock) and county.has_room(stock))
   } by {
     if county.has_room(stock) {
-      prove after.can_hold(stock) == (moved.can_hold(stock) and is_emptied(move, stock))
       prove every pounds: Pounds {
         (all_have(readings, pounds) and before.can_start(move, stock.before(move, pounds)))
           == (allows(county.buckets, move, pounds)
@@ -583,12 +474,6 @@ proof fn same_moves(
   claim (all_have(readings, pounds) and before.can_start(move, stock.before(move, pounds)))
     == (allows(county.buckets, move, pounds)
       and county.could_hold(earlier, stock.before(move, pounds)))
-
-  start = stock.before(move, pounds)
-  prove before.can_start(move, start) == (before.can_hold(start) and county.has_room(start))
-  prove if county.has_room(start) {
-    county.places.get(move.place()) is some(place) and pounds <= place.capacity
-  }
 }
 
 // The edges by which the chains end.
@@ -644,11 +529,6 @@ proof fn closing_drains(
 
   if closed > 0 {
     closing_drains(open, timeline, county, amounts, stock, node, closed - 1)
-    last = county.named[closed - 1]
-    prove not county.named[..closed - 1].has(last)
-    prove county.named[..closed] == county.named[..closed - 1] + [last]
-    prove (timeline.network.edges[open.edges.size + closed - 1].from == node)
-      == (open.owners.get(node) == last)
   }
 }
 
@@ -670,10 +550,6 @@ proof fn closing_answers(
 
   if closed > 0 {
     closing_answers(open, timeline, county, amounts, stock, question, closed - 1)
-    last = county.named[closed - 1]
-    prove not county.named[..closed - 1].has(last)
-    prove county.named[..closed] == county.named[..closed - 1] + [last]
-    prove timeline.roles[open.edges.size + closed - 1] == :remains_in(last)
   }
 }
 
@@ -705,14 +581,12 @@ proof fn closing_agrees(
   }
 
   edges = timeline.network.edges
-  prove county.named[..county.named.size] == county.named
   prove every node: Size {
     node == outside
       or gain(edges, amounts, node, amounts.size)
         == gain(open.edges, start, node, start.size) - pile(open.owners, stock, node)
   } by {
     closing_drains(open, timeline, county, amounts, stock, node, county.named.size)
-    gain_of_start(edges, amounts, open.edges, node, start.size)
   }
 
   if is_left {
@@ -721,7 +595,6 @@ proof fn closing_agrees(
       if i >= start.size { prove county.fits(county.named[i - start.size], amounts[i]) }
     }
 
-    prove is_possible(timeline.network, amounts)
     prove every question: Question {
       total(amounts, picks(timeline.roles, question), amounts.size)
         == answer(question, county.named, stock)
@@ -729,18 +602,6 @@ proof fn closing_agrees(
       closing_answers(open, timeline, county, amounts, stock, question, county.named.size)
       total_of_start(amounts, timeline.roles, open.roles, question, start.size)
       if question is not :on_roads { nothing_remains_yet(open, start, question, start.size) }
-    }
-  }
-
-  if is_possible(timeline.network, amounts) {
-    prove every i, name in county.named { county.fits(name, stock.at(name)) } by {
-      prove is_in(edges[start.size + i].range, amounts[start.size + i])
-    }
-
-    prove every node: Size {
-      node == outside or gain(open.edges, start, node, start.size) == pile(open.owners, stock, node)
-    } by {
-      if node >= open.node_count { untouched(open.edges, start, node, start.size) }
     }
   }
 }
@@ -778,12 +639,8 @@ proof fn closing_is_faithful(open: Builder, timeline: Timeline, county: County, 
       }
     } by {
       whole = start + amounts_of(county.named, stock)
-      prove whole[..open.edges.size] == start
       closing_agrees(open, timeline, county, whole, stock)
-      prove timeline.agrees(whole, county.named, stock)
     }
-
-    unfold open.can_leave(waiting)
   }
 
   prove every amounts: List<Pounds> {
@@ -797,7 +654,5 @@ proof fn closing_is_faithful(open: Builder, timeline: Timeline, county: County, 
     on_roads = total(start, picks(open.roles, :on_roads), start.size)
     left = stock_of(county.named, amounts[start.size..], on_roads)
     closing_agrees(open, timeline, county, amounts, left)
-    witnesses(open, start, Waiting { owners: open.owners, stock: left })
-    prove county.could_hold(events, left) and timeline.agrees(amounts, county.named, left)
   }
 }
