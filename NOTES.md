@@ -3,7 +3,7 @@
 ## Open questions
 - **What should be reported when records contradict each other?** Nobody can tell which one is wrong, or whether one is missing. So there are no figures, and no covered routes, for any shed that's linked to them by a truck or a loader, until the records are mended. A later survey doesn't lift that.
 - **Do routes from one shed share its salt?** Taken as yes, in the order that they're listed. A route is covered only if there's enough for it and for every route before it.
-- **Is "the county's total" the salt or the range?** The salt. A recorded move is also evidence that the salt was there, so it can narrow the total's range, as when a shed that was never surveyed fills a truck.
+- **Is "the county's total" the salt or the range?** The salt. A recorded move is also evidence that the salt was there, so it can narrow the total's range, as when a shed that was never surveyed fills a truck. One that's entered with a time before a survey changes what that survey shows, so it can also shift or widen the range.
 - **Should surveys narrow a bucket too?** The spec names only weighed loads, so only they do. Every other load may be anywhere within its count times the bucket's range, whatever the rest were. That's safe, but two stretches between surveys that would need different bucket sizes aren't reported as a contradiction.
 
 ## Rules that must always hold

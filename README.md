@@ -71,24 +71,31 @@ The figures are only as true as the records. A wrong or missing record that cont
 
 ## What's proved, and what isn't
 
-The records are laid out as a network (src/timeline.stet), in which each measurement limits an amount of salt, and the salt balances at every step.
+The proofs run from the records, once they've been read, to the figures in pounds. src/stock.stet says what the records mean: which amounts, in whole pounds, they could have left with each place always within its capacity. There a counted load may weigh anything from its fewest and smallest buckets to its most and largest, rounded outward. src/rules.stet states the main rules. They're about runs that finish, and none says that a run will.
 
-Proved, of such a network in whole pounds:
-- Whatever amounts fit all the limits, each shed's or truck's salt, and each total, is within the range that's worked out for it.
-- A contradiction is reported only if no amounts fit.
-
-Proved, of the other parts:
-- A weighed load never widens a bucket's range, and never rules out a size that explains it. A counted load's range reaches from the fewest and smallest buckets to the most and largest.
-- A route is covered exactly when its shed's lower figure meets the most that it and the earlier routes need, and short exactly when the upper figure is below the least that they need. The covered routes together never need more than the lower figure.
-- A load or an unload is laid out with no way for salt to enter or leave the county.
+Proved:
+- If the records are true, the salt in each shed and truck, in the county and on the roads is between its two figures. The county's figure counts every shed and truck exactly once. Both rest on the last check below.
+- Sizing a bucket never rules out its true size, even a fractional one, or a true load that was counted in it. Its range takes in every weighed load that doesn't contradict it, and is narrowed by nothing else. A narrower bucket never gives a wider counted load.
+- A route is covered exactly when its shed's lower figure meets the most that it and the earlier routes need, and short exactly when the upper figure is below the least that they need. If the records are true, the shed has the salt for all its covered routes at once.
+- A load or an unload leaves the salt in the county as it was, wherever it comes in the records.
+- A weight or a count that's accepted is rounded outward from the numbers in it, and no further than to the next pound or thousandth. What's shown under "At least" is rounded down to 0.01 t, and under "At most" up.
 
 Checked on every run, which stops with no report if a check fails:
-- Figures are given only once amounts have been found that fit all the limits.
-- Both ends of each range can be reached, so it's no wider than the network makes it. From that it's proved that tightening the network's limits never widens a range.
+- Figures are given only once amounts have been found that fit, and both ends of each range of salt have been reached.
+- A contradiction that the search proposes really is one.
+- No move joins two parts of the county that were taken to be unlinked.
+
+Proved from those checks:
+- A contradiction is reported when, and only when, no amounts fit the records, and then the county's totals are withheld. A shed or a truck that still has figures gets them from a part of the county whose own records fit.
+- No range of salt is wider than the records make it, in the meaning above.
+- Adding surveys at any times, or weights, counts or `all` to any moves, never widens a shed's, a truck's, a bucket's or a total's range, so long as no contradiction is then reported.
+- A load or an unload that's added after the other records, and contradicts none, never widens the county's totals, however it's measured. They stay exactly the same if it may have been of an amount for which there was certainly the salt and the room, unless it says `all` or is both counted and weighed.
 
 Only tested:
-- Reading the records, laying them out, splitting the county into unlinked parts, choosing the records to quote, and printing the report, with its outward rounding.
-- That a new measurement never widens a range, and a move leaves the county's total alone, all the way from the records to the figures.
-- That the search always passes its checks, and how long it takes.
+- Reading the text: which lines and figures are accepted, their digits, and that each becomes the right record. That the records end up in order of time is proved, but not the order of ties.
+- Which records a contradiction quotes, that they clash by themselves, and by how much.
+- Which sheds and buckets a contradiction reaches, and that the rest keep the figures that they'd have without it.
+- That the report puts each figure in the right row, judges each route by its own shed, rounds routes' needs up, and counts weighed loads.
+- That the checks always pass, that nothing overflows, and how long a run takes.
 
-The tests compare tiny counties with a model that tries every amount (src/model.tests), check made-up true histories against their rough records (src/truth.tests), and run a whole season (test/season.py).
+The tests compare tiny counties, with trucks and loaders, with a model that tries every amount (src/model.tests), check made-up true histories against their rough records (src/truth.tests), and run a whole season (test/season.py).

@@ -57,6 +57,8 @@ spec fn is_exact_in_part(
   }
 }
 
+// Whether it reports a contradiction just when no stock fits the records, and all its figures are
+// exact.
 pub spec fn Assessment.is_right(self, ledger: Ledger, sizes: Map<Text, Bucket>) -> Bool {
   county = County.of(ledger, sizes)
   if county.is_consistent(ledger.events) {
@@ -71,7 +73,7 @@ pub spec fn Assessment.is_right(self, ledger: Ledger, sizes: Map<Text, Bucket>) 
 pub fn assess(ledger: Ledger) -> Assessment {
   claim result.is_right(ledger, buckets.calibrate(ledger))
 
-  // So no event is passed over.
+  // It only returns if every event is at declared places, so that claim passes over none.
   claim every event in ledger.events { event.is_among(ledger.places.keys()) }
   claim is_closed(ledger.places.keys(), ledger.events)
 
