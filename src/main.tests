@@ -101,6 +101,14 @@ test "input that can't be read gives no report" with scenarios {
   })
 }
 
+test "a comment doesn't hide the rest of a log whose lines end in CR" with scenarios {
+  with_tool(() => {
+    write_file("route", "route hill from north needs 85t\n2027-01-03 06:00 survey north 100t±10%")
+    write_file("log", "# loader's log\r2027-01-04 04:10 load north t12 9t±0t\r")
+    expect run_command("county route log").stdout.contains("85.00 t  uncertain")
+  })
+}
+
 test "a name can't send escape codes to the terminal" with scenarios {
   name = "\u{1b}[2J"
   with_tool(() => {
