@@ -18,6 +18,7 @@
 - Records with the same time are taken in the order of their files and lines. Times have no zone, so keep to one clock when the clocks go back.
 - Every record counts, even one that's dated in the future. The report's first line gives the latest record's time.
 - Salt that's on a truck counts toward the county's total, but toward no route.
+- A line ends at LF, CR LF or CR. A form feed or another of Unicode's line breaks ends a record or a comment too, but isn't counted in line numbers.
 - If any line can't be read, there's no report. Wrong declarations are listed first, and other wrong lines once those are mended.
 - A move that repeats another word for word, time included, is refused.
 - A number has up to nine digits and three decimals, and a tolerance is at most 1000%. A tolerance that reaches below zero stops at zero.
