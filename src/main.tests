@@ -109,6 +109,18 @@ test "a comment doesn't hide the rest of a log whose lines end in CR" with scena
   })
 }
 
+test "a ticket that's typed in twice isn't two deliveries" with scenarios {
+  input = """
+    route hill from north needs 45t
+    2027-01-03 08:00 delivery north 24t±40lb
+    2027-01-03 08:00 delivery north 24t+-40lb
+    """
+  stderr = "salt: input:5: this repeats input:4; if both happened, give each its own time\n"
+  with_tool(() => {
+    expect run_command("", input: county + input) == CommandResult { exit_code: 2, stderr }
+  })
+}
+
 test "a name can't send escape codes to the terminal" with scenarios {
   name = "\u{1b}[2J"
   with_tool(() => {
