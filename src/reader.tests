@@ -163,3 +163,54 @@ test "a move can't be entered twice, but a survey can" {
     == "this repeats log:4; if both happened, give each its own time"
   expect mistake_in("2027-01-04 04:10 survey t12 empty\n".repeat(2)) == "no mistake"
 }
+
+type Choice = Size where it < 2
+type Style = Size where it < 3
+
+// What a move says, and how it's written. Each inner list below is three ways to say one thing.
+data Meaning { time: Choice, ends: Choice, weight: Choice, count: Choice, is_all: Bool }
+data Spelling { time: Style, weight: Style, count: Style, is_reversed: Bool, is_doubled: Bool }
+
+const written_times = [
+  ["04:10", "04:10:00", "04:10:00.000"],
+  ["04:10:30", "04:10:30.0", "04:10:30.000"],
+]
+
+const written_ends = ["load north t12", "unload t12 north"]
+
+const written_weights = [
+  ["8t±5%", "7.6..8.4t", "16000+-800lb"],
+  ["8t±1t", "8.0+-1t", "7t..18000lb"],
+]
+
+const written_counts = [
+  ["6±0.5 buckets", "5.5..6.5 bucket", "6+-0.50 buckets"],
+  ["6±1 buckets", "5..7 bucket", "6+-1 buckets"],
+]
+
+fn spelled(meaning: Meaning, spelling: Spelling) -> Text {
+  var said: List<Text> = [
+    written_weights[meaning.weight][spelling.weight],
+    "{written_counts[meaning.count][spelling.count]} by cat",
+    "1..12t",
+    "1..9 buckets by cat",
+  ]
+  if meaning.is_all { said.push("all") }
+  if spelling.is_doubled { said = said + said }
+  if spelling.is_reversed { said.reverse() }
+  "2027-01-04 {written_times[meaning.time][spelling.time]} {written_ends[meaning.ends]} {said.join(" ")}\n"
+}
+
+test "a move is refused just if it says what an earlier one did, however they're spelled" (
+  first: Meaning,
+  other: Meaning,
+  spellings: [Spelling; 2],
+) {
+  second = each(first, other)
+  expect mistake_in(spelled(first, spellings[0]) + spelled(second, spellings[1]))
+    == if first == second {
+      "this repeats log:4; if both happened, give each its own time"
+    } else {
+      "no mistake"
+    }
+}
