@@ -20,7 +20,7 @@
 - Salt that's on a truck counts toward the county's total, but toward no route.
 - A line ends at LF, CR LF or CR. A form feed or another of Unicode's line breaks ends a record or a comment too, but isn't counted in line numbers.
 - If any line can't be read, there's no report. Wrong declarations are listed first, and other wrong lines once those are mended.
-- A move that repeats another word for word, time included, is refused.
+- A move with the same time, places and measurements as another is refused, however they're spelled.
 - A number has up to nine digits and three decimals, and a tolerance is at most 1000%. A tolerance that reaches below zero stops at zero.
 - Amounts are rounded outward to whole pounds, and shown rounded outward to 0.01 t. Routes are judged on the pounds.
 - A load's count and weight agree if they're less than a pound apart. So a weighed load of less than one bucket narrows it a little less than exact arithmetic would: by 1 lb for half a bucket.

@@ -28,7 +28,7 @@ pub fn read(files: [File]) -> Ledger {
     declare(edit ledger, line.text.words().list(), id)
   })
 
-  var moves = Map<Text, LineId>()
+  var moves = Map<(Moment, Move), LineId>()
   check_each(lines, (id, line) => if uses_names(line) {
     words = line.text.words().list()
     if words[0] == "route" {
@@ -37,7 +37,8 @@ pub fn read(files: [File]) -> Ledger {
       event = read_event(ledger, words, id)
 
       // A log that's read twice would double its deliveries.
-      if event.action is :move(_) and moves.put(line.text, id) is some(earlier) {
+      if event.action is :move(move)
+          and moves.put((event.at, normalized(move)), id) is some(earlier) {
         refuse("this repeats {lines[earlier].position()}; if both happened, give each its own time")
       }
 
@@ -47,6 +48,15 @@ pub fn read(files: [File]) -> Ledger {
 
   ledger.events.sort_by(event => event.at)
   ledger
+}
+
+// Moves that say the same are equal after this, in whatever order and however often they say it.
+fn normalized(take move: Move) -> Move {
+  move.weights.sort_by(weight => (weight.low, weight.high))
+  move.weights.dedup()
+  move.counts.sort_by(count => (count.loader[..], count.buckets.low, count.buckets.high))
+  move.counts.dedup()
+  move
 }
 
 // Goes through all the lines, and then fails with each one that was refused.
