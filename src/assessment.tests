@@ -71,6 +71,12 @@ test "a contradiction names the records that it needs, and no others" {
   expect disputes(["delivery north 20±1t 25±1t"]) == [["delivery north 20±1t 25±1t"]]
 }
 
+test "records that clash are reported once, with the widest gap between them" {
+  expect disputes(["survey t12 15±1t"]) == [["truck t12 capacity 12t", "survey t12 15±1t"]]
+  expect assessed(["delivery north 1±0t 2±0t 4±0t 1±0t"]).contradictions.map(each => each.gap)
+    == [6000]
+}
+
 test "ranges that only touch don't contradict each other" {
   expect assessed(["survey north 90..100t", "survey north 100..110t"]).held["north"]
     == tons(100, 100)
