@@ -237,6 +237,9 @@ fn compare_with_model(steps: [Step]) {
       expect worlds_after(history, line => contradiction.lines.has(line)).is_empty()
     }
 
+    // No records are reported twice over.
+    expect Set.of(found.contradictions.map(each => each.lines)).size == found.contradictions.size
+
     if worlds.is_empty() { continue }
     kept = history
     for place, name in names {
