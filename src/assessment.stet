@@ -114,7 +114,9 @@ pub fn assess(ledger: Ledger) -> Assessment {
     spec done = next
   }
 
-  found.contradictions.sort_by(contradiction => contradiction.lines[..])
+  // The same records may clash at several points of a network, and the widest gap stands for all.
+  found.contradictions.sort_by(contradiction => (contradiction.lines[..], -contradiction.gap))
+  found.contradictions.dedup_by(contradiction => contradiction.lines[..])
   if found.contradictions.is_empty() { found.totals = totals }
   proof all_done(ledger, sizes, done, parts, found)
   found
