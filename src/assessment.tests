@@ -101,6 +101,11 @@ test "a load that's weighed twice is one weighed load, and both weights narrow t
   expect bucket.weighed_loads == 1 and bucket.size.range == Range { low: 4000, high: 5000 }
 }
 
+test "a load that's counted twice is one weighed load" {
+  found = assessed(["delivery north 2±1 buckets by cat 1..2 buckets by cat 3..5t"])
+  expect found.buckets["cat"].weighed_loads == 1
+}
+
 test "a bucket that isn't a whole number of pounds contradicts nothing" {
   load = "delivery north 3±0 buckets by cat 4±0t"
   expect assessed([load, load + " 4±1t"]).buckets["cat"].size.range
