@@ -142,6 +142,19 @@ test "the truth is in every range, and more measurements never widen one" (seed:
   }
 }
 
+test "giving a measurement again changes nothing that's reported" (seed: u64) {
+  set_time_limit(120s)
+  var history = History.of(seed)
+  once = assess(ledger_of(county, history.written(most_detail, seed)))
+  for edit record in history.records {
+    if not record.is_survey {
+      record.measurements = record.measurements + record.measurements
+    }
+  }
+
+  expect assess(ledger_of(county, history.written(most_detail, seed))) == once
+}
+
 // The proved rules are about a county with no contradiction anywhere.
 test "a contradiction at another depot changes none of these figures" (seed: u64) {
   records = History.of(seed).written(4, seed)
