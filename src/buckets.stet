@@ -88,9 +88,9 @@ fn weighings(events: [Event]) -> List<(Weighing, LineId)> {
 }
 
 fn count_weighed(events: [Event], loader: Str) -> Int {
-  events.sum(event => {
-    :move(move) = event.action else return 0
-    if move.weights.is_empty() { 0 } else { move.counts.count(count => count.loader == loader) }
+  events.count(event => {
+    :move(move) = event.action else return false
+    not move.weights.is_empty() and move.counts.any(count => count.loader == loader)
   })
 }
 
