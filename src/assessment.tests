@@ -9,8 +9,8 @@ fn untimed(record: Str) -> Text {
 }
 
 // Each contradiction's records, without their times.
-fn disputes(events: List<Text>) -> List<List<Text>> {
-  ledger = ledger_of(county, events)
+fn disputes(events: List<Text>, declarations: Str = county) -> List<List<Text>> {
+  ledger = ledger_of(declarations, events)
   assess(ledger).contradictions.map(contradiction => {
     contradiction.lines.map(id => untimed(ledger.lines[id].text))
   })
@@ -69,6 +69,11 @@ test "a contradiction names the records that it needs, and no others" {
   ]) == [["survey north 100±5t", "load north t12 10±1t", "survey north 50±5t"]]
   expect disputes(["load north t12 15±1t"]) == [["truck t12 capacity 12t", "load north t12 15±1t"]]
   expect disputes(["delivery north 20±1t 25±1t"]) == [["delivery north 20±1t 25±1t"]]
+}
+
+test "an amount that nobody knows is quoted with the capacity that limits it" {
+  events: List<Text> = ["survey t12 empty", "load bin t12 ?", "survey t12 10±1t"]
+  expect disputes(events, "{county}\nshed bin capacity 5t") == [["shed bin capacity 5t"] + events]
 }
 
 test "records that clash are reported once, with the widest gap between them" {

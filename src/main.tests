@@ -87,6 +87,14 @@ test "a gap of a few pounds isn't shown as none" with scenarios {
   })
 }
 
+test "a gap is shown in tons from a tenth of one" with scenarios {
+  (pounds, shown) = each((199, "199 lb"), (200, "0.10 t"), (219, "0.10 t"))
+  with_tool(() => {
+    input = "{county}2027-01-03 06:00 delivery north 0±0lb {pounds}±0lb"
+    expect run_command("", input: input).stdout.contains("by at least {shown}:")
+  })
+}
+
 test "input that can't be read gives no report" with scenarios {
   with_tool(() => {
     expect run_command("county x")
