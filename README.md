@@ -22,11 +22,11 @@ The [report](examples/report.txt) on [those records](examples/county.txt) begins
 
 It goes on to the trucks, each loader's bucket, and the county's totals. A shed's routes share its salt in the order that they're listed. A route is **covered** if the lower figure is enough for it and those before it, **short** if even the upper figure isn't, and otherwise **uncertain**.
 
-Name any number of files, such as one for each log, or none to read standard input. They're merged by time. The exit code is 0, or 1 if records contradict each other, 2 if the input can't be read, and 3 if the report can't be written. A season of 18,000 records for 10 sheds and 60 trucks takes about two seconds.
+Name any number of files, such as one for each log, or none to read standard input. They're merged by time, and records with the same time stay in the order that they're given. The exit code is 0, or 1 if records contradict each other, 2 if the input can't be read, and 3 if the report can't be written. A season of 18,000 records for 10 sheds and 60 trucks takes about two seconds, and three such seasons take about ten.
 
 ## Records
 
-There's one on each line, and a name is one word. A comment is a line that begins with `#`, or whatever follows a `#` that stands alone.
+There's one on each line, and a name is one word. A comment is a line that begins with `#`, or whatever follows a `#` that stands alone. If you join files with `cat`, end each with a line break, or a last comment will take in the next file's first record.
 
     shed NAME capacity WEIGHT
     truck NAME capacity WEIGHT
@@ -50,6 +50,8 @@ An AMOUNT is `?` if nobody knows it, or else one or more of these, which all des
 - a weight, from a scale ticket or a spreader's log
 - a count, such as `6±5% buckets by cat` or `5..7 buckets by cat`
 - `all`, if it left the truck or the shed empty
+
+Put all the measurements of a move on one line. If its ticket is on one line and its count on another, even with the same time, they're two moves, and the salt is counted twice.
 
 A load with both a count and a weight narrows that loader's bucket, and so every other load that it counted, earlier or later. A bucket is taken to have one size, so make a count's precision wide enough for heaped and slack scoops.
 
@@ -77,7 +79,7 @@ Proved:
 - If the records are true, the salt in each shed and truck, in the county and on the roads is between its two figures. The county's figure counts every shed and truck exactly once. Both rest on the last check below.
 - Sizing a bucket never rules out its true size, even a fractional one, or a true load that was counted in it. Its range takes in every weighed load that doesn't contradict it, and is narrowed by nothing else. A narrower bucket never gives a wider counted load.
 - A route is covered exactly when its shed's lower figure meets the most that it and the earlier routes need, and short exactly when the upper figure is below the least that they need. If the records are true, the shed has the salt for all its covered routes at once.
-- A load or an unload leaves the salt in the county as it was, wherever it comes in the records.
+- A load or an unload leaves the salt in the county as it was, wherever it comes in the records. That's about the salt itself. The county's figures can change, since the record is also evidence: see the last rule that's proved below.
 - A weight or a count that's accepted is rounded outward from the numbers in it, and no further than to the next pound or thousandth. What's shown under "At least" is rounded down to 0.01 t, and under "At most" up.
 
 Checked on every run, which stops with no report if a check fails:
@@ -86,14 +88,14 @@ Checked on every run, which stops with no report if a check fails:
 - No move joins two parts of the county that were taken to be unlinked.
 
 Proved from those checks:
-- A contradiction is reported when, and only when, no amounts fit the records, and then the county's totals are withheld. A shed or a truck that still has figures gets them from a part of the county whose own records fit.
+- A contradiction is found when, and only when, no amounts fit the records, and then the county's totals are withheld. A shed or a truck that still has figures gets them from a part of the county whose own records fit.
 - No range of salt is wider than the records make it, in the meaning above.
 - Adding surveys at any times, or weights, counts or `all` to any moves, never widens a shed's, a truck's, a bucket's or a total's range, so long as no contradiction is then reported.
 - A load or an unload that's added after the other records, and contradicts none, never widens the county's totals, however it's measured. They stay exactly the same if it may have been of an amount for which there was certainly the salt and the room, unless it says `all` or is both counted and weighed.
 
 Only tested:
-- Reading the text: which lines and figures are accepted, their digits, and that each becomes the right record. That the records end up in order of time is proved, but not the order of ties.
-- Which records a contradiction quotes, that they clash by themselves, and by how much.
+- Reading the text: that no line is skipped, which lines and figures are accepted, their digits, that each becomes the right record, and that a repeated move is refused. That the records end up in order of time is proved, but not the order of ties.
+- That a contradiction is printed, once, and sets the exit code. Which records it quotes, that they clash by themselves, and by how much.
 - Which sheds and buckets a contradiction reaches, and that the rest keep the figures that they'd have without it.
 - That the report puts each figure in the right row, judges each route by its own shed, rounds routes' needs up, and counts weighed loads.
 - That the checks always pass, that nothing overflows, and how long a run takes.
