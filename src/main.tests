@@ -129,6 +129,52 @@ test "a ticket that's typed in twice isn't two deliveries" with scenarios {
   })
 }
 
+const depot = """
+  shed north capacity 200t
+  truck t12 capacity 12t
+  truck t30 capacity 12t
+  loader cat bucket 1..2t
+  route hill from north needs 45t
+  """
+
+// Names the depot's file, and then a file for each log. Its records are all on 2027-01-04.
+fn run_logs(logs: [(Str, List<Str>)]) -> CommandResult {
+  write_file("depot", depot)
+  for (name, records) in logs {
+    write_file(name, records.map(record => "2027-01-04 {record}\n").join(""))
+  }
+
+  run_command("depot {logs.map(log => log.0).join(" ")}")
+}
+
+fn refused_as_one_move(line: Str, earlier: Str) -> CommandResult {
+  advice = "put one move's measurements on one line, or else give each move its own time"
+  stderr = "salt: {line}: this move has the same kind, time and places as {earlier}; {advice}\n"
+  CommandResult { exit_code: 2, stderr }
+}
+
+test "a delivery that's in two logs isn't two deliveries" with scenarios {
+  with_tool(() => {
+    expect run_logs([
+      ("surveys", ["06:00 survey north empty"]),
+      ("scale", ["07:00 delivery north 24t±40lb"]),
+      ("yard", ["07:00 delivery north 22..26t"]),
+    ]) == refused_as_one_move("yard:1", "scale:1")
+  })
+}
+
+test "a load's count and its ticket, on two lines of one log, aren't two loads" with scenarios {
+  day: List<Str> = [
+    "06:00 survey north 60..70t",
+    "08:00 load north t12 6±5% buckets by cat",
+    "08:00 spread t30 ?",
+    "08:00:00 load north t12 8.9t±40lb",
+  ]
+  with_tool(() => {
+    expect run_logs([("day", day)]) == refused_as_one_move("day:4", "day:2")
+  })
+}
+
 test "a name can't send escape codes to the terminal" with scenarios {
   name = "\u{1b}[2J"
   with_tool(() => {
