@@ -123,9 +123,8 @@ test "a ticket that's typed in twice isn't two deliveries" with scenarios {
     2027-01-03 08:00 delivery north 24t±40lb
     2027-01-03 08:00 delivery north 24t+-40lb
     """
-  stderr = "salt: input:5: this repeats input:4; if both happened, give each its own time\n"
   with_tool(() => {
-    expect run_command("", input: county + input) == CommandResult { exit_code: 2, stderr }
+    expect run_command("", input: county + input) == refused_as_one_move("input:5", "input:4")
   })
 }
 

@@ -158,9 +158,11 @@ test "a wrong declaration isn't buried under the records that use it" {
     == "expected `shed NAME capacity WEIGHT`"
 }
 
+const repeats_line_4 = "this move has the same kind, time and places as log:4; "
+  + "put one move's measurements on one line, or else give each move its own time"
+
 test "a move can't be entered twice, but a survey can" {
-  expect mistake_in("2027-01-04 04:10 delivery north 25t±40lb\n".repeat(2))
-    == "this repeats log:4; if both happened, give each its own time"
+  expect mistake_in("2027-01-04 04:10 delivery north 25t±40lb\n".repeat(2)) == repeats_line_4
   expect mistake_in("2027-01-04 04:10 survey t12 empty\n".repeat(2)) == "no mistake"
 }
 
@@ -201,15 +203,15 @@ fn spelled(meaning: Meaning, spelling: Spelling) -> Text {
   "2027-01-04 {written_times[meaning.time][spelling.time]} {written_ends[meaning.ends]} {said.join(" ")}\n"
 }
 
-test "a move is refused just if it says what an earlier one did, however they're spelled" (
+test "a move is refused just if it has an earlier one's time and ends, however they're spelled" (
   first: Meaning,
   other: Meaning,
   spellings: [Spelling; 2],
 ) {
   second = each(first, other)
   expect mistake_in(spelled(first, spellings[0]) + spelled(second, spellings[1]))
-    == if first == second {
-      "this repeats log:4; if both happened, give each its own time"
+    == if first.time == second.time and first.ends == second.ends {
+      repeats_line_4
     } else {
       "no mistake"
     }

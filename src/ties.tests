@@ -1,0 +1,157 @@
+// Draws logs whose records often have the same time, and checks what's made of them.
+import ./reader { File, Mistake }
+
+const county = """
+  shed north capacity 9t
+  shed south capacity 6t
+  truck t1 capacity 4t
+  truck t2 capacity 3t
+  loader cat bucket 1..2t
+  """
+
+type Shed = north | south
+type Truck = t1 | t2
+type Place = north | south | t1 | t2
+
+type Deed =
+  | survey(Place)
+  | delivery(Place)
+  | load(Shed, Truck, is_all: Bool)
+  | unload(Truck, Shed, is_all: Bool)
+  | spread(Truck, is_all: Bool)
+  | loss(Place, is_all: Bool)
+
+type Amount = unknown | weighed | counted | counted_and_weighed
+type Small = Int where 0 <= it <= 3
+type Choice = Size where it < 2
+
+// Each inner list is two ways to write one time.
+const written_times = [["08:00", "08:00:00"], ["08:00:01", "08:00:01.000"]]
+
+data Record {
+  deed: Deed,
+  time: Choice = 0,
+  spelling: Choice = 0,
+  amount: Amount = :unknown,
+  least: Small = 0,
+  slack: Small = 0,
+}
+
+// The kind of record, and its places.
+fn Deed.written(self) -> Text {
+  match self {
+    :survey(place) => "survey {place}"
+    :delivery(place) => "delivery {place}"
+    :load(shed, truck, _) => "load {shed} {truck}"
+    :unload(truck, shed, _) => "unload {truck} {shed}"
+    :spread(truck, _) => "spread {truck}"
+    :loss(place, _) => "loss {place}"
+  }
+}
+
+fn Deed.says_all(self) -> Bool {
+  self is :load(_, _, true) | :unload(_, _, true) | :spread(_, true) | :loss(_, true)
+}
+
+fn Record.written(self) -> Text {
+  weight = "{@least}..{@least + @slack}t"
+  count = "1..{1 + @slack} buckets by cat"
+  var said: List<Text> = match @amount {
+    _ if @deed is :survey(_) => [weight]
+    :unknown => []
+    :weighed => [weight]
+    :counted => [count]
+    :counted_and_weighed => [count, weight]
+  }
+
+  if @deed.says_all() { said.push("all") }
+  if said.is_empty() { said.push("?") }
+  "2027-01-04 {written_times[@time][@spelling]} {@deed.written()} {said.join(" ")}"
+}
+
+type Log = List<Record>
+
+// Each log's file is named by its number.
+fn files_of(logs: [Log]) -> List<File> {
+  var files: List<File> = [File { name: "county", text: county }]
+  for number, log in logs {
+    files.push(File { name: "{number}", text: log.map(record => record.written()).join("\n") })
+  }
+
+  files
+}
+
+fn mistakes_in(logs: [Log]) -> List<Mistake> {
+  _ = reader.read(files_of(logs)) catch e { return e.mistakes }
+  []
+}
+
+fn is_one_move(first: Record, second: Record) -> Bool {
+  first.time == second.time
+    and first.deed is not :survey(_)
+    and first.deed.written() == second.deed.written()
+}
+
+data Entry { record: Record, log: Size, position: Text }
+
+fn entries_of(logs: [Log]) -> List<Entry> {
+  var entries = List<Entry>()
+  for log, records in logs {
+    for index, record in records {
+      entries.push(Entry { record, log, position: "{log}:{index + 1}" })
+    }
+  }
+
+  entries
+}
+
+// What a line may be told, if it can't go with an earlier one.
+fn complaints(earlier: Entry, later: Entry) -> List<Text> {
+  if not is_one_move(earlier.record, later.record) { return [] }
+  advice = "put one move's measurements on one line, or else give each move its own time"
+  ["this move has the same kind, time and places as {earlier.position}; {advice}"]
+}
+
+// Just the lines that can't go with an earlier one are listed, once each, and each names one.
+fn check_refusals(logs: [Log]) {
+  entries = entries_of(logs)
+  var refused = List<(Text, List<Text>)>()
+  for index, entry in entries {
+    messages = entries[..index].flat_map(earlier => complaints(earlier, entry))
+    if not messages.is_empty() { refused.push((entry.position, messages)) }
+  }
+
+  mistakes = mistakes_in(logs)
+  expect mistakes.map(mistake => mistake.line.position()) == refused.map(line => line.0)
+  for index, mistake in mistakes { expect refused[index].1.has(mistake.message) }
+}
+
+test "a line is refused just if it can't go with an earlier one" (logs: [Log; 3]) {
+  check_refusals(logs)
+}
+
+fn all_deeds() -> List<Deed> {
+  var deeds = Place.all.flat_map(place => [Deed.survey(place), :delivery(place)])
+  for is_all in [false, true] {
+    for place in Place.all { deeds.push(:loss(place, is_all)) }
+    for truck in Truck.all {
+      deeds.push(:spread(truck, is_all))
+      for shed in Shed.all {
+        deeds.extend([:load(shed, truck, is_all), :unload(truck, shed, is_all)])
+      }
+    }
+  }
+
+  deeds
+}
+
+test "so is the second of any two records, in one log or in two" {
+  first = Record { deed: each(all_deeds()), amount: :counted }
+  for deed in all_deeds() {
+    for time in 0..2 {
+      second = Record { deed, time, spelling: 1, amount: :counted_and_weighed }
+      check_refusals([[first, second]])
+      check_refusals([[first], [second]])
+    }
+  }
+}
