@@ -1,7 +1,6 @@
 # Notes
 
 ## Open questions
-- **Are two lines with the same time and places one move?** Taken as two, unless their measurements are the same. So a delivery that's `24t±40lb` in the scale's log and `22..26t` in the yard's counts twice, with no warning, and can cover a route with salt that never came. Refusing such pairs would be safer, but two real deliveries would then each need their own time.
 - **Which comes first, if a survey and a move have the same time?** Taken as the order of their files and lines. So with a survey and a load both at 08:00, `salt loads surveys` can call a route covered that `salt surveys loads` calls short. Such ties could be refused when they're in different files.
 - **Should a record that's dated in the future count?** Taken as yes, since the program reads no clock. So a delivery that's only booked, or has a mistyped year, can cover a route today. The one sign is the report's first line, which gives the latest record's time. A load that's put a year too early gives no sign, and isn't taken off a shed that was surveyed since.
 - **What should be reported when records contradict each other?** Nobody can tell which one is wrong, or whether one is missing. So there are no figures, and no covered routes, for any shed that's linked to them by a truck or a loader, until the records are mended. A later survey doesn't lift that.
@@ -15,6 +14,7 @@
 3. Adding a consistent measurement never widens a range.
 4. Moving salt between a shed and a truck never changes the county's total.
 5. Records are said to contradict each other only if they can't all be true, and no figure rests on records that were found to.
+6. Two lines with the same kind of move, time and places are never counted as two moves.
 
 ## Other rules
 - A shed or a truck that hasn't been surveyed may have begun with anything from nothing to its capacity.
@@ -22,7 +22,6 @@
 - Salt that's on a truck counts toward the county's total, but toward no route.
 - A line ends at LF, CR LF or CR. A form feed or another of Unicode's line breaks ends a record or a comment too, but isn't counted in line numbers.
 - If any line can't be read, there's no report. Wrong declarations are listed first, and other wrong lines once those are mended.
-- A move with the same time, places and measurements as another is refused, however they're spelled.
 - A number has up to nine digits and three decimals, and a tolerance is at most 1000%. A tolerance that reaches below zero stops at zero.
 - Amounts are rounded outward to whole pounds, and shown rounded outward to 0.01 t. Routes are judged on the pounds.
 - A load's count and weight agree if they're less than a pound apart. So a weighed load of less than one bucket narrows it a little less than exact arithmetic would: by 1 lb for half a bucket.

@@ -51,7 +51,7 @@ An AMOUNT is `?` if nobody knows it, or else one or more of these, which all des
 - a count, such as `6±5% buckets by cat` or `5..7 buckets by cat`
 - `all`, if it left the truck or the shed empty
 
-Put all the measurements of a move on one line. If its ticket is on one line and its count on another, even with the same time, they're two moves, and the salt is counted twice.
+Put all the measurements of a move on one line. Two moves of the same kind, with the same time and places, are refused whatever their measurements, in one file or in two. If both really happened, give each its own time. But **one move that's logged with two different times still counts twice**, and can cover a route with salt that never came.
 
 A load with both a count and a weight narrows that loader's bucket, and so every other load that it counted, earlier or later. A bucket is taken to have one size, so make a count's precision wide enough for heaped and slack scoops.
 

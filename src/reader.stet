@@ -28,7 +28,7 @@ pub fn read(files: [File]) -> Ledger {
     declare(edit ledger, line.text.words().list(), id)
   })
 
-  var moves = Map<(Moment, Move), LineId>()
+  var moves = Map<(Moment, Origin, Destination), LineId>()
   check_each(lines, (id, line) => if uses_names(line) {
     words = line.text.words().list()
     if words[0] == "route" {
@@ -36,10 +36,13 @@ pub fn read(files: [File]) -> Ledger {
     } else {
       event = read_event(ledger, words, id)
 
-      // A log that's read twice would double its deliveries.
+      // A move that's in two logs would be counted twice. Its two ends also tell its kind.
       if event.action is :move(move)
-          and moves.put((event.at, normalized(move)), id) is some(earlier) {
-        refuse("this repeats {lines[earlier].position()}; if both happened, give each its own time")
+          and moves.put((event.at, move.from, move.to), id) is some(earlier) {
+        refuse(
+          "this move has the same kind, time and places as {lines[earlier].position()}; "
+            + "put one move's measurements on one line, or else give each move its own time"
+        )
       }
 
       ledger.events.push(event)
@@ -48,15 +51,6 @@ pub fn read(files: [File]) -> Ledger {
 
   ledger.events.sort_by(event => event.at)
   ledger
-}
-
-// Moves that say the same are equal after this, in whatever order and however often they say it.
-fn normalized(take move: Move) -> Move {
-  move.weights.sort_by(weight => (weight.low, weight.high))
-  move.weights.dedup()
-  move.counts.sort_by(count => (count.loader[..], count.buckets.low, count.buckets.high))
-  move.counts.dedup()
-  move
 }
 
 // Goes through all the lines, and then fails with each one that was refused.
