@@ -174,6 +174,150 @@ test "a load's count and its ticket, on two lines of one log, aren't two loads" 
   })
 }
 
+fn refused_as_unordered(line: Str, earlier: Str, place: Str) -> CommandResult {
+  problem = "this and {earlier} are in different files, and both name {place} at the same time"
+  stderr = "salt: {line}: {problem}; give each record its own time, with seconds if need be\n"
+  CommandResult { exit_code: 2, stderr }
+}
+
+test "the order of the files doesn't decide whether a survey came before a load" with scenarios {
+  loads: (Str, List<Str>) = ("loads", ["08:00 load north t12 9t±40lb"])
+  surveys: (Str, List<Str>) = ("surveys", ["08:00 survey north 48..50t"])
+  with_tool(() => {
+    expect run_logs([loads, surveys]) == refused_as_unordered("surveys:1", "loads:1", "north")
+    expect run_logs([surveys, loads]) == refused_as_unordered("loads:1", "surveys:1", "north")
+  })
+}
+
+test "nor whether a delivery came before a load" with scenarios {
+  with_tool(() => {
+    expect run_logs([
+      ("scale", ["08:00 delivery north 24t±40lb"]),
+      ("loads", ["07:10 load north t30 8..10t", "08:00:00 load north t12 9t±40lb"]),
+    ]) == refused_as_unordered("loads:2", "scale:1", "north")
+  })
+}
+
+test "nor whether a truck was emptied before it unloaded" with scenarios {
+  with_tool(() => {
+    expect run_logs([
+      ("spreader", ["09:00 spread t12 all"]),
+      ("yard", ["09:00 unload t12 north 1..2t"]),
+    ]) == refused_as_unordered("yard:1", "spreader:1", "t12")
+  })
+}
+
+test "files may share a time where the order can't matter" with scenarios {
+  stdout = """
+    Salt as of 2027-01-04 09:00
+
+    Shed   At least  At most
+    north   56.98 t  63.02 t
+
+    Route  Shed     Needs  Running total  Verdict
+    hill   north  45.00 t        45.00 t  covered
+
+    Truck  At least  At most
+    t12      0.00 t   0.00 t
+    t30      0.00 t   0.00 t
+
+    Bucket of  At least  At most  Weighed
+    cat          1.60 t   2.00 t  1 load
+
+    County               At least  At most
+    in sheds and trucks   56.98 t  63.02 t
+    spread on roads       11.00 t  11.00 t
+
+    """
+  with_tool(() => {
+    expect run_logs([
+      (
+        "surveys",
+        ["06:00 survey north 40..50t", "06:00 survey t12 empty", "06:00 survey t30 empty"],
+      ),
+      ("drone", ["06:00 survey north 44..54t"]),
+      (
+        "east",
+        [
+          "07:00 load north t12 4..5 buckets by cat 8t±0t",
+          "08:00 spread t12 5t±0t",
+          "09:00 unload t12 north all",
+        ],
+      ),
+      (
+        "west",
+        [
+          "07:00 load north t30 5±0 buckets by cat",
+          "08:00 spread t30 6t±0t",
+          "09:00 unload t30 north all",
+        ],
+      ),
+      ("scale", ["09:00 delivery north 24t±40lb"]),
+    ]) == CommandResult { stdout }
+  })
+}
+
+test "in one file, records with the same time go in the order of their lines" with scenarios {
+  stdout = """
+    Salt as of 2027-01-04 08:00
+
+    Shed   At least  At most
+    north   38.98 t  41.02 t
+
+    Route  Shed     Needs  Running total  Verdict
+    hill   north  45.00 t        45.00 t  short
+
+    Truck  At least  At most
+    t12      8.98 t  12.00 t
+    t30      0.00 t   0.00 t
+
+    Bucket of  At least  At most  Weighed
+    cat          1.00 t   2.00 t  0 loads
+
+    County               At least  At most
+    in sheds and trucks   48.00 t  53.02 t
+    spread on roads        0.00 t   0.00 t
+
+    """
+  with_tool(() => {
+    expect run_logs([
+      ("day", ["08:00 survey north 48..50t", "08:00 load north t12 9t±40lb"]),
+      ("trucks", ["08:00 survey t30 empty"]),
+    ]) == CommandResult { stdout }
+  })
+}
+
+test "seconds set records in order, and one line holds both weights of a move" with scenarios {
+  stdout = """
+    Salt as of 2027-01-04 09:00
+
+    Shed   At least  At most
+    north   62.96 t  65.04 t
+
+    Route  Shed     Needs  Running total  Verdict
+    hill   north  45.00 t        45.00 t  covered
+
+    Truck  At least  At most
+    t12      8.98 t  12.00 t
+    t30      0.00 t  12.00 t
+
+    Bucket of  At least  At most  Weighed
+    cat          1.00 t   2.00 t  0 loads
+
+    County               At least  At most
+    in sheds and trucks   71.98 t  89.04 t
+    spread on roads        0.00 t   0.00 t
+
+    """
+  with_tool(() => {
+    expect run_logs([
+      ("surveys", ["08:00 survey north 48..50t"]),
+      ("loads", ["08:00:30 load north t12 9t±40lb"]),
+      ("scale", ["09:00 delivery north 24t±40lb 22..26t"]),
+    ]) == CommandResult { stdout }
+  })
+}
+
 test "a name can't send escape codes to the terminal" with scenarios {
   name = "\u{1b}[2J"
   with_tool(() => {
