@@ -1,5 +1,7 @@
 // Draws logs whose records often have the same time, and checks what's made of them.
+import ./assessment { assess }
 import ./reader { File, Mistake }
+import ./report
 
 const county = """
   shed north capacity 9t
@@ -7,6 +9,8 @@ const county = """
   truck t1 capacity 4t
   truck t2 capacity 3t
   loader cat bucket 1..2t
+  route hill from north needs 2t
+  route mill from south needs 1t
   """
 
 type Shed = north | south
@@ -92,6 +96,33 @@ fn is_one_move(first: Record, second: Record) -> Bool {
     and first.deed.written() == second.deed.written()
 }
 
+fn Deed.names(self, place: Place) -> Bool { @written().words().has(place.name) }
+
+fn Deed.puts_into(self, place: Place) -> Bool {
+  match self {
+    :delivery(taker) => taker == place
+    :load(_, truck, _) => truck.name == place.name
+    :unload(_, shed, _) => shed.name == place.name
+    :survey(_) | :spread(_, _) | :loss(_, _) => false
+  }
+}
+
+fn Deed.takes_from(self, place: Place) -> Bool {
+  match self {
+    :loss(giver, _) => giver == place
+    :load(shed, _, _) => shed.name == place.name
+    :unload(truck, _, _) | :spread(truck, _) => truck.name == place.name
+    :survey(_) | :delivery(_) => false
+  }
+}
+
+// The three ways in which two files may name one place at one time.
+fn is_excepted(pair: [Deed], place: Place) -> Bool {
+  pair.all(deed => deed is :survey(_))
+    or pair.all(deed => deed.puts_into(place))
+    or pair.all(deed => deed.takes_from(place) and not deed.says_all())
+}
+
 data Entry { record: Record, log: Size, position: Text }
 
 fn entries_of(logs: [Log]) -> List<Entry> {
@@ -107,9 +138,19 @@ fn entries_of(logs: [Log]) -> List<Entry> {
 
 // What a line may be told, if it can't go with an earlier one.
 fn complaints(earlier: Entry, later: Entry) -> List<Text> {
-  if not is_one_move(earlier.record, later.record) { return [] }
-  advice = "put one move's measurements on one line, or else give each move its own time"
-  ["this move has the same kind, time and places as {earlier.position}; {advice}"]
+  if is_one_move(earlier.record, later.record) {
+    advice = "put one move's measurements on one line, or else give each move its own time"
+    return ["this move has the same kind, time and places as {earlier.position}; {advice}"]
+  }
+
+  if earlier.log == later.log or earlier.record.time != later.record.time { return [] }
+  pair = [earlier.record.deed, later.record.deed]
+  places =
+    Place.all.filter(place => pair.all(deed => deed.names(place)) and not is_excepted(pair, place))
+  places.map(
+    place => "this and {earlier.position} are in different files, and both name {place} "
+      + "at the same time; give each record its own time, with seconds if need be"
+  )
 }
 
 // Just the lines that can't go with an earlier one are listed, once each, and each names one.
@@ -153,5 +194,33 @@ test "so is the second of any two records, in one log or in two" {
       check_refusals([[first, second]])
       check_refusals([[first], [second]])
     }
+  }
+}
+
+// The report's tables, without the records that it quotes, or none if the files are refused.
+fn tables_for(files: [File]) -> Text? {
+  ledger = reader.read(files) catch _ { return none }
+  report.write(ledger, assess(ledger), 1).cut_text("These records").0
+}
+
+type LogNumber = Size where it < 3
+type Additions = List<(LogNumber, Record)> where it.size <= 16
+
+const other_orders = [[1, 3, 2], [2, 1, 3], [2, 3, 1], [3, 1, 2], [3, 2, 1]]
+
+// A record that's refused or disputed is checked and then left out, so that the logs get long.
+test "the order of the files changes no figure, verdict or refusal" (additions: Additions) {
+  set_time_limit(120s)
+  var kept = List.filled(3, Log())
+  for (number, record) in additions {
+    var logs = kept
+    logs[number].push(record)
+    files = files_of(logs)
+    tables = tables_for(files)
+    for order in other_orders {
+      expect tables_for(order.map(index => files[index]) + [files[0]]) == tables
+    }
+
+    if tables is some(text) and not text.contains("disputed") { kept = logs }
   }
 }
