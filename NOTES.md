@@ -1,7 +1,7 @@
 # Notes
 
 ## Open questions
-- **Which comes first, if a survey and a move have the same time?** Taken as the order of their files and lines. So with a survey and a load both at 08:00, `salt loads surveys` can call a route covered that `salt surveys loads` calls short. Such ties could be refused when they're in different files.
+- **Is a contradiction's gap a "figure" in rule 7?** Taken as no, since input that isn't refused has to keep its report. So the order of the files can still change which records are quoted, and the "by at least" between them. For example, two files have loads from one shed at one time, `2±0 buckets by cat 3t±0t` and `4±0 buckets by cat 10t±0t`. The one that's read first sizes the bucket, so the gap is 4.00 t or 2.00 t. Both are true, and the same sheds are disputed.
 - **Should a record that's dated in the future count?** Taken as yes, since the program reads no clock. So a delivery that's only booked, or has a mistyped year, can cover a route today. The one sign is the report's first line, which gives the latest record's time. A load that's put a year too early gives no sign, and isn't taken off a shed that was surveyed since.
 - **What should be reported when records contradict each other?** Nobody can tell which one is wrong, or whether one is missing. So there are no figures, and no covered routes, for any shed that's linked to them by a truck or a loader, until the records are mended. A later survey doesn't lift that.
 - **Do routes from one shed share its salt?** Taken as yes, in the order that they're listed. A route is covered only if there's enough for it and for every route before it.
@@ -15,6 +15,7 @@
 4. Moving salt between a shed and a truck never changes the county's total.
 5. Records are said to contradict each other only if they can't all be true, and no figure rests on records that were found to.
 6. Two lines with the same kind of move, time and places are never counted as two moves.
+7. The order in which files of dated records are named never changes a figure, a verdict or the exit code.
 
 ## Other rules
 - A shed or a truck that hasn't been surveyed may have begun with anything from nothing to its capacity.
@@ -22,6 +23,8 @@
 - Salt that's on a truck counts toward the county's total, but toward no route.
 - A line ends at LF, CR LF or CR. A form feed or another of Unicode's line breaks ends a record or a comment too, but isn't counted in line numbers.
 - If any line can't be read, there's no report. Wrong declarations are listed first, and other wrong lines once those are mended.
+- Times are compared to the millisecond, and any further digits are dropped.
+- A line that breaks both rules on records with the same time gets the message about one move. A line that's refused by either still counts as an earlier record for the lines after it.
 - A number has up to nine digits and three decimals, and a tolerance is at most 1000%. A tolerance that reaches below zero stops at zero.
 - Amounts are rounded outward to whole pounds, and shown rounded outward to 0.01 t. Routes are judged on the pounds.
 - A load's count and weight agree if they're less than a pound apart. So a weighed load of less than one bucket narrows it a little less than exact arithmetic would: by 1 lb for half a bucket.

@@ -22,7 +22,7 @@ The [report](examples/report.txt) on [those records](examples/county.txt) begins
 
 It goes on to the trucks, each loader's bucket, and the county's totals. A shed's routes share its salt in the order that they're listed. A route is **covered** if the lower figure is enough for it and those before it, **short** if even the upper figure isn't, and otherwise **uncertain**.
 
-Name any number of files, such as one for each log, or none to read standard input. They're merged by time, and records with the same time stay in the order that they're given. The exit code is 0, or 1 if records contradict each other, 2 if the input can't be read, and 3 if the report can't be written. A season of 18,000 records for 10 sheds and 60 trucks takes about two seconds, and three such seasons take about ten.
+Name any number of files, such as one for each log, or none to read standard input. They're merged by time, and [a tie is refused](#records-with-the-same-time) if the order of the files could matter. The exit code is 0, or 1 if records contradict each other, 2 if the input can't be read, and 3 if the report can't be written. A season of 18,000 records for 10 sheds and 60 trucks takes about two seconds, and three such seasons take about ten.
 
 ## Records
 
@@ -51,9 +51,22 @@ An AMOUNT is `?` if nobody knows it, or else one or more of these, which all des
 - a count, such as `6±5% buckets by cat` or `5..7 buckets by cat`
 - `all`, if it left the truck or the shed empty
 
-Put all the measurements of a move on one line. Two moves of the same kind, with the same time and places, are refused whatever their measurements, in one file or in two. If both really happened, give each its own time. But **one move that's logged with two different times still counts twice**, and can cover a route with salt that never came.
-
 A load with both a count and a weight narrows that loader's bucket, and so every other load that it counted, earlier or later. A bucket is taken to have one size, so make a count's precision wide enough for heaped and slack scoops.
+
+## Records with the same time
+
+Times may have seconds, as in `08:00:30`, and `08:00` is the same time as `08:00:00`. Two rules keep the program from guessing. A line that breaks one is listed with an earlier line that it can't go with, there's no report, and the exit code is 2.
+
+**Put all the measurements of a move on one line.** Two moves of the same kind, with the same time and places, are refused whatever their measurements, in one file or in two. If both really happened, give each its own time. But one move that's logged with two different times still counts twice, and can cover a route with salt that never came.
+
+**Two files can't name the same shed or truck at the same time,** since nothing says which record came first. Give each its own time, with seconds if need be. They're accepted if, at each place that they share, the order can't matter:
+- Both are surveys.
+- Both put salt into it.
+- Both take salt out of it, and neither says `all`.
+
+Sharing a loader is no reason to refuse. Within one file, or on standard input, records with the same time go in the order of their lines. Logs that are joined by `cat` are one file, so this rule doesn't protect them: name them separately.
+
+So the order in which you name files of dated records changes no figure, verdict or exit code. Routes have no date, and go in the order that they're read, so keep a shed's routes in one file.
 
 ## Contradictions
 

@@ -6,6 +6,7 @@ import ./ledger {
   Action, Count, Destination, Event, Ledger, Line, LineId, Loader, Move, Origin, Place, PlaceKind,
   Route,
 }
+import ./ties { Clash }
 
 pub data File { name: Text, text: Text }
 pub data Mistake { line: Line, message: Text }
@@ -28,29 +29,31 @@ pub fn read(files: [File]) -> Ledger {
     declare(edit ledger, line.text.words().list(), id)
   })
 
-  var moves = Map<(Moment, Origin, Destination), LineId>()
+  var seen = ties.Seen.new()
   check_each(lines, (id, line) => if uses_names(line) {
     words = line.text.words().list()
     if words[0] == "route" {
       add_route(edit ledger, words)
     } else {
       event = read_event(ledger, words, id)
-
-      // A move that's in two logs would be counted twice. Its two ends also tell its kind.
-      if event.action is :move(move)
-          and moves.put((event.at, move.from, move.to), id) is some(earlier) {
-        refuse(
-          "this move has the same kind, time and places as {lines[earlier].position()}; "
-            + "put one move's measurements on one line, or else give each move its own time"
-        )
-      }
-
+      if seen.add(event, lines) is some(clash) { refuse(explain(clash, lines)) }
       ledger.events.push(event)
     }
   })
 
   ledger.events.sort_by(event => event.at)
   ledger
+}
+
+fn explain(clash: Clash, lines: [Line]) -> Text {
+  match clash {
+    :same_move(earlier) =>
+      "this move has the same kind, time and places as {lines[earlier].position()}; "
+        + "put one move's measurements on one line, or else give each move its own time"
+    :unordered(earlier, place) =>
+      "this and {lines[earlier].position()} are in different files, and both name {place} "
+        + "at the same time; give each record its own time, with seconds if need be"
+  }
 }
 
 // Goes through all the lines, and then fails with each one that was refused.

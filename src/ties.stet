@@ -1,0 +1,66 @@
+// Finds records with the same time that could only be used by guessing.
+import ./ledger { Action, Destination, Event, Line, LineId, Origin }
+
+// What a record does at one shed or truck.
+pub type Effect = surveys | adds | takes | empties
+
+pub fn effects(action: Action) -> List<(Text, Effect)> {
+  match action {
+    :survey(place, _) => [(place, :surveys)]
+    :move(move) => {
+      var found = List<(Text, Effect)>()
+      if move.from is :place(giver) {
+        found.push((giver, if move.empties { :empties } else { :takes }))
+      }
+
+      if move.to is :place(taker) { found.push((taker, :adds)) }
+      found
+    }
+  }
+}
+
+pub fn order_matters(first: Effect, second: Effect) -> Bool { first != second or first is :empties }
+
+// Why a record can't go with an earlier line.
+pub type Clash =
+  | same_move(earlier: LineId)               // they may be one move, which would count twice
+  | unordered(earlier: LineId, place: Text)  // only the order of their files says which came first
+
+// The records that have been read so far, even those that clashed.
+pub type Seen {
+  moves: Map<(Moment, Origin, Destination), LineId> = Map(),  // a move's ends also tell its kind
+
+  // The first line to have each effect at each time and place. Files are read one after another,
+  // so if any such line is in an earlier file, this one is.
+  first_lines: Map<(Moment, Text, Effect), LineId> = Map(),
+}
+
+pub fn Seen.new() -> Seen { Seen {} }
+
+pub fn Seen.add(edit self, event: Event, lines: [Line]) -> Clash? {
+  clash = @find_unordered(event, lines)
+  for (place, effect) in effects(event.action) {
+    _ = @first_lines.get_or_insert((event.at, place, effect), event.line)
+  }
+
+  if event.action is :move(move)
+      and @moves.put((event.at, move.from, move.to), event.line) is some(earlier) {
+    return :same_move(earlier)
+  }
+
+  clash
+}
+
+fn Seen.find_unordered(self, event: Event, lines: [Line]) -> Clash? {
+  for (place, effect) in effects(event.action) {
+    for other in Effect.all {
+      if order_matters(effect, other)
+          and @first_lines.get((event.at, place, other)) is some(earlier)
+          and lines[earlier].file != lines[event.line].file {
+        return :unordered(earlier, place)
+      }
+    }
+  }
+
+  none
+}
