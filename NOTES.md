@@ -2,11 +2,6 @@
 
 ## Open questions
 - **Is a contradiction's gap a "figure" in rule 7?** Taken as no, since input that isn't refused has to keep its report. So the order of the files can still change which records are quoted, and the "by at least" between them. For example, two files have loads from one shed at one time, `2±0 buckets by cat 3t±0t` and `4±0 buckets by cat 10t±0t`. The one that's read first sizes the bucket, so the gap is 4.00 t or 2.00 t. Both are true, and the same sheds are disputed.
-- **Should a record that's dated in the future count?** Taken as yes, since the program reads no clock. So a delivery that's only booked, or has a mistyped year, can cover a route today. The one sign is the report's first line, which gives the latest record's time. A load that's put a year too early gives no sign, and isn't taken off a shed that was surveyed since.
-- **What should be reported when records contradict each other?** Nobody can tell which one is wrong, or whether one is missing. So there are no figures, and no covered routes, for any shed that's linked to them by a truck or a loader, until the records are mended. A later survey doesn't lift that.
-- **Do routes from one shed share its salt?** Taken as yes, in the order that they're listed. A route is covered only if there's enough for it and for every route before it.
-- **Is "the county's total" the salt or the range?** The salt. A recorded move is also evidence that the salt was there, so it can narrow the total's range, as when a shed that was never surveyed fills a truck. One that's entered with a time before a survey changes what that survey shows, so it can also shift or widen the range.
-- **Should surveys narrow a bucket too?** The spec names only weighed loads, so only they do. Every other load may be anywhere within its count times the bucket's range, whatever the rest were. That's safe, but two stretches between surveys that would need different bucket sizes aren't reported as a contradiction.
 
 ## Rules that must always hold
 1. If the records are true, the salt that's really there is between the two figures.
@@ -18,6 +13,11 @@
 7. The order in which files of dated records are named never changes a figure, a verdict or the exit code.
 
 ## Other rules
+- A record that's dated in the future counts, since no clock is read.
+- A contradiction withholds the figures of every shed that's linked to it by a truck or a loader, until the records are mended. A later survey doesn't lift that.
+- Routes share their shed's salt in the order that they're listed.
+- The county's total, in rule 4, is the salt and not its range. A recorded move is also evidence that the salt was there, so it can narrow the range. One that's entered with a time before a survey changes what that survey shows, so it can also shift or widen it.
+- Only weighed loads narrow a bucket. Every other load may be anywhere within its count times the bucket's range, so two stretches between surveys that would need different bucket sizes aren't a contradiction.
 - A shed or a truck that hasn't been surveyed may have begun with anything from nothing to its capacity.
 - Times have no zone, so keep to one clock when the clocks go back.
 - Salt that's on a truck counts toward the county's total, but toward no route.

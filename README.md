@@ -51,6 +51,8 @@ An AMOUNT is `?` if nobody knows it, or else one or more of these, which all des
 - a count, such as `6±5% buckets by cat` or `5..7 buckets by cat`
 - `all`, if it left the truck or the shed empty
 
+**Don't enter a delivery that's only booked.** No clock is read, so a record that's dated in the future counts, and can cover a route today with salt that hasn't come. The only sign is the report's first line, which gives the latest record's time.
+
 A load with both a count and a weight narrows that loader's bucket, and so every other load that it counted, earlier or later. A bucket is taken to have one size, so make a count's precision wide enough for heaped and slack scoops.
 
 ## Records with the same time

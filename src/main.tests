@@ -318,6 +318,14 @@ test "seconds set records in order, and one line holds both weights of a move" w
   })
 }
 
+test "a record that's dated in the future counts, and shows in the first line" with scenarios {
+  input = "{depot}\n2099-01-04 07:00 delivery north 50t±0t"
+  with_tool(() => {
+    report = run_command("", input: input).stdout
+    expect report.starts_with("Salt as of 2099-01-04 07:00\n") and report.contains("  covered")
+  })
+}
+
 test "a name can't send escape codes to the terminal" with scenarios {
   name = "\u{1b}[2J"
   with_tool(() => {
