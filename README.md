@@ -95,6 +95,7 @@ Proved:
 - Sizing a bucket never rules out its true size, even a fractional one, or a true load that was counted in it. Its range takes in every weighed load that doesn't contradict it, and is narrowed by nothing else. A narrower bucket never gives a wider counted load.
 - A route is covered exactly when its shed's lower figure meets the most that it and the earlier routes need, and short exactly when the upper figure is below the least that they need. If the records are true, the shed has the salt for all its covered routes at once.
 - A load or an unload leaves the salt in the county as it was, wherever it comes in the records. That's about the salt itself. The county's figures can change, since the record is also evidence: see the last rule that's proved below.
+- Records that are accepted never have two moves with the same time, from and to the same places.
 - A weight or a count that's accepted is rounded outward from the numbers in it, and no further than to the next pound or thousandth. What's shown under "At least" is rounded down to 0.01 t, and under "At most" up.
 
 Checked on every run, which stops with no report if a check fails:
@@ -109,7 +110,7 @@ Proved from those checks:
 - A load or an unload that's added after the other records, and contradicts none, never widens the county's totals, however it's measured. They stay exactly the same if it may have been of an amount for which there was certainly the salt and the room, unless it says `all` or is both counted and weighed.
 
 Only tested:
-- Reading the text: that no line is skipped, which lines and figures are accepted, their digits, that each becomes the right record, and that a repeated move is refused. That the records end up in order of time is proved, but not the order of ties.
+- Reading the text: that no line is skipped, which lines and figures are accepted, their digits, and that each becomes the right record, with the right time. That the records end up in order of time is proved, but not the order of ties.
 - That a contradiction is printed, once, and sets the exit code. Which records it quotes, that they clash by themselves, and by how much.
 - Which sheds and buckets a contradiction reaches, and that the rest keep the figures that they'd have without it.
 - That the report puts each figure in the right row, judges each route by its own shed, rounds routes' needs up, and counts weighed loads.

@@ -71,6 +71,10 @@ pub spec fn Event.is_among(self, named: [Text]) -> Bool {
   }
 }
 
+pub spec fn Event.is_move(self, at: Moment, from: Origin, to: Destination) -> Bool {
+  @at == at and @action is :move(move) and move.from == from and move.to == to
+}
+
 // Every name in an event or a route has been declared.
 pub data Ledger {
   lines: Frozen<List<Line>>,

@@ -20,6 +20,13 @@ pub fn read(files: [File]) -> Ledger {
     every i in 1..result.events.size { result.events[i - 1].at <= result.events[i].at }
   }
 
+  // No two moves have the same time and ends, and so the same kind and places.
+  claim if succeeds {
+    every at: Moment, from: Origin, to: Destination {
+      result.events.count(event => event.is_move(at, from, to)) <= 1
+    }
+  }
+
   lines = files.flat_map(file => records_in(file))
   var ledger = Ledger { lines: Frozen.of(lines) }
 
@@ -30,7 +37,13 @@ pub fn read(files: [File]) -> Ledger {
   })
 
   var seen = ties.Seen.new()
-  check_each(lines, (id, line) => if uses_names(line) {
+  check_each(lines, (id, line) => {
+    invariant every at: Moment, from: Origin, to: Destination {
+      ledger.events.count(event => event.is_move(at, from, to))
+        <= if seen.has_move(at, from, to) { 1 } else { 0 }
+    }
+
+    if not uses_names(line) { return }
     words = line.text.words().list()
     if words[0] == "route" {
       add_route(edit ledger, words)

@@ -37,7 +37,19 @@ pub type Seen {
 
 pub fn Seen.new() -> Seen { Seen {} }
 
+pub spec fn Seen.has_move(self, at: Moment, from: Origin, to: Destination) -> Bool {
+  @moves.has((at, from, to))
+}
+
 pub fn Seen.add(edit self, event: Event, lines: [Line]) -> Clash? {
+  // No move is forgotten, and one that's been seen before always clashes.
+  claim every at: Moment, from: Origin, to: Destination {
+    @has_move(at, from, to) == ((old self).has_move(at, from, to) or event.is_move(at, from, to))
+  }
+
+  claim (result is some(:same_move(_)))
+    == (event.action is :move(move) and (old self).has_move(event.at, move.from, move.to))
+
   clash = @find_unordered(event, lines)
   for (place, effect) in effects(event.action) {
     _ = @first_lines.get_or_insert((event.at, place, effect), event.line)
