@@ -96,6 +96,7 @@ Proved:
 - A route is covered exactly when its shed's lower figure meets the most that it and the earlier routes need, and short exactly when the upper figure is below the least that they need. If the records are true, the shed has the salt for all its covered routes at once.
 - A load or an unload leaves the salt in the county as it was, wherever it comes in the records. That's about the salt itself. The county's figures can change, since the record is also evidence: see the last rule that's proved below.
 - Records that are accepted never have two moves with the same time, from and to the same places.
+- If two records are next to each other, and meet one of the three exceptions at each place that they share, swapping them changes none of the amounts that the records allow, for the same bucket sizes.
 - A weight or a count that's accepted is rounded outward from the numbers in it, and no further than to the next pound or thousandth. What's shown under "At least" is rounded down to 0.01 t, and under "At most" up.
 
 Checked on every run, which stops with no report if a check fails:
@@ -111,9 +112,10 @@ Proved from those checks:
 
 Only tested:
 - Reading the text: that no line is skipped, which lines and figures are accepted, their digits, and that each becomes the right record, with the right time. That the records end up in order of time is proved, but not the order of ties.
+- That a tie between files is refused just if it meets no exception, and which lines are then listed. That the order of whole files changes no figure, bucket, verdict or exit code.
 - That a contradiction is printed, once, and sets the exit code. Which records it quotes, that they clash by themselves, and by how much.
 - Which sheds and buckets a contradiction reaches, and that the rest keep the figures that they'd have without it.
 - That the report puts each figure in the right row, judges each route by its own shed, rounds routes' needs up, and counts weighed loads.
 - That the checks always pass, that nothing overflows, and how long a run takes.
 
-The tests compare tiny counties, with trucks and loaders, with a model that tries every amount (src/model.tests), check made-up true histories against their rough records (src/truth.tests), and run a whole season (test/season.py).
+The tests compare tiny counties, with trucks and loaders, with a model that tries every amount (src/model.tests), check made-up true histories against their rough records (src/truth.tests), read logs full of ties in every order (src/ties.tests), and run a whole season (test/season.py).

@@ -8,9 +8,10 @@ import ./groups { is_closed }
 import ./ledger { Count, Event, Ledger, Move }
 import ./routes { Need }
 import ./stock {
-  County, Stock, adds_measurements, allows, answer, knows_as_much, measuring_rules_out,
+  County, Stock, adds_measurements, allows, answer, is_emptied, knows_as_much, measuring_rules_out,
   moving_keeps_the_total,
 }
+import ./ties { may_tie }
 
 part proofs/rules
 
@@ -225,4 +226,37 @@ spec fn certainly_fits(ledger: Ledger, found: Assessment, move: Move, pounds: In
     and found.held.get(taker) is some(taken)
     and ledger.places.get(taker) is some(place)
     and taken.high + pounds <= place.capacity
+}
+
+// Two records that may tie allow just the same salt whichever comes first, wherever they are.
+pub proof fn a_tie_can_go_either_way(
+  county: County,
+  earlier: [Event],
+  first: Event,
+  second: Event,
+  later: [Event],
+  stock: Stock,
+) {
+  require may_tie(first.action, second.action)
+  require is_closed(county.named, earlier + [first, second])
+  claim county.could_hold(earlier + [first, second] + later, stock)
+    == county.could_hold(earlier + [second, first] + later, stock)
+  decreases later.size
+
+  last = later.last() else {
+    last_two_swap(county, earlier, first, second, stock)
+    last_two_swap(county, earlier, second, first, stock)
+    return
+  }
+
+  between = later[..later.size - 1]
+  a_tie_can_go_either_way(county, earlier, first, second, between, stock)
+  if last.action is :move(move) {
+    prove every pounds: Pounds {
+      county.could_hold(earlier + [first, second] + between, stock.before(move, pounds))
+        == county.could_hold(earlier + [second, first] + between, stock.before(move, pounds))
+    } by {
+      a_tie_can_go_either_way(county, earlier, first, second, between, stock.before(move, pounds))
+    }
+  }
 }

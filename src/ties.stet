@@ -4,7 +4,20 @@ import ./ledger { Action, Destination, Event, Line, LineId, Origin }
 // What a record does at one shed or truck.
 pub type Effect = surveys | adds | takes | empties
 
-pub fn effects(action: Action) -> List<(Text, Effect)> {
+pub spec fn effect_at(action: Action, place: Text) -> Effect? {
+  match action {
+    :survey(surveyed, _) if surveyed == place => :surveys
+    :move(move) if move.is_from(place) => if move.empties { :empties } else { :takes }
+    :move(move) if move.is_to(place) => :adds
+    else => none
+  }
+}
+
+fn effects(action: Action) -> List<(Text, Effect)> {
+  claim every place: Text, effect: Effect {
+    result.has((place, effect)) == (effect_at(action, place) == effect)
+  }
+
   match action {
     :survey(place, _) => [(place, :surveys)]
     :move(move) => {
@@ -20,6 +33,15 @@ pub fn effects(action: Action) -> List<(Text, Effect)> {
 }
 
 pub fn order_matters(first: Effect, second: Effect) -> Bool { first != second or first is :empties }
+
+// Whether two records may have the same time in different files, as far as their order goes.
+pub spec fn may_tie(first: Action, second: Action) -> Bool {
+  every place: Text {
+    if effect_at(first, place) is some(one) and effect_at(second, place) is some(other) {
+      not order_matters(one, other)
+    }
+  }
+}
 
 // Why a record can't go with an earlier line.
 pub type Clash =

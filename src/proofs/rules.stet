@@ -229,3 +229,94 @@ proof fn can_move(
 
   prove county.has_room(later)
 }
+
+proof fn last_two_swap(
+  county: County,
+  earlier: [Event],
+  first: Event,
+  second: Event,
+  stock: Stock,
+) {
+  require may_tie(first.action, second.action)
+  require is_closed(county.named, earlier + [first, second])
+  claim if county.could_hold(earlier + [first, second], stock) {
+    county.could_hold(earlier + [second, first], stock)
+  }
+
+  steps_back(county, earlier + [first], second, stock)
+  prove every late: Pounds {
+    if can_end_with(county, second, late, stock)
+        and county.could_hold(earlier + [first], undone(county, second, late, stock)) {
+      county.could_hold(earlier + [second, first], stock)
+    }
+  } by {
+    between = undone(county, second, late, stock)
+    steps_back(county, earlier, first, between)
+    prove every early: Pounds {
+      if can_end_with(county, second, late, stock)
+          and can_end_with(county, first, early, between)
+          and county.could_hold(earlier, undone(county, first, early, between)) {
+        county.could_hold(earlier + [second, first], stock)
+      }
+    } by {
+      amounts_swap(county, earlier, first, early, second, late, stock)
+    }
+  }
+}
+
+// The same amounts do for the other order. At each place, what's held between the two records lies
+// between what's held before and after them, so it fits.
+proof fn amounts_swap(
+  county: County,
+  earlier: [Event],
+  first: Event,
+  early: Pounds,
+  second: Event,
+  late: Pounds,
+  stock: Stock,
+) {
+  spec between = undone(county, second, late, stock)
+  spec start = undone(county, first, early, between)
+
+  require may_tie(first.action, second.action), is_closed(county.named, earlier)
+  require can_end_with(county, second, late, stock), can_end_with(county, first, early, between)
+  require county.could_hold(earlier, start)
+
+  claim county.could_hold(earlier + [second, first], stock)
+
+  swapped = undone(county, first, early, stock)
+  same_start = undone(county, second, late, swapped)
+  prove county.has_room(start)
+  prove county.has_room(swapped)
+  prove can_end_with(county, first, early, stock)
+  prove can_end_with(county, second, late, swapped)
+  groups.only_named_places_matter(county, earlier, start, same_start)
+  steps_back(county, earlier, second, swapped)
+  prove county.could_hold(earlier + [second], swapped)
+  steps_back(county, earlier + [second], first, stock)
+}
+
+proof fn steps_back(county: County, earlier: [Event], last: Event, stock: Stock) {
+  claim county.could_hold(earlier + [last], stock) == any pounds: Pounds {
+    can_end_with(county, last, pounds, stock)
+      and county.could_hold(earlier, undone(county, last, pounds, stock))
+  }
+}
+
+spec fn can_end_with(county: County, last: Event, pounds: Int, stock: Stock) -> Bool {
+  county.has_room(stock)
+    and if last.is_among(county.named) {
+      match last.action {
+        :survey(place, held) => held.low <= stock.at(place) <= held.high
+        :move(move) => is_emptied(move, stock) and allows(county.buckets, move, pounds)
+      }
+    }
+}
+
+spec fn undone(county: County, last: Event, pounds: Int, stock: Stock) -> Stock {
+  if last.is_among(county.named) and last.action is :move(move) {
+    stock.before(move, pounds)
+  } else {
+    stock
+  }
+}
