@@ -243,7 +243,6 @@ proof fn last_two_swap(
     county.could_hold(earlier + [second, first], stock)
   }
 
-  steps_back(county, earlier + [first], second, stock)
   prove every late: Pounds {
     if can_end_with(county, second, late, stock)
         and county.could_hold(earlier + [first], undone(county, second, late, stock)) {
@@ -286,16 +285,13 @@ proof fn amounts_swap(
 
   swapped = undone(county, first, early, stock)
   same_start = undone(county, second, late, swapped)
-  prove county.has_room(start)
   prove county.has_room(swapped)
   prove can_end_with(county, first, early, stock)
   prove can_end_with(county, second, late, swapped)
   groups.only_named_places_matter(county, earlier, start, same_start)
-  steps_back(county, earlier, second, swapped)
-  prove county.could_hold(earlier + [second], swapped)
-  steps_back(county, earlier + [second], first, stock)
 }
 
+// `could_hold`, one record at a time, in the same terms for a survey and a move.
 proof fn steps_back(county: County, earlier: [Event], last: Event, stock: Stock) {
   claim county.could_hold(earlier + [last], stock) == any pounds: Pounds {
     can_end_with(county, last, pounds, stock)
