@@ -61,14 +61,14 @@ Times may have seconds, as in `08:00:30`, and `08:00` is the same time as `08:00
 
 **Put all the measurements of a move on one line.** Two moves of the same kind, with the same time and places, are refused whatever their measurements, in one file or in two. If both really happened, give each its own time. But one move that's logged with two different times still counts twice, and can cover a route with salt that never came.
 
-**Two files can't name the same shed or truck at the same time,** since nothing says which record came first. Give each its own time, with seconds if need be. They're accepted if, at each place that they share, the order can't matter:
+**Two files can't name the same shed or truck at the same time,** since nothing says which record came first. Give each its own time, with seconds if need be. There are three exceptions, where the order can't matter, and a pair has to meet one at each place that it shares:
 - Both are surveys.
 - Both put salt into it.
 - Both take salt out of it, and neither says `all`.
 
 Sharing a loader is no reason to refuse. Within one file, or on standard input, records with the same time go in the order of their lines. Logs that are joined by `cat` are one file, so this rule doesn't protect them: name them separately.
 
-So the order in which you name files of dated records changes no figure, verdict or exit code. Routes have no date, and go in the order that they're read, so keep a shed's routes in one file.
+So the order in which you name files of dated records changes no figure, verdict or exit code. It can change which records a contradiction quotes, and the gap between them. Routes have no date, and go in the order that they're read, so keep a shed's routes in one file.
 
 ## Contradictions
 

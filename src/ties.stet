@@ -2,9 +2,9 @@
 import ./ledger { Action, Destination, Event, Line, LineId, Origin }
 
 // What a record does at one shed or truck.
-pub type Effect = surveys | adds | takes | empties
+type Effect = surveys | adds | takes | empties
 
-pub spec fn effect_at(action: Action, place: Text) -> Effect? {
+spec fn effect_at(action: Action, place: Text) -> Effect? {
   match action {
     :survey(surveyed, _) if surveyed == place => :surveys
     :move(move) if move.is_from(place) => if move.empties { :empties } else { :takes }
@@ -32,13 +32,22 @@ fn effects(action: Action) -> List<(Text, Effect)> {
   }
 }
 
-pub fn order_matters(first: Effect, second: Effect) -> Bool { first != second or first is :empties }
+// The three ways in which two files may name one place at one time.
+spec fn is_excepted(first: Effect, second: Effect) -> Bool {
+  (first, second) is (:surveys, :surveys) | (:adds, :adds) | (:takes, :takes)
+}
+
+fn order_matters(first: Effect, second: Effect) -> Bool {
+  claim result == not is_excepted(first, second)
+
+  first != second or first is :empties
+}
 
 // Whether two records may have the same time in different files, as far as their order goes.
 pub spec fn may_tie(first: Action, second: Action) -> Bool {
   every place: Text {
     if effect_at(first, place) is some(one) and effect_at(second, place) is some(other) {
-      not order_matters(one, other)
+      is_excepted(one, other)
     }
   }
 }
