@@ -82,4 +82,5 @@ pub data Ledger {
   loaders: Map<Text, Loader> = Map(),
   routes: Map<Text, List<Route>> = Map(),  // by shed, with the most important first
   events: List<Event> = [],                // in order of time
+  restart: Moment? = none,                 // the latest
 }

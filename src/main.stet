@@ -4,8 +4,8 @@
 import cli
 import io
 import system
-import ./assessment
 import ./reader
+import ./recovery { Outcome }
 import ./report
 
 // Reports how much salt each shed certainly holds, which storm routes that covers, and any records
@@ -44,11 +44,11 @@ fn main() -> u8 {
     return exit_bad_input
   }
 
-  found = assessment.assess(ledger)
+  outcome = Outcome.of(ledger)
   limit = if options.all { system.no_limit } else { short_list }
-  io.with_stdout(add => add(report.write(ledger, found, limit))) catch e {
+  io.with_stdout(add => add(report.write(ledger, outcome, limit))) catch e {
     return io.report(exit_output_lost, "salt: the report is incomplete: {e}")
   }
 
-  if found.contradictions.is_empty() { 0 } else { exit_contradiction }
+  if outcome.found.contradictions.is_empty() { 0 } else { exit_contradiction }
 }

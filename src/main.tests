@@ -433,3 +433,132 @@ test "the README's example" with scenarios {
     expect run_command("example") == CommandResult { stdout: example_report.utf8_lossy() }
   })
 }
+
+test "the latest restart sets aside all that's earlier, and keeps its own time" with scenarios {
+  county_file = """
+    shed north capacity 900t
+    shed river capacity 300t
+    route hospital from north needs 45t
+    route bridges from river needs 25t
+    2026-11-20 08:00 survey north 200..220t
+    2026-12-01 08:00 restart
+    2026-12-02 08:00 survey north 200..220t
+    2026-12-02 08:00 survey river 80..90t
+    2026-12-20 08:00 survey north 100..110t
+    2027-01-05 08:00 survey north 95..115t
+    2027-01-05 08:00 restart
+    """
+  office = """
+    2027-01-05 08:00:00 restart
+    """
+  stdout = """
+    Salt as of 2027-01-05 08:00
+
+    Shed   At least   At most
+    north   95.00 t  115.00 t
+    river    0.00 t  300.00 t
+
+    Started again  Uses records           Surveyed since
+    north          from 2027-01-05 08:00  yes
+    river          from 2027-01-05 08:00  no
+
+    Route     Shed     Needs  Running total  Verdict
+    hospital  north  45.00 t        45.00 t  covered
+    bridges   river  25.00 t        25.00 t  uncertain
+
+    County               At least   At most
+    in sheds and trucks   95.00 t  415.00 t
+    spread on roads       unknown   unknown
+
+    """
+  with_tool(() => {
+    write_file("county", county_file)
+    write_file("office", office)
+    expect run_command("county office") == CommandResult { stdout }
+  })
+}
+
+test "records before a restart link nothing, and later ones can be disputed" with scenarios {
+  log = """
+    shed north capacity 900t
+    shed river capacity 300t
+    truck t12 capacity 12t
+    route hospital from north needs 45t
+    route bridges from river needs 25t
+    2026-12-01 04:00 load north t12 9..10t
+    2026-12-01 07:00 unload t12 river all
+    2027-01-03 06:30:15 restart
+    2027-01-03 08:00 survey north 100..110t
+    2027-01-03 08:00 survey river 35..45t
+    2027-01-05 08:00 survey north 60..70t
+    """
+  stdout = """
+    Salt as of 2027-01-05 08:00
+
+    Shed   At least   At most
+    north  disputed  disputed
+    river   35.00 t   45.00 t
+
+    Started again  Uses records              Surveyed since
+    north          from 2027-01-03 06:30:15  yes
+    river          from 2027-01-03 06:30:15  yes
+
+    Route     Shed     Needs  Running total  Verdict
+    hospital  north  45.00 t        45.00 t  disputed
+    bridges   river  25.00 t        25.00 t  covered
+
+    Truck  At least  At most
+    t12      0.00 t  12.00 t
+
+    County               At least   At most
+    in sheds and trucks  disputed  disputed
+    spread on roads      disputed  disputed
+
+    These records contradict each other by at least 30.00 t:
+      log:9: 2027-01-03 08:00 survey north 100..110t
+      log:11: 2027-01-05 08:00 survey north 60..70t
+
+    Correct or remove the record that's wrong. If salt came or went unrecorded,
+    add a delivery or a loss, with ? for its amount.
+
+    """
+  with_tool(() => {
+    write_file("log", log)
+    expect run_command("log") == CommandResult { exit_code: 1, stdout }
+  })
+}
+
+test "a restart counts by itself, and shows in the first line" with scenarios {
+  (before, rows) = each(("", 0), (county, 1), (county + storm, 1))
+  with_tool(() => {
+    result = run_command("", input: "{before}2099-01-04 07:00:30 restart")
+    expect result.exit_code == 0 and result.stdout.starts_with("Salt as of 2099-01-04 07:00\n")
+    expect result.stdout.count("from 2099-01-04 07:00:30  no\n") == rows
+    expect result.stdout.count("north    0.00 t  900.00 t\n") == rows
+    expect result.stdout.count("unknown") == 2
+  })
+}
+
+test "a start is shown with as much of its time as it has" with scenarios {
+  (written, shown) =
+    each(("07:00:00", "07:00"), ("07:00:05", "07:00:05"), ("07:00:00.05", "07:00:00.050"))
+  with_tool(() => {
+    report = run_command("", input: "{county}2027-01-04 {written} restart").stdout
+    expect report.contains("from 2027-01-04 {shown}  no\n")
+  })
+}
+
+test "bad input is refused even before a restart" with scenarios {
+  office: (Str, List<Str>) = ("office", ["09:00 restart"])
+  with_tool(() => {
+    expect run_logs([
+      office,
+      ("loads", ["08:00 load north t12 9t±40lb"]),
+      ("surveys", ["08:00 survey north 48..50t"]),
+    ]) == refused_as_unordered("surveys:1", "loads:1", "north")
+    expect run_logs([office, ("surveys", ["08:00 survey south empty"])]) == CommandResult {
+      exit_code: 2,
+      stderr: "salt: surveys:1: no shed or truck is called south\n",
+    }
+  })
+}

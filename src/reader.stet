@@ -47,6 +47,8 @@ pub fn read(files: [File]) -> Ledger {
     words = line.text.words().list()
     if words[0] == "route" {
       add_route(edit ledger, words)
+    } else if words is [_, _, "restart", ..] {
+      add_restart(edit ledger, words)
     } else {
       event = read_event(ledger, words, id)
       if seen.add(event, lines) is some(clash) { refuse(explain(clash, lines)) }
@@ -145,11 +147,25 @@ fn add_route(edit ledger: Ledger, words: [Str]) {
   ledger.routes.get_or_insert(known(ledger, shed, :shed), []).push(route)
 }
 
+fn add_restart(edit ledger: Ledger, words: [Str]) {
+  at = read_time(words)
+  if words.size > 3 {
+    refuse("expected nothing after `restart`, which is for the whole county")
+  }
+
+  ledger.restart = max(at, ledger.restart else at)
+}
+
 fn read_event(ledger: Ledger, words: [Str], line: LineId) -> Event {
+  at = read_time(words)
+  Event { at, action: read_action(ledger, words[2..]), line }
+}
+
+fn read_time(words: [Str]) -> Moment {
   [day, clock, ..] = words else refuse("expected a date, a time and what happened")
   date = time.Date.parse(day) else refuse("`{day}` isn't a date such as 2027-01-31")
   time_of_day = time.TimeOfDay.parse(clock) else refuse("`{clock}` isn't a time such as 04:30")
-  Event { at: date.at(time_of_day), action: read_action(ledger, words[2..]), line }
+  date.at(time_of_day)
 }
 
 fn read_action(ledger: Ledger, words: [Str]) -> Action {
@@ -178,7 +194,8 @@ fn read_ends(ledger: Ledger, words: [Str]) -> (Origin, Destination, [Str]) {
     ["load", ..] => refuse("expected `load SHED TRUCK AMOUNT`")
     ["unload", ..] => refuse("expected `unload TRUCK SHED AMOUNT`")
     ["spread", ..] => refuse("expected `spread TRUCK AMOUNT`")
-    else => refuse("expected survey, delivery, load, unload, spread or loss after the time")
+    else =>
+      refuse("expected survey, delivery, load, unload, spread, loss or restart after the time")
   }
 }
 

@@ -133,7 +133,9 @@ test mistake_in {
   "2027-01-04"                                        => "expected a date, a time and what happened"
   "2027-02-30 04:10 loss north ?"                     => "`2027-02-30` isn't a date such as 2027-01-31"
   "2027-01-04 loss north ?"                           => "`loss` isn't a time such as 04:30"
-  "2027-01-04 04:10"                                  => "expected survey, delivery, load, unload, spread or loss after the time"
+  "2027-01-04 04:10"                                  => "expected survey, delivery, load, unload, spread, loss or restart after the time"
+  "2027-01-04 04:10 restart north"                    => "expected nothing after `restart`, which is for the whole county"
+  "2027-01-04 25:10 restart"                          => "`25:10` isn't a time such as 04:30"
   "2027-01-04 04:10 loss east ?"                      => "no shed or truck is called east"
   "2027-01-04 04:10 load t12 north ?"                 => "t12 is a truck, but a shed belongs here"
   "2027-01-04 04:10 load north north ?"               => "north is a shed, but a truck belongs here"

@@ -6,17 +6,20 @@ import ./amounts { Pounds, Range }
 import ./assessment { Assessment, Contradiction }
 import ./figures { show_tons, shows_ceiling, shows_floor }
 import ./ledger { Ledger, Line, LineId, PlaceKind }
+import ./recovery { Outcome, Start }
 import ./routes
 
 // Shows up to `limit` contradictions, and as many records of each.
-pub fn write(ledger: Ledger, found: Assessment, limit: Size) -> Text {
+pub fn write(ledger: Ledger, outcome: Outcome, limit: Size) -> Text {
+  found = outcome.found
   var sections: List<Text> = [
     heading(ledger),
     places(ledger, found, :shed, "Shed"),
+    started_again(outcome),
     storm_routes(ledger, found),
     places(ledger, found, :truck, "Truck"),
     loaders(ledger, found),
-    totals(found),
+    totals(outcome),
   ]
   sections.append(disputes(ledger, found.contradictions, limit))
   sections.filter(section => not section.is_empty()).join("\n")
@@ -30,9 +33,22 @@ const how_to_mend = """
 
 // A mistyped year shows here, since that record is taken as the latest.
 fn heading(ledger: Ledger) -> Text {
-  last = ledger.events.last() else return "Nothing has been recorded yet.\n"
-  clock = time.time_of_day(last.at)
-  "Salt as of {time.date(last.at)} {clock.hour.zero_pad(2)}:{clock.minute.zero_pad(2)}\n"
+  times = [ledger.events.last()?.at, ledger.restart].filter_map(at => at)
+  latest = times.max() else return "Nothing has been recorded yet.\n"
+  "Salt as of {show_minute(latest)}\n"
+}
+
+fn show_minute(at: Moment) -> Text {
+  clock = time.time_of_day(at)
+  "{time.date(at)} {clock.hour.zero_pad(2)}:{clock.minute.zero_pad(2)}"
+}
+
+fn show_exact_time(at: Moment) -> Text {
+  clock = time.time_of_day(at)
+  var text = show_minute(at)
+  if clock.second > 0 or clock.ms > 0 { text.add(":{clock.second.zero_pad(2)}") }
+  if clock.ms > 0 { text.add(".{clock.ms.zero_pad(3)}") }
+  text
 }
 
 fn places(ledger: Ledger, found: Assessment, kind: PlaceKind, title: Str) -> Text {
@@ -42,6 +58,28 @@ fn places(ledger: Ledger, found: Assessment, kind: PlaceKind, title: Str) -> Tex
   }
 
   section([title, "At least", "At most"], rows)
+}
+
+fn started_again(outcome: Outcome) -> Text {
+  var surveyed = Set<Text>()
+  for event in outcome.remaining.events {
+    if event.action is :survey(place, _) { surveyed.add(place) }
+  }
+
+  var rows = List<List<Text>>()
+  for name, place in outcome.remaining.places {
+    if place.kind is :shed and outcome.starts.get(name) is some(start) {
+      rows.push([name, show_start(start), if surveyed.has(name) { "yes" } else { "no" }])
+    }
+  }
+
+  section(["Started again", "Uses records", "Surveyed since"], rows, [:left, :left, :left])
+}
+
+fn show_start(start: Start) -> Text {
+  match start {
+    :from(at) => "from {show_exact_time(at)}"
+  }
 }
 
 fn storm_routes(ledger: Ledger, found: Assessment) -> Text {
@@ -74,14 +112,18 @@ fn loaders(ledger: Ledger, found: Assessment) -> Text {
   section(["Bucket of", "At least", "At most", "Weighed"], rows)
 }
 
-fn totals(found: Assessment) -> Text {
-  section(
-    ["County", "At least", "At most"],
-    [
-      range_row("in sheds and trucks", found.totals?.in_county),
-      range_row("spread on roads", found.totals?.on_roads),
-    ],
-  )
+fn totals(outcome: Outcome) -> Text {
+  county = outcome.found.totals
+  in_county = range_row("in sheds and trucks", county?.in_county)
+
+  // The remaining records don't say what was spread before them.
+  on_roads: List<Text> = if outcome.has_started_again() and county is not none {
+    ["spread on roads", "unknown", "unknown"]
+  } else {
+    range_row("spread on roads", county?.on_roads)
+  }
+
+  section(["County", "At least", "At most"], [in_county, on_roads])
 }
 
 fn range_row(name: Str, range: Range?) -> List<Text> {
