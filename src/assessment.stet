@@ -122,6 +122,13 @@ pub fn assess(ledger: Ledger) -> Assessment {
   found
 }
 
+// Whether the records can all be true. That's much quicker to find than their figures.
+pub fn is_consistent(ledger: Ledger) -> Bool {
+  whole = Part { places: ledger.places.keys(), events: ledger.events }
+  timeline = Timeline.of(ledger, buckets.calibrate(ledger), whole)
+  solver.balance(timeline.network) is :balanced(_)
+}
+
 fn put_all(edit held: Map<Text, Range>, more: Map<Text, Range>) {
   claim every name: Text { held.get(name) == (more.get(name) else (old held).get(name)) }
 

@@ -84,3 +84,5 @@ pub data Ledger {
   events: List<Event> = [],                // in order of time
   restart: Moment? = none,                 // the latest
 }
+
+pub fn Ledger.with_events(self, take events: List<Event>) -> Ledger { Ledger { ..self, events } }

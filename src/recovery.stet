@@ -31,5 +31,5 @@ pub fn Outcome.has_started_again(self) -> Bool { @remaining.restart is not none 
 
 fn kept(ledger: Ledger, starts: Map<Text, Start>) -> Ledger {
   events = ledger.events.filter(event => starts.get(event.place())?.keeps(event.at) else true)
-  Ledger { ..ledger, events }
+  ledger.with_events(events)
 }
