@@ -85,4 +85,6 @@ pub data Ledger {
   restart: Moment? = none,                 // the latest
 }
 
-pub fn Ledger.with_events(self, take events: List<Event>) -> Ledger { Ledger { ..self, events } }
+pub fn Ledger.with_events(self, events: [Event]) -> Ledger {
+  Ledger { ..self, events: copy events }
+}

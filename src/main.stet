@@ -1,4 +1,4 @@
-// salt [--all] [FILE...]
+// salt [--all] [--recover] [FILE...]
 //
 // Reads a county's records, and prints guaranteed bounds on its road salt.
 import cli
@@ -12,7 +12,8 @@ import ./report
 // that contradict each other. It reads standard input if no file is named.
 data Options {
   files: List<cli.File>,
-  all: Bool,  // list every contradiction in full
+  all: Bool,      // list every contradiction in full
+  recover: Bool,  // start again after records that contradict each other
 }
 
 Options is cli.Cli { files as "FILE" }
@@ -44,11 +45,11 @@ fn main() -> u8 {
     return exit_bad_input
   }
 
-  outcome = Outcome.of(ledger)
+  outcome = Outcome.of(ledger, options.recover)
   limit = if options.all { system.no_limit } else { short_list }
   io.with_stdout(add => add(report.write(ledger, outcome, limit))) catch e {
     return io.report(exit_output_lost, "salt: the report is incomplete: {e}")
   }
 
-  if outcome.found.contradictions.is_empty() { 0 } else { exit_contradiction }
+  if outcome.contradictions().is_empty() { 0 } else { exit_contradiction }
 }

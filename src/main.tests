@@ -562,3 +562,314 @@ test "bad input is refused even before a restart" with scenarios {
     }
   })
 }
+
+test "--recover starts a group again after its break, and leaves the others" with scenarios {
+  county_file = """
+    shed north capacity 900t
+    shed river capacity 300t
+    shed east capacity 200t
+    truck t12 capacity 12t
+    route hospital from north needs 45t
+    route bridges from river needs 25t
+    route school from east needs 30t
+    2026-11-20 08:00 survey north 200..220t
+    2026-11-20 08:00 survey river 80..90t
+    2026-11-20 08:00 survey east 50..60t
+    2026-11-20 08:00 survey t12 empty
+    2026-11-28 05:00 spread t12 8..9t
+    2027-01-04 08:00 survey north 100..110t
+    2027-01-05 04:00 load north t12 9..10t
+    2027-01-05 06:00 spread t12 7..8t
+    2027-01-05 07:00 unload t12 river all
+    """
+  stdout = """
+    Salt as of 2027-01-05 07:00
+
+    Shed   At least   At most
+    north   90.00 t  101.00 t
+    river    1.00 t  300.00 t
+    east    50.00 t   60.00 t
+
+    Started again  Uses records            Surveyed since
+    north          after 2026-11-28 05:00  yes
+    river          after 2026-11-28 05:00  no
+
+    Route     Shed     Needs  Running total  Verdict
+    hospital  north  45.00 t        45.00 t  covered
+    bridges   river  25.00 t        25.00 t  uncertain
+    school    east   30.00 t        30.00 t  covered
+
+    Truck  At least  At most
+    t12      0.00 t   0.00 t
+
+    County               At least   At most
+    in sheds and trucks  142.00 t  461.00 t
+    spread on roads       unknown   unknown
+
+    These records contradict each other by at least 8.00 t:
+      county:11: 2026-11-20 08:00 survey t12 empty
+      county:12: 2026-11-28 05:00 spread t12 8..9t
+
+    Correct or remove the record that's wrong. If salt came or went unrecorded,
+    add a delivery or a loss, with ? for its amount.
+
+    """
+  with_tool(() => {
+    write_file("county", county_file)
+    expect run_command("--recover county") == CommandResult { exit_code: 1, stdout }
+  })
+}
+
+test "a break sets aside all its group's records with that time" with scenarios {
+  county_file = """
+    shed north capacity 900t
+    truck t12 capacity 12t
+    route hospital from north needs 20t
+    route hill-road from north needs 50t
+    """
+  surveys = """
+    2027-01-02 08:00 survey north 40..50t
+    2027-01-05 08:00 survey north 400..450t
+    """
+  yard = """
+    2027-01-05 08:00 survey t12 3..4t
+    2027-01-05 09:00 delivery north 30..31t
+    2027-01-05 10:00 load north t12 5..6t
+    """
+  stdout = """
+    Salt as of 2027-01-05 10:00
+
+    Shed   At least   At most
+    north   24.00 t  895.00 t
+
+    Started again  Uses records            Surveyed since
+    north          after 2027-01-05 08:00  no
+
+    Route      Shed     Needs  Running total  Verdict
+    hospital   north  20.00 t        20.00 t  covered
+    hill-road  north  50.00 t        70.00 t  uncertain
+
+    Truck  At least  At most
+    t12      5.00 t  12.00 t
+
+    County               At least   At most
+    in sheds and trucks   30.00 t  907.00 t
+    spread on roads       unknown   unknown
+
+    These records contradict each other by at least 350.00 t:
+      surveys:1: 2027-01-02 08:00 survey north 40..50t
+      surveys:2: 2027-01-05 08:00 survey north 400..450t
+
+    Correct or remove the record that's wrong. If salt came or went unrecorded,
+    add a delivery or a loss, with ? for its amount.
+
+    """
+  with_tool(() => {
+    write_file("county", county_file)
+    write_file("surveys", surveys)
+    write_file("yard", yard)
+    expect run_command("--recover county surveys yard") == CommandResult { exit_code: 1, stdout }
+  })
+}
+
+test "the latest break is listed first, and a load that's set aside sizes no bucket"
+    with scenarios {
+  log = """
+    shed north capacity 900t
+    truck t12 capacity 12t
+    loader cat bucket 1.2..1.8t
+    route hospital from north needs 45t
+    2026-12-01 08:00 survey north 100..110t
+    2026-12-02 04:00 load north t12 6±0 buckets by cat 9t±0t
+    2026-12-02 06:00 spread t12 80t±0t
+    2026-12-10 08:00 survey north 90..100t
+    2026-12-20 08:00:30 survey north 60..70t
+    2026-12-20 08:00:45 survey north 62..72t
+    2027-01-05 04:00 load north t12 5±0 buckets by cat
+    """
+  stdout = """
+    Salt as of 2027-01-05 04:00
+
+    Shed   At least  At most
+    north   53.00 t  66.00 t
+
+    Started again  Uses records               Surveyed since
+    north          after 2026-12-20 08:00:30  yes
+
+    Route     Shed     Needs  Running total  Verdict
+    hospital  north  45.00 t        45.00 t  covered
+
+    Truck  At least  At most
+    t12      6.00 t  12.00 t
+
+    Bucket of  At least  At most  Weighed
+    cat          1.20 t   1.80 t  0 loads
+
+    County               At least  At most
+    in sheds and trucks   62.00 t  78.00 t
+    spread on roads       unknown  unknown
+
+    These records contradict each other by at least 20.00 t:
+      log:8: 2026-12-10 08:00 survey north 90..100t
+      log:9: 2026-12-20 08:00:30 survey north 60..70t
+
+    These records contradict each other by at least 68.00 t:
+      log:2: truck t12 capacity 12t
+      log:7: 2026-12-02 06:00 spread t12 80t±0t
+
+    Correct or remove the record that's wrong. If salt came or went unrecorded,
+    add a delivery or a loss, with ? for its amount.
+
+    """
+  with_tool(() => {
+    write_file("log", log)
+    expect run_command("--recover log") == CommandResult { exit_code: 1, stdout }
+  })
+}
+
+test "a break is judged without any later record" with scenarios {
+  log = """
+    shed north capacity 900t
+    truck t12 capacity 12t
+    loader cat bucket 1.2..1.8t
+    route hospital from north needs 45t
+    2027-01-04 03:00 survey t12 empty
+    2027-01-04 04:00 load north t12 6±0 buckets by cat
+    2027-01-04 06:00 spread t12 10t±0t
+    2027-01-04 08:00 survey north 100..110t
+    2027-01-05 04:00 load north t12 4±0 buckets by cat 6t±0t
+    """
+  stdout = """
+    Salt as of 2027-01-05 04:00
+
+    Shed   At least   At most
+    north    0.00 t  900.00 t
+
+    Started again  Uses records            Surveyed since
+    north          after 2027-01-05 04:00  no
+
+    Route     Shed     Needs  Running total  Verdict
+    hospital  north  45.00 t        45.00 t  uncertain
+
+    Truck  At least  At most
+    t12      0.00 t  12.00 t
+
+    Bucket of  At least  At most  Weighed
+    cat          1.20 t   1.80 t  0 loads
+
+    County               At least   At most
+    in sheds and trucks    0.00 t  912.00 t
+    spread on roads       unknown   unknown
+
+    These records contradict each other by at least 1.00 t:
+      log:5: 2027-01-04 03:00 survey t12 empty
+      log:6: 2027-01-04 04:00 load north t12 6±0 buckets by cat
+      log:7: 2027-01-04 06:00 spread t12 10t±0t
+      log:9: 2027-01-05 04:00 load north t12 4±0 buckets by cat 6t±0t
+
+    Correct or remove the record that's wrong. If salt came or went unrecorded,
+    add a delivery or a loss, with ? for its amount.
+
+    """
+  with_tool(() => {
+    write_file("log", log)
+    expect run_command("--recover log") == CommandResult { exit_code: 1, stdout }
+  })
+}
+
+test "--recover works on what a restart leaves" with scenarios {
+  log = """
+    shed north capacity 900t
+    shed river capacity 300t
+    truck t12 capacity 12t
+    route hospital from north needs 45t
+    route bridges from river needs 25t
+    2026-12-01 04:00 load north t12 9..10t
+    2026-12-01 07:00 unload t12 river all
+    2027-01-03 06:30:15 restart
+    2027-01-03 08:00 survey north 100..110t
+    2027-01-03 08:00 survey river 35..45t
+    2027-01-05 08:00 survey north 60..70t
+    """
+  stdout = """
+    Salt as of 2027-01-05 08:00
+
+    Shed   At least   At most
+    north    0.00 t  900.00 t
+    river   35.00 t   45.00 t
+
+    Started again  Uses records              Surveyed since
+    north          after 2027-01-05 08:00    no
+    river          from 2027-01-03 06:30:15  yes
+
+    Route     Shed     Needs  Running total  Verdict
+    hospital  north  45.00 t        45.00 t  uncertain
+    bridges   river  25.00 t        25.00 t  covered
+
+    Truck  At least  At most
+    t12      0.00 t  12.00 t
+
+    County               At least   At most
+    in sheds and trucks   35.00 t  957.00 t
+    spread on roads       unknown   unknown
+
+    These records contradict each other by at least 30.00 t:
+      log:9: 2027-01-03 08:00 survey north 100..110t
+      log:11: 2027-01-05 08:00 survey north 60..70t
+
+    Correct or remove the record that's wrong. If salt came or went unrecorded,
+    add a delivery or a loss, with ? for its amount.
+
+    """
+  with_tool(() => {
+    write_file("log", log)
+    expect run_command("--recover log") == CommandResult { exit_code: 1, stdout }
+  })
+}
+
+test "one move on two lines is refused even if it would be set aside" with scenarios {
+  log = """
+    shed north capacity 900t
+    2027-01-02 08:00 delivery north 24..25t
+    2027-01-02 08:00 delivery north 24.6t±40lb
+    2027-01-05 08:00 restart
+    """
+  with_tool(() => {
+    write_file("log", log)
+    expect run_command("--recover log") == refused_as_one_move("log:3", "log:2")
+  })
+}
+
+test "the limit of ten is for all the breaks together, and keeps the latest" with scenarios {
+  input = county + repeated(11, "delivery north 1t±1% 2t±1%")
+  with_tool(() => {
+    shortened = run_command("--recover", input: input).stdout
+    expect shortened.count("These records") == 10
+      and shortened.contains("and 1 more contradiction,")
+    expect not shortened.contains("07:00 delivery")
+    expect run_command("--recover --all", input: input).stdout.count("These records") == 11
+  })
+}
+
+test "a break's long contradiction keeps its surveys, though they're set aside" with scenarios {
+  last = "2027-01-05 06:00 survey north 500t±1%"
+  input = "{county}2027-01-03 06:00 survey north 100t±1%\n{repeated(20, "loss north 1t±1%")}{last}"
+  with_tool(() => {
+    expect run_command("--recover", input: input).stdout
+      .contains("{last}\n  ... and 12 more records, which --all shows\n")
+  })
+}
+
+test "a break that reaches no shed still leaves the roads unknown" with scenarios {
+  with_tool(() => {
+    result = run_command("--recover", input: "{county}2027-01-03 06:00 spread t12 80t±0t")
+    expect result.exit_code == 1 and result.stdout.count("unknown") == 2
+    expect not result.stdout.contains("Started again")
+  })
+}
+
+test "--recover changes nothing if the records agree" with scenarios {
+  with_tool(() => {
+    expect run_command("--recover county storm") == run_command("county storm")
+  })
+}

@@ -21,7 +21,7 @@ pub fn write(ledger: Ledger, outcome: Outcome, limit: Size) -> Text {
     loaders(ledger, found),
     totals(outcome),
   ]
-  sections.append(disputes(ledger, found.contradictions, limit))
+  sections.append(disputes(ledger, outcome.contradictions(), limit))
   sections.filter(section => not section.is_empty()).join("\n")
 }
 
@@ -79,6 +79,7 @@ fn started_again(outcome: Outcome) -> Text {
 fn show_start(start: Start) -> Text {
   match start {
     :from(at) => "from {show_exact_time(at)}"
+    :after(at) => "after {show_exact_time(at)}"
   }
 }
 

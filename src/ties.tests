@@ -200,7 +200,7 @@ test "so is the second of any two records, in one log or in two" {
 // The report's tables, without the records that it quotes, or none if the files are refused.
 fn tables_for(files: [File]) -> Text? {
   ledger = reader.read(files) catch _ { return none }
-  report.write(ledger, Outcome.of(ledger), 1).cut_text("These records").0
+  report.write(ledger, Outcome.of(ledger, false), 1).cut_text("These records").0
 }
 
 type LogNumber = Size where it < 3
