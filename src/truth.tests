@@ -3,6 +3,7 @@ import random
 import ./amounts { Range }
 import ./assessment { Assessment, assess }
 import ./helpers { ledger_of }
+import ./recovery { Outcome }
 import ./routes
 
 const names: [Str; 5] = ["north", "south", "t1", "t2", "t3"]
@@ -238,4 +239,34 @@ test "if one record is wrong, every contradiction names it" (seed: u64) {
   found = assess(ledger_of(county, history.written(most_detail, seed)))
   line = county.lines().size + wrong
   expect found.contradictions.all(contradiction => contradiction.lines.has(line))
+}
+
+fn expect_truth(found: Assessment, history: History) {
+  for place, name in names { expect found.held[name].has(history.held[place]) }
+  expect found.totals is some(totals) and totals.in_county.has(history.held.sum())
+}
+
+test "the truth is in range after a restart, whatever was written before it" (
+  seed: u64,
+  other: u64,
+) {
+  set_time_limit(120s)
+  var history = History.of(seed)
+  honest = history.written(4, seed)
+  later = honest[history.rng.below(honest.size + 1)..]
+  ledger = ledger_of(county, History.of(other).written(4, other) + ["restart"] + later)
+  expect_truth(Outcome.of(ledger, false).found, history)
+}
+
+test "so it is after a break that's later than all the wrong records" (seed: u64, other: u64) {
+  set_time_limit(120s)
+  var history = History.of(seed)
+  honest = history.written(4, seed)
+  later = honest[history.rng.below(honest.size + 1)..]
+  var wrong = History.of(other).written(4, other)
+  history.rng.shuffle(edit wrong)
+
+  // These make the county one group, and the last can't be true.
+  wrong.extend(["load north t1 ?", "load north t2 ?", "load north t3 ?", "load south t1 99±0t"])
+  expect_truth(Outcome.of(ledger_of(county, wrong + later), true).found, history)
 }
