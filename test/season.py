@@ -60,26 +60,46 @@ def season(survey_every):
     return lines, held
 
 
-def run(title, lines, exit_code):
+def run(title, lines, exit_code, *options):
     started = time.monotonic()
-    done = subprocess.run(
-        [os.environ["PROGRAM"]], input="\n".join(lines), capture_output=True, encoding="utf-8"
-    )
+    command = [os.environ["PROGRAM"], *options]
+    done = subprocess.run(command, input="\n".join(lines), capture_output=True, encoding="utf-8")
     print(f"{title}: {len(lines)} records in {time.monotonic() - started:.1f} s")
     assert done.returncode == exit_code, (done.returncode, done.stderr)
     return done.stdout
 
 
-for title, survey_every in [("surveyed often", 4), ("surveyed once", STORMS)]:
-    lines, held = season(survey_every)
-    rows = [row.replace(",", "").split() for row in run(title, lines, 0).splitlines()]
-    figures = {row[0]: (float(row[1]), float(row[3])) for row in rows if row and row[0] in held}
+def expect_truth(report, held):
+    rows = [row.replace(",", "").split() for row in report.splitlines() if row.endswith(" t")]
+    figures = {row[0]: (float(row[1]), float(row[3])) for row in rows if row[0] in held}
     for place, pounds in held.items():
         low, high = figures[place]
         assert low <= pounds / 2000 <= high, (place, low, pounds, high)
 
-lines, _ = season(4)
+
+def with_wrong_surveys(lines, positions):
+    """Adds two surveys that disagree, just after the record at each position."""
+    extra = []
+    for position in positions:
+        minute = " ".join(lines[position].split()[:2])
+        extra += [f"{minute}:10 survey shed3 0..2000t", f"{minute}:20 survey shed3 2900t±1%"]
+    return lines + extra
+
+
+for title, survey_every in [("surveyed often", 4), ("surveyed once", STORMS)]:
+    lines, held = season(survey_every)
+    expect_truth(run(title, lines, 0), held)
+
+lines, held = season(4)
 wrong = "2099-01-01 00:00 survey shed3 2900t±1%"
 assert wrong in run("one wrong survey", lines + [wrong], 1)
-run("every bucket wrong", [line.replace("bucket 1..2t", "bucket 0.5..0.6t") for line in lines], 1)
+wrong_buckets = [line.replace("bucket 1..2t", "bucket 0.5..0.6t") for line in lines]
+run("every bucket wrong", wrong_buckets, 1)
 run("no deliveries", [line for line in lines if " delivery " not in line], 1)
+
+assert "disputed" not in run("thousands of breaks", wrong_buckets, 1, "--recover")
+dated = [position for position, line in enumerate(lines) if line[0].isdigit()]
+for title, step in [("100 breaks", len(dated) // 100), ("100 early breaks", 1)]:
+    report = run(title, with_wrong_surveys(lines, dated[::step][:100]), 1, "--recover", "--all")
+    assert len({row for row in report.splitlines() if "2900t" in row}) == 100
+    expect_truth(report, held)
