@@ -124,7 +124,14 @@ pub fn assess(ledger: Ledger) -> Assessment {
 
 // Whether the records can all be true. That's much quicker to find than their figures.
 pub fn is_consistent(ledger: Ledger) -> Bool {
+  proved require ledger.has_places_of(ledger.events)
+  claim result == County.of(ledger, buckets.calibrate(ledger)).is_consistent(ledger.events)
+
   whole = Part { places: ledger.places.keys(), events: ledger.events }
+  prove whole.is_of(ledger) by {
+    filter_all(ledger.events, event => event.is_among(whole.places))
+  }
+
   timeline = Timeline.of(ledger, buckets.calibrate(ledger), whole)
   solver.balance(timeline.network) is :balanced(_)
 }

@@ -88,3 +88,14 @@ pub data Ledger {
 pub fn Ledger.with_events(self, events: [Event]) -> Ledger {
   Ledger { ..self, events: copy events }
 }
+
+// Whether it declares every shed and truck that these events name.
+pub spec fn Ledger.has_places_of(self, events: [Event]) -> Bool {
+  every event in events {
+    match event.action {
+      :survey(place, _) => @places.has(place)
+      :move(move) => (if move.from is :place(giver) { @places.has(giver) })
+        and (if move.to is :place(taker) { @places.has(taker) })
+    }
+  }
+}

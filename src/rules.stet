@@ -8,8 +8,8 @@ import ./groups { is_closed }
 import ./ledger { Count, Event, Ledger, Move }
 import ./routes { Need }
 import ./stock {
-  County, Stock, adds_measurements, allows, answer, is_emptied, knows_as_much, measuring_rules_out,
-  moving_keeps_the_total,
+  County, Stock, adds_measurements, adds_nothing, allows, answer, is_emptied, knows_as_much,
+  measuring_rules_out, moving_keeps_the_total, no_load_clashes,
 }
 import ./ties { may_tie }
 

@@ -2,7 +2,7 @@
 //
 // Nothing here is built. The claims on the timeline and the assessment are stated in these terms.
 import ./amounts { Pounds, Range }
-import ./buckets { Bucket, may_weigh }
+import ./buckets { Bucket, Weighing, clashes, is_weighed, may_weigh }
 import ./ledger { Action, Event, Ledger, Move, Place }
 
 // The salt at one moment. A later holding replaces an earlier one for the same place.
@@ -223,4 +223,37 @@ proof fn total_before(named: [Text], stock: Stock, move: Move, pounds: Int) {
       - (if move.to is :place(taker) { pounds * named.count_of(taker) } else { 0 })
 
   if named.size > 0 { total_before(named[..named.size - 1], stock, move, pounds) }
+}
+
+pub proof fn adds_nothing(events: [Event]) {
+  claim adds_measurements(events, events)
+
+  if events.size > 0 { adds_nothing(events[..events.size - 1]) }
+}
+
+// A load whose count and weight clash leaves no stock possible.
+pub proof fn no_load_clashes(county: County, events: [Event], stock: Stock, load: Weighing) {
+  require county.could_hold(events, stock), is_weighed(events, load)
+  require every event in events { event.is_among(county.named) }
+  claim county.buckets.get(load.count.loader) is some(bucket)
+    and not clashes(bucket.size.range, load.count.buckets, load.weight)
+  decreases events.size
+
+  last = events.last() else return
+  earlier = events[..events.size - 1]
+  if last.action is :move(move) {
+    prove every pounds: Pounds {
+      if allows(county.buckets, move, pounds)
+          and county.could_hold(earlier, stock.before(move, pounds)) {
+        county.buckets.get(load.count.loader) is some(bucket)
+          and not clashes(bucket.size.range, load.count.buckets, load.weight)
+      }
+    } by {
+      if is_weighed(earlier, load) {
+        no_load_clashes(county, earlier, stock.before(move, pounds), load)
+      }
+    }
+  } else {
+    no_load_clashes(county, earlier, stock, load)
+  }
 }

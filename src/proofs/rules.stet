@@ -8,33 +8,6 @@ proof fn keeps_weighings(rough: [Event], precise: [Event]) {
   }
 }
 
-// A load whose count and weight clash leaves no stock possible.
-proof fn no_load_clashes(county: County, events: [Event], stock: Stock, load: Weighing) {
-  require county.could_hold(events, stock), is_weighed(events, load)
-  require every event in events { event.is_among(county.named) }
-  claim county.buckets.get(load.count.loader) is some(bucket)
-    and not clashes(bucket.size.range, load.count.buckets, load.weight)
-  decreases events.size
-
-  last = events.last() else return
-  earlier = events[..events.size - 1]
-  if last.action is :move(move) {
-    prove every pounds: Pounds {
-      if allows(county.buckets, move, pounds)
-          and county.could_hold(earlier, stock.before(move, pounds)) {
-        county.buckets.get(load.count.loader) is some(bucket)
-          and not clashes(bucket.size.range, load.count.buckets, load.weight)
-      }
-    } by {
-      if is_weighed(earlier, load) {
-        no_load_clashes(county, earlier, stock.before(move, pounds), load)
-      }
-    }
-  } else {
-    no_load_clashes(county, earlier, stock, load)
-  }
-}
-
 proof fn knows_more(rough: Ledger, precise: Ledger) {
   require calibrate(rough) returns _, calibrate(precise) returns _
   require declares_the_same(rough, precise)
@@ -89,12 +62,6 @@ proof fn all_narrow(
   } by {
     measuring_rules_out(vague, rough.events, county, precise.events, stock)
   }
-}
-
-proof fn adds_nothing(events: [Event]) {
-  claim adds_measurements(events, events)
-
-  if events.size > 0 { adds_nothing(events[..events.size - 1]) }
 }
 
 proof fn keeps_later(rough: [Event], precise: [Event], later: [Event]) {
