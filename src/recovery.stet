@@ -1,8 +1,9 @@
 // Starts again after bad records, by setting them aside and assessing those that remain.
 import ./assessment { Assessment, Contradiction, assess }
 import ./breaks { Break }
+import ./buckets
 import ./groups
-import ./ledger { Ledger }
+import ./ledger { Event, Ledger }
 
 // Which of a place's records are used, once it has started again.
 pub type Start = from(Moment) | after(Moment)
@@ -11,6 +12,14 @@ fn Start.keeps(self, at: Moment) -> Bool {
   match self {
     :from(restart) => at >= restart
     :after(last_break) => at > last_break
+  }
+}
+
+spec fn is_set_aside(event: Event, starts: Map<Text, Start>) -> Bool {
+  match starts.get(event.place()) {
+    some(:from(restart)) => event.at < restart
+    some(:after(last_break)) => event.at <= last_break
+    none => false
   }
 }
 
@@ -23,12 +32,49 @@ pub data Outcome {
 
 // Starts again at the latest restart, and if it's to `recover`, after each group's last break.
 pub fn Outcome.of(ledger: Ledger, recover: Bool) -> Outcome {
+  // The figures rest on the declarations, on every record that isn't set aside, and on no other.
+  claim result.found.is_right(result.remaining, buckets.calibrate(result.remaining))
+  claim identical(result.remaining, Ledger { ..ledger, events: result.remaining.events })
+  claim result.remaining.events
+    == ledger.events.filter(event => not is_set_aside(event, result.starts))
+
+  // A restart sets aside all that's earlier, and unless there's a break, nothing else is set aside.
+  claim every event in ledger.events {
+    is_before_restart = ledger.restart is some(at) and event.at < at
+    if is_before_restart or result.breaks.is_empty() {
+      is_set_aside(event, result.starts) == is_before_restart
+    }
+  }
+
+  claim recover or result.breaks.is_empty()
+
   var starts = Map<Text, Start>(), all_breaks = List<Break>()
   if ledger.restart is some(at) { start_all(edit starts, ledger.places.keys(), :from(at)) }
   if recover {
     restarted = kept(ledger, starts)
+    spec by_hand = starts
     for group in groups.split(restarted) {
+      invariant if all_breaks.is_empty() { identical(starts, by_hand) }
+      invariant if ledger.restart is some(at) {
+        every name, _ in ledger.places {
+          starts.get(name) is some(:from(since) | :after(since)) and since >= at
+        }
+      }
+
       own = breaks.find(restarted, group)
+      prove every event in restarted.events { ledger.places.has(event.place()) }
+      prove if ledger.restart is some(at) {
+        every event in restarted.events { event.at >= at }
+      }
+
+      prove if ledger.restart is some(at) {
+        every event in group.events { event.at >= at }
+      }
+
+      prove if ledger.restart is some(at) {
+        every each in own { each.at >= at }
+      }
+
       if own.last() is some(last) { start_all(edit starts, group.places, :after(last.at)) }
       all_breaks.append(own)
     }
@@ -36,14 +82,21 @@ pub fn Outcome.of(ledger: Ledger, recover: Bool) -> Outcome {
 
   remaining = kept(ledger, starts)
   found = assess(remaining)
+  prove every event in remaining.events { ledger.places.has(event.place()) }
   Outcome { starts, breaks: all_breaks, remaining, found }
 }
 
 fn start_all(edit starts: Map<Text, Start>, places: [Text], start: Start) {
+  claim every name: Text {
+    starts.get(name) == if places.has(name) { some(start) } else { (old starts).get(name) }
+  }
+
   for name in places { starts[name] = start }
 }
 
 fn kept(ledger: Ledger, starts: Map<Text, Start>) -> Ledger {
+  claim result.events == ledger.events.filter(event => not is_set_aside(event, starts))
+
   events = ledger.events.filter(event => starts.get(event.place())?.keeps(event.at) else true)
   Ledger { ..ledger, events }
 }

@@ -6,6 +6,7 @@ import ./buckets {
 }
 import ./groups { is_closed }
 import ./ledger { Count, Event, Ledger, Move }
+import ./recovery { Outcome }
 import ./routes { Need }
 import ./stock {
   County, Stock, adds_measurements, adds_nothing, allows, answer, is_emptied, knows_as_much,
@@ -29,6 +30,27 @@ pub proof fn the_truth_is_in_range(ledger: Ledger, truth: Stock) {
             <= ledger.places.keys().sum(name => truth.at(name))
             <= totals.in_county.high
           and totals.on_roads.low <= truth.on_roads <= totals.on_roads.high
+      }
+    }
+  }
+}
+
+// After starting again, only the remaining records have to be true, whatever was set aside.
+pub proof fn the_truth_is_in_range_after_starting_again(
+  ledger: Ledger,
+  recover: Bool,
+  truth: Stock,
+) {
+  claim if Outcome.of(ledger, recover) returns outcome {
+    if calibrate(outcome.remaining) returns sizes {
+      if County.of(ledger, sizes).could_hold(outcome.remaining.events, truth) {
+        every name, _ in ledger.places {
+          outcome.found.held.get(name) is some(range) and range.low <= truth.at(name) <= range.high
+        }
+          and outcome.found.totals is some(totals)
+          and totals.in_county.low
+            <= ledger.places.keys().sum(name => truth.at(name))
+            <= totals.in_county.high
       }
     }
   }
