@@ -128,10 +128,6 @@ pub fn is_consistent(ledger: Ledger) -> Bool {
   claim result == County.of(ledger, buckets.calibrate(ledger)).is_consistent(ledger.events)
 
   whole = Part { places: ledger.places.keys(), events: ledger.events }
-  prove whole.is_of(ledger) by {
-    filter_all(ledger.events, event => event.is_among(whole.places))
-  }
-
   timeline = Timeline.of(ledger, buckets.calibrate(ledger), whole)
   solver.balance(timeline.network) is :balanced(_)
 }

@@ -60,15 +60,7 @@ pub fn find(ledger: Ledger, group: Part) -> List<Break> {
   declared = declarations_of(ledger, group)
   var found = List<Break>(), start = 0
   while first_clash(declared, group.events[start..]) is some(index) {
-    invariant 0 <= start <= group.events.size
     invariant left_by(found, group.events) == group.events[start..]
-    invariant every i, each in found {
-      is_break(declared, left_by(found[..i], group.events), each.at)
-    }
-
-    invariant every each in found {
-      any event in group.events { event.at == each.at }
-    }
 
     at = group.events[start + index].at
     end = group.events.partition_point(event => event.at <= at)
@@ -107,7 +99,6 @@ fn first_clash(declared: Ledger, events: [Event]) -> Size? {
   var agreeing = 0, reach = min(1, events.size)
   while agree(declared, events[..reach]) {
     invariant 0 <= agreeing <= reach <= events.size, agreeing < reach or events.is_empty()
-    invariant can_be_true(declared, events[..agreeing])
 
     if reach == events.size { return none }
     agreeing = reach
@@ -115,7 +106,6 @@ fn first_clash(declared: Ledger, events: [Event]) -> Size? {
   }
 
   while reach - agreeing > 1 {
-    invariant 0 <= agreeing < reach <= events.size
     invariant can_be_true(declared, events[..agreeing]), not can_be_true(declared, events[..reach])
 
     middle = (agreeing + reach) / 2

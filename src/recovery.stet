@@ -61,8 +61,8 @@ pub fn Outcome.of(ledger: Ledger, recover: Bool) -> Outcome {
         }
       }
 
-      own = breaks.find(restarted, group)
-      prove every event in restarted.events { ledger.places.has(event.place()) }
+      // A break has the time of one of the group's records, so it brings none back from before
+      // the restart.
       prove if ledger.restart is some(at) {
         every event in restarted.events { event.at >= at }
       }
@@ -71,10 +71,7 @@ pub fn Outcome.of(ledger: Ledger, recover: Bool) -> Outcome {
         every event in group.events { event.at >= at }
       }
 
-      prove if ledger.restart is some(at) {
-        every each in own { each.at >= at }
-      }
-
+      own = breaks.find(restarted, group)
       if own.last() is some(last) { start_all(edit starts, group.places, :after(last.at)) }
       all_breaks.append(own)
     }

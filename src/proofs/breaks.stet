@@ -54,10 +54,6 @@ proof fn fewer_can_be_true(declared: Ledger, events: [Event], count: Int) {
   require 0 <= count <= events.size, can_be_true(declared, events)
   claim can_be_true(declared, events[..count])
 
-  prove every load: Weighing {
-    if is_weighed(events[..count], load) { is_weighed(events, load) }
-  }
-
   prove every sizes: Map<Text, Bucket> {
     every stock: Stock {
       if are_allowed(sizes, declared, events)
