@@ -22,7 +22,7 @@ The [report](examples/report.txt) on [those records](examples/county.txt) begins
 
 It goes on to the trucks, each loader's bucket, and the county's totals. A shed's routes share its salt in the order that they're listed. A route is **covered** if the lower figure is enough for it and those before it, **short** if even the upper figure isn't, and otherwise **uncertain**.
 
-Name any number of files, such as one for each log, or none to read standard input. They're merged by time, and [a tie is refused](#records-with-the-same-time) if the order of the files could matter. The exit code is 0, or 1 if records contradict each other, 2 if the input can't be read, and 3 if the report can't be written. A season of 18,000 records for 10 sheds and 60 trucks takes about two seconds, and three such seasons take about ten.
+Name any number of files, such as one for each log, or none to read standard input. They're merged by time, and [a tie is refused](#records-with-the-same-time) if the order of the files could matter. The exit code is 0, or 1 if records contradict each other, 2 if the input can't be read, and 3 if the report can't be written. A season of 18,000 records for 10 sheds and 60 trucks takes about two seconds, and three such seasons take about ten. `--recover` can double that.
 
 ## Records
 
@@ -43,6 +43,7 @@ The rest begin with a date and a time, as in `2027-01-04 04:10`. A PLACE is a sh
 | `unload TRUCK SHED AMOUNT` | A truck put salt in a shed |
 | `spread TRUCK AMOUNT` | Salt went on the roads |
 | `loss PLACE AMOUNT` | Salt was spilled, washed away or given away |
+| `restart` | The county [starts again](#starting-again), without any earlier record |
 
 A WEIGHT is in US tons or pounds, with its precision: `400t±10%`, `8.9t±40lb` or `380..420t`. You can type `+-` for `±`. Only a capacity or a route's need may be a plain `12t`.
 
@@ -68,7 +69,7 @@ Times may have seconds, as in `08:00:30`, and `08:00` is the same time as `08:00
 
 Sharing a loader is no reason to refuse. Within one file, or on standard input, records with the same time go in the order of their lines. Logs that are joined by `cat` are one file, so this rule doesn't protect them: name them separately.
 
-So the order in which you name files of dated records changes no figure, verdict or exit code. It can change which records a contradiction quotes, and the gap between them. Routes have no date, and go in the order that they're read, so keep a shed's routes in one file.
+So the order in which you name files of dated records changes no break, figure, verdict or exit code. It can change which records a contradiction quotes, and the gap between them. Routes have no date, and go in the order that they're read, so keep a shed's routes in one file.
 
 ## Contradictions
 
@@ -82,19 +83,50 @@ That report ends by naming the records that can't all be true:
       input:24: 2027-01-04 07:30 unload t30 river all
       input:26: 2027-01-05 08:00 survey river 15..20t
 
-Until that's mended, the shed is **disputed** and covers no route, and so is any shed that's linked to it by a truck or a loader. Correct the wrong record, or add the missing one, such as `2027-01-05 07:00 loss river ?`. Mending one contradiction may uncover another. Long lists are cut to ten, unless you pass `--all`.
+Until that's mended or set aside, the shed is **disputed** and covers no route, and so is any shed that's linked to it by a truck or a loader. Correct the wrong record, or add the missing one, such as `2027-01-05 07:00 loss river ?`. Mending one contradiction may uncover another. Long lists are cut to ten, unless you pass `--all`.
 
 The figures are only as true as the records. A wrong or missing record that contradicts nothing can't be noticed. Nor is it noticed if unweighed loads would need one bucket to have had different sizes, all within its range (see [NOTES.md](NOTES.md)).
 
+## Starting again
+
+If there's no time to mend the logs, there are two ways to set dated records aside. The figures then come from the remaining records alone: a place starts with anything up to its capacity, and only remaining loads narrow a bucket. So survey soon afterwards. Bad input, including a tie, is refused even among records that are set aside.
+
+**By hand.** A record such as `2027-01-05 08:00 restart` sets aside every record in the county with an earlier time. Those aren't checked for contradictions, and link nothing. Records with its own time remain, and it may share a time with any record in any file. Of several restarts the latest counts, even if it's dated in the future.
+
+**With `--recover`.** This works on what any restart leaves. A group is the sheds, trucks and loaders that those records link, at whatever time. Its **break** is the earliest time at which its records so far contradict each other. All its records up to and including that time are set aside, since the survey that exposes a mistake may be the mistake. That's repeated on its later records until the rest agree. So nothing is disputed, and a group without a break keeps its figures.
+
+[These records](examples/later.txt) add the survey that was disputed above, another survey an hour later, and a delivery:
+
+    tmp/salt --recover examples/county.txt examples/later.txt
+
+The [report](examples/recovered.txt) begins:
+
+    Salt as of 2027-01-05 11:00
+
+    Shed   At least   At most
+    north  103.15 t  127.37 t
+    river   39.98 t   43.02 t
+
+    Started again  Uses records            Surveyed since
+    river          after 2027-01-05 08:00  yes
+
+"after" gives the last break in the shed's group, or else "from" gives the restart. "yes" means that a survey of the shed remains. After any restart or break, the salt that's been spread on the roads is `unknown`, unless the county's totals are disputed. The report still ends with the contradictions in each stretch that a break set aside, latest break first, and the exit code is the same as without the option.
+
+`--recover` has two limits:
+- **Declarations are trusted,** even when a contradiction quotes them. If the mistake is in a capacity or a bucket's size, the figures still rest on it, and may be wrong.
+- **A measurement can widen a range** if it changes a group or a break, since other records may then be set aside. So can a move.
+
 ## What's proved, and what isn't
 
-The proofs run from the records, once they've been read, to the figures in pounds. src/stock.stet says what the records mean: which amounts, in whole pounds, they could have left with each place always within its capacity. There a counted load may weigh anything from its fewest and smallest buckets to its most and largest, rounded outward. src/rules.stet states the main rules. They're about runs that finish, and none says that a run will.
+The proofs run from the records, once they've been read, to the figures in pounds. src/stock.stet says what the records mean: which amounts, in whole pounds, they could have left with each place always within its capacity. There a counted load may weigh anything from its fewest and smallest buckets to its most and largest, rounded outward. src/rules.stet states the main rules. They're about runs that finish, and none says that a run will. After a restart or a break, they're about the remaining records, so one about adding a record only holds if the same others remain.
 
 Proved:
 - If the records are true, the salt in each shed and truck, in the county and on the roads is between its two figures. The county's figure counts every shed and truck exactly once. Both rest on the last check below.
 - Sizing a bucket never rules out its true size, even a fractional one, or a true load that was counted in it. Its range takes in every weighed load that doesn't contradict it, and is narrowed by nothing else. A narrower bucket never gives a wider counted load.
 - A route is covered exactly when its shed's lower figure meets the most that it and the earlier routes need, and short exactly when the upper figure is below the least that they need. If the records are true, the shed has the salt for all its covered routes at once.
 - A load or an unload leaves the salt in the county as it was, wherever it comes in the records. That's about the salt itself. The county's figures can change, since the record is also evidence: see the last rule that's proved below.
+- The figures come from the declarations and from just the records that aren't set aside. If those are true and complete, the salt in each shed and truck and in the county is between its figures, whatever was set aside.
+- Every record before the restart is set aside, and unless there's a break, no other is. There's no break without `--recover`.
 - Records that are accepted never have two moves with the same time, from and to the same places.
 - If two records are next to each other, and meet one of the three exceptions at each place that they share, swapping them changes none of the amounts that the records allow, for the same bucket sizes.
 - A weight or a count that's accepted is rounded outward from the numbers in it, and no further than to the next pound or thousandth. What's shown under "At least" is rounded down to 0.01 t, and under "At most" up.
@@ -106,16 +138,20 @@ Checked on every run, which stops with no report if a check fails:
 
 Proved from those checks:
 - A contradiction is found when, and only when, no amounts fit the records, and then the county's totals are withheld. A shed or a truck that still has figures gets them from a part of the county whose own records fit.
+- Given a group's records and declarations, each break is the earliest time at which its records since the break before can't all be true, judged without any later one. Its records after the last break can all be true.
 - No range of salt is wider than the records make it, in the meaning above.
 - Adding surveys at any times, or weights, counts or `all` to any moves, never widens a shed's, a truck's, a bucket's or a total's range, so long as no contradiction is then reported.
 - A load or an unload that's added after the other records, and contradicts none, never widens the county's totals, however it's measured. They stay exactly the same if it may have been of an amount for which there was certainly the salt and the room, unless it says `all` or is both counted and weighed.
 
 Only tested:
 - Reading the text: that no line is skipped, which lines and figures are accepted, their digits, and that each becomes the right record, with the right time. That the records end up in order of time is proved, but not the order of ties.
-- That a tie between files is refused just if it meets no exception, and which lines are then listed. That the order of whole files changes no figure, bucket, verdict or exit code.
+- That a tie between files is refused just if it meets no exception, and which lines are then listed. That the order of whole files changes no break, figure, bucket, verdict or exit code.
 - That a contradiction is printed, once, and sets the exit code. Which records it quotes, that they clash by themselves, and by how much.
 - Which sheds and buckets a contradiction reaches, and that the rest keep the figures that they'd have without it.
+- That the latest restart is the one that counts. Which places and loaders make up a group, that its breaks are judged by their declarations, and that it starts again after its last one.
+- That `--recover` leaves nothing disputed, keeps the exit code and the figures of a group without a break, and uses no dated record that it quotes. Which contradictions it lists, and in what order.
+- The "Started again" table, and when the salt on the roads is `unknown`.
 - That the report puts each figure in the right row, judges each route by its own shed, rounds routes' needs up, and counts weighed loads.
 - That the checks always pass, that nothing overflows, and how long a run takes.
 
-The tests compare tiny counties, with trucks and loaders, with a model that tries every amount (src/model.tests), check made-up true histories against their rough records (src/truth.tests), read logs full of ties in every order (src/ties.tests), and run a whole season (test/season.py).
+The tests compare tiny counties, with trucks and loaders, with a model that tries every amount (src/model.tests), check made-up true histories against their rough records (src/truth.tests), read logs full of ties in every order (src/ties.tests), compare restarts and breaks with a model that tries every time in turn (src/recovery.tests), and run a whole season, with and without breaks (test/season.py).

@@ -873,3 +873,15 @@ test "--recover changes nothing if the records agree" with scenarios {
     expect run_command("--recover county storm") == run_command("county storm")
   })
 }
+
+const example_later: [u8] = embed "../examples/later.txt"
+const example_recovered: [u8] = embed "../examples/recovered.txt"
+
+test "the README's recovery" with scenarios {
+  with_tool(() => {
+    write_file("examples/county.txt", example)
+    write_file("examples/later.txt", example_later)
+    expect run_command("--recover examples/county.txt examples/later.txt")
+      == CommandResult { exit_code: 1, stdout: example_recovered.utf8_lossy() }
+  })
+}
