@@ -18,7 +18,7 @@ pub fn Reading.of(range: Range, line: LineId) -> Reading {
 
 pub type PlaceKind = shed | truck
 pub data Place { kind: PlaceKind, capacity: Pounds, line: LineId }
-pub data Route { name: Text, need: Range }
+pub data Route { name: Text, shed: Text, need: Measure }
 
 pub data Loader { bucket: Measure, line: LineId }
 
@@ -80,9 +80,9 @@ pub data Ledger {
   lines: Frozen<List<Line>>,
   places: Map<Text, Place> = Map(),
   loaders: Map<Text, Loader> = Map(),
-  routes: Map<Text, List<Route>> = Map(),  // by shed, with the most important first
-  events: List<Event> = [],                // in order of time
-  restart: Moment? = none,                 // the latest
+  routes: List<Route> = [],  // with the most important first
+  events: List<Event> = [],  // in order of time
+  restart: Moment? = none,   // the latest
 }
 
 pub fn Ledger.with_events(self, events: [Event]) -> Ledger {

@@ -139,12 +139,12 @@ fn declare_place(edit ledger: Ledger, kind: PlaceKind, name: Str, weight: Str, l
 fn add_route(edit ledger: Ledger, words: [Str]) {
   [_, name, "from", shed, "needs", weight] =
     words else refuse("expected `route NAME from SHED needs WEIGHT`")
-  if ledger.routes.any((_, routes) => routes.any(route => route.name == name)) {
+  if ledger.routes.any(route => route.name == name) {
     refuse("there's already a route called {name}")
   }
 
-  route = Route { name, need: read_weight(weight) }
-  ledger.routes.get_or_insert(known(ledger, shed, :shed), []).push(route)
+  need = read_weight(weight)
+  ledger.routes.push(Route { name, shed: known(ledger, shed, :shed), need })
 }
 
 fn add_restart(edit ledger: Ledger, words: [Str]) {

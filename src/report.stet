@@ -84,22 +84,20 @@ fn show_start(start: Start) -> Text {
 }
 
 fn storm_routes(ledger: Ledger, found: Assessment) -> Text {
-  var rows = List<List<Text>>()
-  for shed, listed in ledger.routes {
-    for index, coverage in routes.cover(listed.map(route => route.need), found.held.get(shed)) {
-      route = listed[index]
-      rows.push([
-        route.name,
-        shed,
-        show_tons(route.need.high, :ceiling),
-        show_tons(coverage.running_need.high, :ceiling),
-        coverage.verdict.name,
-      ])
-    }
+  var by_shed = Map<Text, List<List<Text>>>()
+  for index, coverage in routes.cover(ledger.routes, found.held) {
+    route = ledger.routes[index]
+    by_shed.get_or_insert(route.shed, []).push([
+      route.name,
+      route.shed,
+      show_tons(route.need.high, :ceiling),
+      show_tons(coverage.running_total.high, :ceiling),
+      coverage.verdict.name,
+    ])
   }
 
   header: List<Text> = ["Route", "Shed", "Needs", "Running total", "Verdict"]
-  section(header, rows, [:left, :left, :right, :right])
+  section(header, by_shed.values().flat_map(rows => rows), [:left, :left, :right, :right])
 }
 
 fn loaders(ledger: Ledger, found: Assessment) -> Text {

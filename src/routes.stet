@@ -1,5 +1,6 @@
 // Decides which storm routes a shed's salt covers.
-import ./amounts { Pounds, Range }
+import ./amounts { Range }
+import ./ledger { Route }
 
 pub type Verdict =
   | covered    // there's certainly enough
@@ -7,34 +8,37 @@ pub type Verdict =
   | short      // there certainly isn't
   | disputed   // the shed's records contradict each other
 
-// `running_need` is for this route and those before it.
-pub data Coverage { running_need: Range, verdict: Verdict }
+// `running_total` is for this route and its shed's earlier ones.
+pub data Coverage { running_total: Range, verdict: Verdict }
 
-pub type Need = Range where it.low >= 0
-
-// Judges one shed's routes, which take its salt in the order given.
-pub fn cover(needs: [Need], held: Range?) -> List<Coverage> {
-  claim result.size == needs.size
+// Judges routes, which take the salt in the order given. A disputed place isn't in `held`.
+pub fn cover(routes: [Route], held: Map<Text, Range>) -> List<Coverage> {
+  claim result.size == routes.size
 
   // A route is covered just when the lower bound meets the most that it and those before it need.
-  claim every i in 0..needs.size {
+  claim every i, route in routes {
     (result[i].verdict is :covered)
-      == (held is some(salt) and needs[..i + 1].sum(need => need.high) <= salt.low)
+      == (held.get(route.shed) is some(salt) and most_from(route.shed, routes[..i + 1]) <= salt.low)
   }
 
   // It's short just when the upper bound is below the least that they need.
-  claim every i in 0..needs.size {
+  claim every i, route in routes {
     (result[i].verdict is :short)
-      == (held is some(salt) and needs[..i + 1].sum(need => need.low) > salt.high)
+      == (held.get(route.shed) is some(salt)
+        and least_from(route.shed, routes[..i + 1]) > salt.high)
   }
 
-  // If all the covered routes go out at once, the shed doesn't run out.
-  claim if held is some(salt) and salt.low >= 0 { promised(needs, result, needs.size) <= salt.low }
+  // If all the covered routes go out at once, no shed runs out.
+  claim every shed, salt in held {
+    if salt.low >= 0 { promised(shed, routes, result, routes.size) <= salt.low }
+  }
 
-  var coverage = List<Coverage>(), running_need = Range.exactly(0)
-  for need in needs {
-    running_need = running_need.plus(need)
-    coverage.push(Coverage { running_need, verdict: verdict_for(running_need, held) })
+  var coverage = List<Coverage>(), totals = Map<Text, Range>()
+  for route in routes {
+    running_total = (totals.get(route.shed) else Range.exactly(0)).plus(route.need)
+    totals[route.shed] = running_total
+    verdict = verdict_for(running_total, held.get(route.shed))
+    coverage.push(Coverage { running_total, verdict })
   }
 
   coverage
@@ -45,9 +49,18 @@ fn verdict_for(need: Range, held: Range?) -> Verdict {
   if need.high <= salt.low { :covered } else if need.low > salt.high { :short } else { :uncertain }
 }
 
-// The most that the covered routes could use, among the first `count`.
-spec fn promised(needs: [Need], coverage: [Coverage], count: Int) -> Int {
-  if not (0 < count <= needs.size and count <= coverage.size) { return 0 }
-  is_covered = coverage[count - 1].verdict is :covered
-  promised(needs, coverage, count - 1) + if is_covered { needs[count - 1].high } else { 0 }
+pub spec fn most_from(shed: Text, routes: [Route]) -> Int {
+  routes.sum(route => if route.shed == shed { route.need.high } else { 0 })
+}
+
+spec fn least_from(shed: Text, routes: [Route]) -> Int {
+  routes.sum(route => if route.shed == shed { route.need.low } else { 0 })
+}
+
+// The most that the covered routes could take from a shed, among the first `count`.
+spec fn promised(shed: Text, routes: [Route], coverage: [Coverage], count: Int) -> Int {
+  if not (0 < count <= routes.size and count <= coverage.size) { return 0 }
+  route = routes[count - 1]
+  takes = route.shed == shed and coverage[count - 1].verdict is :covered
+  promised(shed, routes, coverage, count - 1) + if takes { route.need.high } else { 0 }
 }

@@ -1,7 +1,10 @@
 import ./helpers { tons }
 
-fn verdicts(needs: List<Need>, held: Range?) -> List<Verdict> {
-  cover(needs, held).map(coverage => coverage.verdict)
+fn verdicts(needs: List<Range>, salt: Range?) -> List<Verdict> {
+  var held = Map<Text, Range>()
+  if salt is some(range) { held["north"] = range }
+  routes = needs.map(need => Route { name: "hill", shed: "north", need })
+  cover(routes, held).map(coverage => coverage.verdict)
 }
 
 test "routes share the shed's salt" {

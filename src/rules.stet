@@ -7,7 +7,7 @@ import ./buckets {
 import ./groups { is_closed }
 import ./ledger { Count, Event, Ledger, Move }
 import ./recovery { Outcome }
-import ./routes { Need }
+import ./routes { most_from }
 import ./stock {
   County, Stock, adds_measurements, adds_nothing, allows, answer, is_emptied, knows_as_much,
   measuring_rules_out, moving_keeps_the_total, no_load_clashes,
@@ -73,19 +73,16 @@ pub proof fn a_true_count_is_allowed(
 }
 
 // A shed really has the salt for a covered route and all those before it.
-pub proof fn covered_routes_have_their_salt(
-  ledger: Ledger,
-  truth: Stock,
-  shed: Text,
-  needs: [Need],
-) {
-  require ledger.places.has(shed)
+pub proof fn covered_routes_have_their_salt(ledger: Ledger, truth: Stock) {
+  require every route in ledger.routes { ledger.places.has(route.shed) }
   claim if calibrate(ledger) returns sizes {
     if assess(ledger) returns found {
-      if routes.cover(needs, found.held.get(shed)) returns coverage {
+      if routes.cover(ledger.routes, found.held) returns coverage {
         if County.of(ledger, sizes).could_hold(ledger.events, truth) {
-          every i, route in coverage {
-            if route.verdict is :covered { needs[..i + 1].sum(need => need.high) <= truth.at(shed) }
+          every i, route in ledger.routes {
+            if coverage[i].verdict is :covered {
+              most_from(route.shed, ledger.routes[..i + 1]) <= truth.at(route.shed)
+            }
           }
         }
       }

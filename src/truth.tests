@@ -3,6 +3,7 @@ import random
 import ./amounts { Range }
 import ./assessment { Assessment, assess }
 import ./helpers { ledger_of }
+import ./ledger { Route }
 import ./recovery { Outcome }
 import ./routes
 
@@ -169,8 +170,8 @@ test "a contradiction at another depot changes none of these figures" (seed: u64
 test "the shed really has the salt for all its covered routes" (seed: u64) {
   history = History.of(seed)
   found = assess(ledger_of(county, history.written(4, seed)))
-  needs: List<routes.Need> = List.filled(200, Range.exactly(1000))
-  covered = routes.cover(needs, found.held["north"]).count(route => route.verdict is :covered)
+  listed = List.filled(200, Route { name: "hill", shed: "north", need: Range.exactly(1000) })
+  covered = routes.cover(listed, found.held).count(route => route.verdict is :covered)
   expect covered * 1000 <= history.held[0]
 }
 
