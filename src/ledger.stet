@@ -18,7 +18,7 @@ pub fn Reading.of(range: Range, line: LineId) -> Reading {
 
 pub type PlaceKind = shed | truck
 pub data Place { kind: PlaceKind, capacity: Pounds, line: LineId }
-pub data Route { name: Text, shed: Text, need: Measure }
+pub data Route { name: Text, shed: Text, need: Measure, truck: Text? = none }
 
 pub data Loader { bucket: Measure, line: LineId }
 

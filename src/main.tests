@@ -885,3 +885,47 @@ test "the README's recovery" with scenarios {
       == CommandResult { exit_code: 1, stdout: example_recovered.utf8_lossy() }
   })
 }
+
+test "the routes' table has a column for trucks if any route names one" with scenarios {
+  input = """
+    route hill from north needs 80t
+    route ridge from south needs 1t with spare-truck
+    shed south capacity 50t
+    truck spare-truck capacity 8t
+    """
+  routes = """
+    Route  Shed   Truck          Needs  Running total  Verdict
+    hill   north  -            80.00 t        80.00 t  covered
+    ridge  south  spare-truck   1.00 t         1.00 t  uncertain
+    """
+  with_tool(() => {
+    expect run_command("", input: county + storm + input).stdout.contains(routes)
+  })
+}
+
+test "a shed can't be a route's truck" with scenarios {
+  input = """
+    shed north capacity 200t
+    shed river capacity 100t
+    truck t12 capacity 12t
+    route hospital from north needs 25t with t12
+    route hill from north needs 25t with river
+    """
+  stderr = "salt: input:5: river is a shed, but a truck belongs here\n"
+  with_tool(() => {
+    expect run_command("", input: input) == CommandResult { exit_code: 2, stderr }
+  })
+}
+
+test "a route can't name two trucks" with scenarios {
+  input = """
+    shed north capacity 200t
+    truck t12 capacity 12t
+    truck t30 capacity 12t
+    route hospital from north needs 25t with t12 t30
+    """
+  stderr = "salt: input:4: expected one truck after `with`\n"
+  with_tool(() => {
+    expect run_command("", input: input) == CommandResult { exit_code: 2, stderr }
+  })
+}

@@ -136,15 +136,23 @@ fn declare_place(edit ledger: Ledger, kind: PlaceKind, name: Str, weight: Str, l
   ledger.places[name] = Place { kind, capacity: read_weight(weight).high, line }
 }
 
+const not_a_route = "expected `route NAME from SHED needs WEIGHT`"
+
 fn add_route(edit ledger: Ledger, words: [Str]) {
-  [_, name, "from", shed, "needs", weight] =
-    words else refuse("expected `route NAME from SHED needs WEIGHT`")
+  [_, name, "from", shed, "needs", weight, ..] = words else refuse(not_a_route)
+  truck: Text? = match words[6..] {
+    [] => none
+    ["with", named] => known(ledger, named, :truck)
+    ["with", ..] => refuse("expected one truck after `with`")
+    else => refuse(not_a_route)
+  }
+
   if ledger.routes.any(route => route.name == name) {
     refuse("there's already a route called {name}")
   }
 
   need = read_weight(weight)
-  ledger.routes.push(Route { name, shed: known(ledger, shed, :shed), need })
+  ledger.routes.push(Route { name, shed: known(ledger, shed, :shed), need, truck })
 }
 
 fn add_restart(edit ledger: Ledger, words: [Str]) {

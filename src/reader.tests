@@ -60,6 +60,13 @@ test "a capacity that's a range counts as its upper end" {
   expect read_text("shed east capacity 9..10t").places["east"].capacity == 20_000
 }
 
+test "a route may name a truck, even one that's declared later" {
+  ledger =
+    read_text("route with from north needs 1t with #12 # Al's\ntruck #12 capacity 9t\n{places}")
+  expect ledger.routes
+    == [Route { name: "with", shed: "north", need: Range.exactly(2000), truck: "#12" }]
+}
+
 test "files are merged by time, and a tie keeps the order that it was given in" {
   ledger = read([
     File { name: "a", text: "2027-01-05 01:00 loss north ?\n2027-01-04 09:00 loss north ?" },
@@ -125,6 +132,14 @@ test mistake_in {
   "2027-01-04 04:10 load north t12 6t buckets by cat" => "`6t` isn't a count such as 6±0.5, 6±5% or 5..7"
   "route hill"                                        => "expected `route NAME from SHED needs WEIGHT`"
   "route hill from t12 needs 9t"                      => "t12 is a truck, but a shed belongs here"
+  "route hill from north needs 9t with"               => "expected one truck after `with`"
+  "route hill from north needs 9t with # t12"         => "expected one truck after `with`"
+  "route hill from north needs 9t with t12 t12"       => "expected one truck after `with`"
+  "route hill from north needs 9t with t12 with t12"  => "expected one truck after `with`"
+  "route hill from north needs 9t with north"         => "north is a shed, but a truck belongs here"
+  "route hill from north needs 9t with cat"           => "no shed or truck is called cat"
+  "route hill from north needs 9t with -"             => "no shed or truck is called -"
+  "route hill from north needs 9t t12"                => "expected `route NAME from SHED needs WEIGHT`"
   "route a from north needs 1t\nroute a from north needs 2t" => "there's already a route called a"
   "2027-01-04 04:10 survey north"                     => "expected `survey PLACE WEIGHT` or `survey PLACE empty`"
   "2027-01-04 04:10 delivery"                         => "expected `delivery PLACE AMOUNT`"

@@ -90,14 +90,24 @@ fn storm_routes(ledger: Ledger, found: Assessment) -> Text {
     by_shed.get_or_insert(route.shed, []).push([
       route.name,
       route.shed,
+      route.truck else "-",
       show_tons(route.need.high, :ceiling),
       show_tons(coverage.running_total.high, :ceiling),
       coverage.verdict.name,
     ])
   }
 
-  header: List<Text> = ["Route", "Shed", "Needs", "Running total", "Verdict"]
-  section(header, by_shed.values().flat_map(rows => rows), [:left, :left, :right, :right])
+  var header: List<Text> = ["Route", "Shed", "Truck", "Needs", "Running total", "Verdict"]
+  var columns: List<unicode.Align> = [:left, :left, :left, :right, :right]
+  var rows = by_shed.values().flat_map(own => own)
+  if ledger.routes.all(route => route.truck is none) {
+    truck_column = 2
+    header.remove(truck_column)
+    columns.remove(truck_column)
+    for edit row in rows { row.remove(truck_column) }
+  }
+
+  section(header, rows, columns)
 }
 
 fn loaders(ledger: Ledger, found: Assessment) -> Text {
