@@ -22,6 +22,11 @@ pub fn Range.minus(self, other: Range) -> Range {
   Range { low: @low - other.high, high: @high - other.low }
 }
 
+// How much more this is than `other`, which is never less than nothing.
+pub fn Range.beyond(self, other: Range) -> Range {
+  Range { low: max(@low - other.high, 0), high: max(@high - other.low, 0) }
+}
+
 pub fn divide_up(amount: i128, divisor: i128) -> i128 {
   require divisor > 0
   claim (result - 1) * divisor < amount <= result * divisor

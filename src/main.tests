@@ -353,7 +353,8 @@ test "each loader's bucket is reported" with scenarios {
   })
 }
 
-test "routes are judged by their own shed's lower bound, with no help from a truck" with scenarios {
+test "routes are judged by their own shed's lower bound, with no help from an unnamed truck"
+    with scenarios {
   input = """
     route hill from north needs 80t
     route ridge from south needs 1t
@@ -927,5 +928,214 @@ test "a route can't name two trucks" with scenarios {
   stderr = "salt: input:4: expected one truck after `with`\n"
   with_tool(() => {
     expect run_command("", input: input) == CommandResult { exit_code: 2, stderr }
+  })
+}
+
+test "a route uses its truck's salt first" with scenarios {
+  input = """
+    shed north capacity 200t
+    truck t12 capacity 12t
+    truck t30 capacity 12t
+    route hospital from north needs 25t with t12
+    route hill from north needs 30t with t30
+    route lake from north needs 10t
+    route farm from north needs 10t
+    2027-01-04 16:00 survey north 60..70t
+    2027-01-04 16:00 survey t12 empty
+    2027-01-04 16:00 survey t30 empty
+    2027-01-04 18:00 load north t12 9..10t
+    2027-01-04 18:10 load north t30 8..9t
+    """
+  stdout = """
+    Salt as of 2027-01-04 18:10
+
+    Shed   At least  At most
+    north   41.00 t  53.00 t
+
+    Route     Shed   Truck    Needs  Running total  Verdict
+    hospital  north  t12    25.00 t        16.00 t  covered
+    hill      north  t30    30.00 t        38.00 t  covered
+    lake      north  -      10.00 t        48.00 t  uncertain
+    farm      north  -      10.00 t        58.00 t  short
+
+    Truck  At least  At most
+    t12      9.00 t  10.00 t
+    t30      8.00 t   9.00 t
+
+    County               At least  At most
+    in sheds and trucks   60.00 t  70.00 t
+    spread on roads        0.00 t   0.00 t
+
+    """
+  with_tool(() => {
+    expect run_command("", input: input) == CommandResult { stdout }
+  })
+}
+
+test "a share is judged on the pounds" with scenarios {
+  input = """
+    shed a capacity 50t
+    shed b capacity 50t
+    shed c capacity 50t
+    shed d capacity 50t
+    truck t1 capacity 12t
+    truck t2 capacity 12t
+    truck t3 capacity 12t
+    truck t4 capacity 12t
+    route just from a needs 30t with t1
+    route nearly from b needs 30t with t2
+    route under from c needs 30t with t3
+    route ranged from d needs 30..34t with t4
+    2027-01-04 16:00 survey a 20t±0t
+    2027-01-04 16:00 survey b 20t±0t
+    2027-01-04 16:00 survey c 20t±0t
+    2027-01-04 16:00 survey d 20t±0t
+    2027-01-04 16:00 survey t1 10t±0t
+    2027-01-04 16:00 survey t2 19999..20000lb
+    2027-01-04 16:00 survey t3 19999lb±0lb
+    2027-01-04 16:00 survey t4 8..10t
+    """
+  stdout = """
+    Salt as of 2027-01-04 16:00
+
+    Shed  At least  At most
+    a      20.00 t  20.00 t
+    b      20.00 t  20.00 t
+    c      20.00 t  20.00 t
+    d      20.00 t  20.00 t
+
+    Route   Shed  Truck    Needs  Running total  Verdict
+    just    a     t1     30.00 t        20.00 t  covered
+    nearly  b     t2     30.00 t        20.01 t  uncertain
+    under   c     t3     30.00 t        20.01 t  short
+    ranged  d     t4     34.00 t        26.00 t  uncertain
+
+    Truck  At least  At most
+    t1      10.00 t  10.00 t
+    t2       9.99 t  10.00 t
+    t3       9.99 t  10.00 t
+    t4       8.00 t  10.00 t
+
+    County               At least   At most
+    in sheds and trucks  117.99 t  120.00 t
+    spread on roads        0.00 t    0.00 t
+
+    """
+  with_tool(() => {
+    expect run_command("", input: input) == CommandResult { stdout }
+  })
+}
+
+test "a route's truck may be loaded at another shed, and may start again without it"
+    with scenarios {
+  routes = """
+    route hospital from north needs 25t with t12  # loaded at river
+    route hill from north needs 15t with t30
+    route bridge from river needs 20t
+    """
+  declared = """
+    shed north capacity 200t
+    shed river capacity 100t
+    truck t12 capacity 12t
+    truck t30 capacity 12t
+    """
+  log = """
+    2027-01-04 06:00 survey north 20..22t
+    2027-01-04 06:00 survey t30 10..11t
+    2027-01-04 07:00 survey t30 7..8t
+    2027-01-04 16:00 survey river 30..32t
+    2027-01-04 16:00 survey t12 empty
+    2027-01-04 18:00 load river t12 9..10t
+    """
+  stdout = """
+    Salt as of 2027-01-04 18:00
+
+    Shed   At least  At most
+    north   20.00 t  22.00 t
+    river   20.00 t  23.00 t
+
+    Route     Shed   Truck    Needs  Running total  Verdict
+    hospital  north  t12    25.00 t        16.00 t  covered
+    hill      north  t30    15.00 t        31.00 t  uncertain
+    bridge    river  -      20.00 t        20.00 t  covered
+
+    Truck  At least  At most
+    t12      9.00 t  10.00 t
+    t30      0.00 t  12.00 t
+
+    County               At least  At most
+    in sheds and trucks   50.00 t  66.00 t
+    spread on roads       unknown  unknown
+
+    These records contradict each other by at least 2.00 t:
+      log:2: 2027-01-04 06:00 survey t30 10..11t
+      log:3: 2027-01-04 07:00 survey t30 7..8t
+
+    Correct or remove the record that's wrong. If salt came or went unrecorded,
+    add a delivery or a loss, with ? for its amount.
+
+    """
+  with_tool(() => {
+    write_file("routes", routes)
+    write_file("county", declared)
+    write_file("log", log)
+    expect run_command("--recover routes county log") == CommandResult { exit_code: 1, stdout }
+  })
+}
+
+test "a load before a restart doesn't count toward a route" with scenarios {
+  input = """
+    shed north capacity 200t
+    truck t12 capacity 12t
+    route hospital from north needs 25t with t12
+    2027-01-04 18:00 load north t12 9..10t
+    2027-01-05 06:00 restart
+    2027-01-05 06:30 survey north 18..20t
+    """
+  stdout = """
+    Salt as of 2027-01-05 06:30
+
+    Shed   At least  At most
+    north   18.00 t  20.00 t
+
+    Started again  Uses records           Surveyed since
+    north          from 2027-01-05 06:00  yes
+
+    Route     Shed   Truck    Needs  Running total  Verdict
+    hospital  north  t12    25.00 t        25.00 t  uncertain
+
+    Truck  At least  At most
+    t12      0.00 t  12.00 t
+
+    County               At least  At most
+    in sheds and trucks   18.00 t  32.00 t
+    spread on roads       unknown  unknown
+
+    """
+  with_tool(() => {
+    expect run_command("", input: input) == CommandResult { stdout }
+  })
+}
+
+test "one load doesn't cover two routes, and goes to the first that's listed" with scenarios {
+  input = """
+    shed south capacity 50t
+    route lane from north needs 0t
+    route ridge from south needs 6t with t12
+    route hill from north needs 6t with t12
+    route mill from south needs 6t with t12
+    2027-01-04 16:00 survey north empty
+    2027-01-04 16:00 survey south empty
+    2027-01-04 16:00 survey t12 9..10t
+    """
+  routes = """
+    Route  Shed   Truck   Needs  Running total  Verdict
+    lane   north  -      0.00 t         0.00 t  covered
+    hill   north  t12    6.00 t         3.00 t  short
+    ridge  south  t12    6.00 t         0.00 t  covered
+    mill   south  t12    6.00 t         6.00 t  short
+    """
+  with_tool(() => {
+    expect run_command("", input: county + input).stdout.contains(routes)
   })
 }

@@ -72,7 +72,7 @@ pub proof fn a_true_count_is_allowed(
   }
 }
 
-// A shed really has the salt for a covered route and all those before it.
+// A shed really has the shares of a covered route and all those before it.
 pub proof fn covered_routes_have_their_salt(ledger: Ledger, truth: Stock) {
   require every route in ledger.routes { ledger.places.has(route.shed) }
   claim if calibrate(ledger) returns sizes {
@@ -81,7 +81,7 @@ pub proof fn covered_routes_have_their_salt(ledger: Ledger, truth: Stock) {
         if County.of(ledger, sizes).could_hold(ledger.events, truth) {
           every i, route in ledger.routes {
             if coverage[i].verdict is :covered {
-              most_from(route.shed, ledger.routes[..i + 1]) <= truth.at(route.shed)
+              most_from(route.shed, ledger.routes[..i + 1], found.held) <= truth.at(route.shed)
             }
           }
         }
