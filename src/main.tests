@@ -1139,3 +1139,117 @@ test "one load doesn't cover two routes, and goes to the first that's listed" wi
     expect run_command("", input: county + input).stdout.contains(routes)
   })
 }
+
+test "a route that its truck may cover isn't short, even after one that is" with scenarios {
+  input = """
+    shed north capacity 200t
+    truck t1 capacity 12t
+    truck t2 capacity 12t
+    truck t3 capacity 12t
+    truck t4 capacity 12t
+    route school from north needs 2t with t1
+    route highway from north needs 7t
+    route bridge from north needs 8t with t2
+    route hill from north needs 9t with t3
+    route lake from north needs 11t with t4
+    2027-01-04 16:00 survey north 5..6t
+    2027-01-04 16:00 survey t1 10..11t
+    2027-01-04 16:00 survey t2 8..9t
+    2027-01-04 16:00 survey t3 8..9t
+    2027-01-04 16:00 survey t4 9..10t
+    """
+  stdout = """
+    Salt as of 2027-01-04 16:00
+
+    Shed   At least  At most
+    north    5.00 t   6.00 t
+
+    Route    Shed   Truck    Needs  Running total  Verdict
+    school   north  t1      2.00 t         0.00 t  covered
+    highway  north  -       7.00 t         7.00 t  short
+    bridge   north  t2      8.00 t         7.00 t  covered
+    hill     north  t3      9.00 t         8.00 t  uncertain
+    lake     north  t4     11.00 t        10.00 t  short
+
+    Truck  At least  At most
+    t1      10.00 t  11.00 t
+    t2       8.00 t   9.00 t
+    t3       8.00 t   9.00 t
+    t4       9.00 t  10.00 t
+
+    County               At least  At most
+    in sheds and trucks   40.00 t  45.00 t
+    spread on roads        0.00 t   0.00 t
+
+    """
+  with_tool(() => {
+    expect run_command("", input: input) == CommandResult { stdout }
+  })
+}
+
+test "a truck covers its route though the shed is disputed, and a disputed one may be empty or full"
+    with scenarios {
+  input = """
+    shed north capacity 200t
+    shed river capacity 100t
+    truck t1 capacity 12t
+    truck t2 capacity 12t
+    truck t3 capacity 12t
+    truck t4 capacity 12t
+    route school from north needs 8t with t1
+    route highway from north needs 20t with t2
+    route bridge from river needs 15t with t3
+    route farm from river needs 40t with t4
+    2027-01-04 15:00 survey north 50..60t
+    2027-01-04 15:00 survey t3 9..10t
+    2027-01-04 15:00 survey t4 9..10t
+    2027-01-04 16:00 survey north 20..30t
+    2027-01-04 16:00 survey river 20..22t
+    2027-01-04 16:00 survey t1 9..10t
+    2027-01-04 16:00 survey t2 9..10t
+    2027-01-04 16:00 survey t3 5..6t
+    2027-01-04 16:00 survey t4 empty
+    """
+  stdout = """
+    Salt as of 2027-01-04 16:00
+
+    Shed   At least   At most
+    north  disputed  disputed
+    river   20.00 t   22.00 t
+
+    Route    Shed   Truck    Needs  Running total  Verdict
+    school   north  t1      8.00 t         0.00 t  covered
+    highway  north  t2     20.00 t        11.00 t  disputed
+    bridge   river  t3     15.00 t        15.00 t  covered
+    farm     river  t4     40.00 t        55.00 t  uncertain
+
+    Truck  At least   At most
+    t1       9.00 t   10.00 t
+    t2       9.00 t   10.00 t
+    t3     disputed  disputed
+    t4     disputed  disputed
+
+    County               At least   At most
+    in sheds and trucks  disputed  disputed
+    spread on roads      disputed  disputed
+
+    These records contradict each other by at least 20.00 t:
+      input:11: 2027-01-04 15:00 survey north 50..60t
+      input:14: 2027-01-04 16:00 survey north 20..30t
+
+    These records contradict each other by at least 3.00 t:
+      input:12: 2027-01-04 15:00 survey t3 9..10t
+      input:18: 2027-01-04 16:00 survey t3 5..6t
+
+    These records contradict each other by at least 9.00 t:
+      input:13: 2027-01-04 15:00 survey t4 9..10t
+      input:19: 2027-01-04 16:00 survey t4 empty
+
+    Correct or remove the record that's wrong. If salt came or went unrecorded,
+    add a delivery or a loss, with ? for its amount.
+
+    """
+  with_tool(() => {
+    expect run_command("", input: input) == CommandResult { exit_code: 1, stdout }
+  })
+}

@@ -15,18 +15,22 @@ pub data Coverage { running_total: Range, verdict: Verdict }
 pub fn cover(routes: [Route], held: Map<Text, Range>) -> List<Coverage> {
   claim result.size == routes.size
 
-  // A route is covered just when the lower bound meets the most that it and those before it take.
+  // A route is covered just when the lower bound meets the most that it and those before it take,
+  // or its truck certainly has all that it needs.
   claim every i, route in routes {
     (result[i].verdict is :covered)
-      == (held.get(route.shed) is some(salt)
-        and most_from(route.shed, routes[..i + 1], held) <= salt.low)
+      == ((held.get(route.shed) is some(salt)
+          and most_from(route.shed, routes[..i + 1], held) <= salt.low)
+        or (route.truck is not none and most_share(route, routes[..i], held) == 0))
   }
 
-  // It's short just when the upper bound is below the least that they take.
+  // It's short just when the upper bound is below the least that they take, unless its truck may
+  // have all that it needs.
   claim every i, route in routes {
     (result[i].verdict is :short)
       == (held.get(route.shed) is some(salt)
-        and least_from(route.shed, routes[..i + 1], held) > salt.high)
+        and least_from(route.shed, routes[..i + 1], held) > salt.high
+        and (route.truck is none or least_share(route, routes[..i], held) > 0))
   }
 
   // If all the covered routes go out at once, no shed runs out.
@@ -53,7 +57,12 @@ pub fn cover(routes: [Route], held: Map<Text, Range>) -> List<Coverage> {
 
     running_total = (asked_of_sheds.get(route.shed) else Range.exactly(0)).plus(share)
     asked_of_sheds[route.shed] = running_total
-    verdict = verdict_for(running_total, held.get(route.shed))
+    var verdict = verdict_for(running_total, held.get(route.shed))
+    if route.truck is not none {
+      if share.high == 0 { verdict = :covered }
+      if share.low == 0 and verdict is :short { verdict = :uncertain }
+    }
+
     coverage.push(Coverage { running_total, verdict })
   }
 
@@ -66,7 +75,7 @@ fn verdict_for(need: Range, held: Range?) -> Verdict {
 }
 
 // The most that a route takes from its shed, when it comes after the `earlier` ones.
-spec fn most_share(route: Route, earlier: [Route], held: Map<Text, Range>) -> Int {
+pub spec fn most_share(route: Route, earlier: [Route], held: Map<Text, Range>) -> Int {
   truck = route.truck else return route.need.high
   salt = held.get(truck) else return route.need.high
   used = earlier.sum(other => if other.truck == truck { other.need.high } else { 0 })

@@ -26,3 +26,7 @@ test "one pound too few isn't enough" {
 }
 
 test "a shed with no figures covers nothing" { expect verdicts([tons(0, 0)], none) == [:disputed] }
+
+test "only a route with a truck is let off for taking nothing" {
+  expect verdicts([tons(40, 40), tons(0, 0), tons(0, 1)], tons(20, 30)) == [:short, :short, :short]
+}

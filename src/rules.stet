@@ -7,7 +7,7 @@ import ./buckets {
 import ./groups { is_closed }
 import ./ledger { Count, Event, Ledger, Move }
 import ./recovery { Outcome }
-import ./routes { most_from }
+import ./routes { most_from, most_share }
 import ./stock {
   County, Stock, adds_measurements, adds_nothing, allows, answer, is_emptied, knows_as_much,
   measuring_rules_out, moving_keeps_the_total, no_load_clashes,
@@ -72,7 +72,8 @@ pub proof fn a_true_count_is_allowed(
   }
 }
 
-// A shed really has the shares of a covered route and all those before it.
+// A shed really has the shares of a covered route and all those before it, unless the route
+// takes nothing from it.
 pub proof fn covered_routes_have_their_salt(ledger: Ledger, truth: Stock) {
   require every route in ledger.routes { ledger.places.has(route.shed) }
   claim if calibrate(ledger) returns sizes {
@@ -82,6 +83,8 @@ pub proof fn covered_routes_have_their_salt(ledger: Ledger, truth: Stock) {
           every i, route in ledger.routes {
             if coverage[i].verdict is :covered {
               most_from(route.shed, ledger.routes[..i + 1], found.held) <= truth.at(route.shed)
+                or (route.truck is not none
+                  and most_share(route, ledger.routes[..i], found.held) == 0)
             }
           }
         }
