@@ -61,8 +61,8 @@ fn draw_records(seed: u64) -> List<Record> {
   records
 }
 
-fn ledger_from(records: [Record], order: [Int] = [0, 1, 2]) -> Ledger {
-  var files: List<File> = [File { name: "county", text: county }]
+fn ledger_from(records: [Record], order: [Int] = [0, 1, 2], declared: Str = county) -> Ledger {
+  var files: List<File> = [File { name: "county", text: declared }]
   for log in order {
     own = records.filter(record => record.log == log)
     text = own.map(record => "2027-01-04 00:{record.minute.zero_pad(2)} {record.words}").join("\n")
@@ -186,6 +186,25 @@ test "the order of the files changes no break, figure or verdict" (seed: u64, re
   expected = summary(ledger_from(records), recover)
   for order in [[0, 2, 1], [1, 0, 2], [1, 2, 0], [2, 0, 1], [2, 1, 0]] {
     expect summary(ledger_from(records, order), recover) == expected
+  }
+}
+
+fn report_sections(ledger: Ledger, recover: Bool) -> List<Text> {
+  text = report.write(ledger, Outcome.of(ledger, recover), 1000)
+  text.split_text("\n\n").map(section => copy section)
+}
+
+test "naming trucks changes nothing outside the routes' table" (seed: u64, recover: Bool) {
+  set_time_limit(120s)
+  records = draw_records(seed)
+
+  // Each is from the other depot, so a link would join two groups.
+  named = county.replace("needs 2t", "needs 2t with t2").replace("needs 1t", "needs 1t with t1")
+  before = report_sections(ledger_from(records), recover)
+  after = report_sections(ledger_from(records, declared: named), recover)
+  expect after.size == before.size
+  for index, section in before {
+    expect (after[index] != section) == section.starts_with("Route ")
   }
 }
 

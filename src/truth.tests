@@ -175,6 +175,34 @@ test "the shed really has the salt for all its covered routes" (seed: u64) {
   expect covered * 1000 <= history.held[0]
 }
 
+test "all the covered routes can really go out, whichever trucks they name" (seed: u64) {
+  var history = History.of(seed), declared: Text = county
+  for number in 0..12 {
+    least = history.rng.below(20_000)
+    declared.add(
+      "\nroute r{number} from {names[history.rng.below(2)]} needs {least}..{least + 999}lb"
+    )
+    if history.rng.below(4) > 0 { declared.add(" with {names[2 + history.rng.below(3)]}") }
+  }
+
+  ledger = ledger_of(declared, history.written(4, seed))
+  var left =
+    Map.of_pairs(List.filled_by(names.size, place => (copy names[place], history.held[place])))
+  for index, coverage in routes.cover(ledger.routes, assess(ledger).held) {
+    if coverage.verdict is not :covered { continue }
+    route = ledger.routes[index]
+    var need = Int(route.need.high)
+    if route.truck is some(truck) {
+      used = min(need, left[truck])
+      left[truck] -= used
+      need -= used
+    }
+
+    left[route.shed] -= need
+    expect left[route.shed] >= 0
+  }
+}
+
 test "a move that certainly fits leaves the county's total as it was" (seed: u64, is_load: Bool) {
   records = History.of(seed).written(4, seed)
   before = assess(ledger_of(county, records))
