@@ -11,38 +11,47 @@ pub type Verdict =
 // `running_total` adds up the shares of this route and its shed's earlier ones.
 pub data Coverage { running_total: Range, verdict: Verdict }
 
+// Whether this is how a route stands, when it comes after the `earlier` ones.
+pub spec fn Coverage.is_right(
+  self,
+  route: Route,
+  earlier: [Route],
+  held: Map<Text, Range>,
+) -> Bool {
+  least = least_from(route.shed, earlier, held) + least_share(route, earlier, held)
+  most = most_from(route.shed, earlier, held) + most_share(route, earlier, held)
+  takes_nothing = route.truck is not none and most_share(route, earlier, held) == 0
+  may_take_nothing = route.truck is not none and least_share(route, earlier, held) == 0
+  @running_total.low == least and @running_total.high == most and match held.get(route.shed) {
+    some(salt) => (@verdict is :covered) == (most <= salt.low or takes_nothing)
+      and (@verdict is :short) == (least > salt.high and not may_take_nothing)
+      and @verdict is not :disputed
+    none => @verdict == if takes_nothing { :covered } else { :disputed }
+  }
+}
+
 // Judges routes, which take the salt in the order given. A disputed place isn't in `held`.
 pub fn cover(routes: [Route], held: Map<Text, Range>) -> List<Coverage> {
   claim result.size == routes.size
-
-  // A route is covered just when the lower bound meets the most that it and those before it take,
-  // or its truck certainly has all that it needs.
-  claim every i, route in routes {
-    (result[i].verdict is :covered)
-      == ((held.get(route.shed) is some(salt)
-          and most_from(route.shed, routes[..i + 1], held) <= salt.low)
-        or (route.truck is not none and most_share(route, routes[..i], held) == 0))
-  }
-
-  // It's short just when the upper bound is below the least that they take, unless its truck may
-  // have all that it needs.
-  claim every i, route in routes {
-    (result[i].verdict is :short)
-      == (held.get(route.shed) is some(salt)
-        and least_from(route.shed, routes[..i + 1], held) > salt.high
-        and (route.truck is none or least_share(route, routes[..i], held) > 0))
-  }
-
-  // If all the covered routes go out at once, no shed runs out.
-  claim every shed, salt in held {
-    if salt.low >= 0 {
-      promised(shed, routes, held, result, routes.size) <= salt.low
-    }
-  }
+  claim every i, route in routes { result[i].is_right(route, routes[..i], held) }
 
   var coverage = List<Coverage>()
   var asked_of_sheds = Map<Text, Range>(), asked_of_trucks = Map<Text, Range>()
-  for route in routes {
+  for index, route in routes {
+    invariant coverage.size == index
+    invariant every i in 0..index { coverage[i].is_right(routes[i], routes[..i], held) }
+    invariant every shed: Text {
+      asked = asked_of_sheds.get(shed) else Range.exactly(0)
+      asked.low == least_from(shed, routes[..index], held)
+        and asked.high == most_from(shed, routes[..index], held)
+    }
+
+    invariant every truck: Text {
+      asked = asked_of_trucks.get(truck) else Range.exactly(0)
+      asked.low == least_needed(truck, routes[..index])
+        and asked.high == most_needed(truck, routes[..index])
+    }
+
     var share: Range = route.need
     if route.truck is some(truck) {
       // What earlier routes need of the same truck can't be promised to this one too.
@@ -74,19 +83,26 @@ fn verdict_for(need: Range, held: Range?) -> Verdict {
   if need.high <= salt.low { :covered } else if need.low > salt.high { :short } else { :uncertain }
 }
 
+// The most that's needed by those of these routes that name a truck.
+pub spec fn most_needed(truck: Text, routes: [Route]) -> Int {
+  routes.sum(route => if route.truck == truck { route.need.high } else { 0 })
+}
+
+spec fn least_needed(truck: Text, routes: [Route]) -> Int {
+  routes.sum(route => if route.truck == truck { route.need.low } else { 0 })
+}
+
 // The most that a route takes from its shed, when it comes after the `earlier` ones.
 pub spec fn most_share(route: Route, earlier: [Route], held: Map<Text, Range>) -> Int {
   truck = route.truck else return route.need.high
   salt = held.get(truck) else return route.need.high
-  used = earlier.sum(other => if other.truck == truck { other.need.high } else { 0 })
-  max(route.need.high - max(salt.low - used, 0), 0)
+  max(route.need.high - max(salt.low - most_needed(truck, earlier), 0), 0)
 }
 
 spec fn least_share(route: Route, earlier: [Route], held: Map<Text, Range>) -> Int {
   truck = route.truck else return route.need.low
   salt = held.get(truck) else return 0
-  used = earlier.sum(other => if other.truck == truck { other.need.low } else { 0 })
-  max(route.need.low - max(salt.high - used, 0), 0)
+  max(route.need.low - max(salt.high - least_needed(truck, earlier), 0), 0)
 }
 
 // The most that these routes take from one shed.
@@ -102,19 +118,4 @@ spec fn least_from(shed: Text, routes: [Route], held: Map<Text, Range>) -> Int {
   earlier = routes[..routes.size - 1]
   least_from(shed, earlier, held)
     + if last.shed == shed { least_share(last, earlier, held) } else { 0 }
-}
-
-// The most that the covered routes could take from a shed, among the first `count`.
-spec fn promised(
-  shed: Text,
-  routes: [Route],
-  held: Map<Text, Range>,
-  coverage: [Coverage],
-  count: Int,
-) -> Int {
-  if not (0 < count <= routes.size and count <= coverage.size) { return 0 }
-  route = routes[count - 1]
-  takes = route.shed == shed and coverage[count - 1].verdict is :covered
-  promised(shed, routes, held, coverage, count - 1)
-    + if takes { most_share(route, routes[..count - 1], held) } else { 0 }
 }

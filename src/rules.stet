@@ -1,13 +1,13 @@
 // The rules in NOTES.md, from a ledger to the figures that are worked out for it.
-import ./amounts { Pounds }
+import ./amounts { Pounds, Range }
 import ./assessment { Assessment, assess }
 import ./buckets {
   Bucket, Weighing, all_weighed, calibrate, clashes, could_be_size, is_weighed, may_weigh,
 }
 import ./groups { is_closed }
-import ./ledger { Count, Event, Ledger, Move }
+import ./ledger { Count, Event, Ledger, Move, Route }
 import ./recovery { Outcome }
-import ./routes { most_from, most_share }
+import ./routes { Coverage, most_from, most_needed, most_share }
 import ./stock {
   County, Stock, adds_measurements, adds_nothing, allows, answer, is_emptied, knows_as_much,
   measuring_rules_out, moving_keeps_the_total, no_load_clashes,
@@ -93,6 +93,51 @@ pub proof fn covered_routes_have_their_salt(ledger: Ledger, truth: Stock) {
   }
 
   the_truth_is_in_range(ledger, truth)
+}
+
+// No ton is promised twice: if all the covered routes go out, no shed or truck runs out.
+pub proof fn covered_routes_can_all_go_out(ledger: Ledger, truth: Stock) {
+  require every route in ledger.routes {
+    ledger.places.get(route.shed)?.kind == :shed
+      and if route.truck is some(truck) { ledger.places.get(truck)?.kind == :truck }
+  }
+
+  claim if calibrate(ledger) returns sizes {
+    if assess(ledger) returns found {
+      if routes.cover(ledger.routes, found.held) returns coverage {
+        if County.of(ledger, sizes).could_hold(ledger.events, truth) {
+          every name, _ in ledger.places {
+            after_covered(truth, ledger.routes, coverage).at(name) >= 0
+          }
+        }
+      }
+    }
+  }
+
+  the_truth_is_in_range(ledger, truth)
+  if calibrate(ledger) returns sizes {
+    if assess(ledger) returns found {
+      if routes.cover(ledger.routes, found.held) returns coverage {
+        if County.of(ledger, sizes).could_hold(ledger.events, truth) {
+          nothing_runs_out(ledger, truth, ledger.routes, found.held, coverage)
+        }
+      }
+    }
+  }
+}
+
+// What's left once each covered route in turn has taken the most that it needs: all that it can
+// from its truck, and the rest from its shed, whether or not that's there.
+spec fn after_covered(stock: Stock, listed: [Route], coverage: [Coverage]) -> Stock {
+  route = listed.last() else return stock
+  before = after_covered(stock, listed[..listed.size - 1], coverage)
+  if coverage.get(listed.size - 1)?.verdict != :covered { return before }
+  truck =
+    route.truck else return before.holding(route.shed, before.at(route.shed) - route.need.high)
+  used = min(route.need.high, before.at(truck))
+  before
+    .holding(truck, before.at(truck) - used)
+    .holding(route.shed, before.at(route.shed) - (route.need.high - used))
 }
 
 // Whether two ledgers have the same sheds, trucks and loaders, on whatever lines.

@@ -283,3 +283,40 @@ spec fn undone(county: County, last: Event, pounds: Int, stock: Stock) -> Stock 
     stock
   }
 }
+
+// A truck loses no more than its routes need, and a shed no more than their shares.
+proof fn nothing_runs_out(
+  ledger: Ledger,
+  truth: Stock,
+  listed: [Route],
+  held: Map<Text, Range>,
+  coverage: [Coverage],
+) {
+  require every name, _ in ledger.places {
+    truth.at(name) >= 0 and if held.get(name) is some(range) { range.low <= truth.at(name) }
+  }
+
+  require every route in listed {
+    ledger.places.get(route.shed)?.kind == :shed
+      and if route.truck is some(truck) { ledger.places.get(truck)?.kind == :truck }
+  }
+
+  require listed.size <= coverage.size
+  require every i, route in listed { coverage[i].is_right(route, listed[..i], held) }
+  claim every name, place in ledger.places {
+    left = after_covered(truth, listed, coverage).at(name)
+    lost = if place.kind is :truck {
+      most_needed(name, listed)
+    } else {
+      most_from(name, listed, held)
+    }
+
+    left >= 0 and left >= truth.at(name) - lost
+  }
+
+  decreases listed.size
+
+  if not listed.is_empty() {
+    nothing_runs_out(ledger, truth, listed[..listed.size - 1], held, coverage)
+  }
+}
