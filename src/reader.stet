@@ -36,7 +36,7 @@ pub fn read(files: [File]) -> Ledger {
     declare(edit ledger, line.text.words().list(), id)
   })
 
-  var seen = ties.Seen.new()
+  var seen = ties.Seen.new(), route_names = Set<Text>()
   check_each(lines, (id, line) => {
     invariant every at: Moment, from: Origin, to: Destination {
       ledger.events.count(event => event.is_move(at, from, to))
@@ -46,7 +46,7 @@ pub fn read(files: [File]) -> Ledger {
     if not uses_names(line) { return }
     words = line.text.words().list()
     if words[0] == "route" {
-      add_route(edit ledger, words)
+      add_route(edit ledger, edit route_names, words)
     } else if words is [_, _, "restart", ..] {
       add_restart(edit ledger, words)
     } else {
@@ -138,7 +138,7 @@ fn declare_place(edit ledger: Ledger, kind: PlaceKind, name: Str, weight: Str, l
 
 const not_a_route = "expected `route NAME from SHED needs WEIGHT`"
 
-fn add_route(edit ledger: Ledger, words: [Str]) {
+fn add_route(edit ledger: Ledger, edit names: Set<Text>, words: [Str]) {
   [_, name, "from", shed, "needs", weight, ..] = words else refuse(not_a_route)
   truck: Text? = match words[6..] {
     [] => none
@@ -147,12 +147,10 @@ fn add_route(edit ledger: Ledger, words: [Str]) {
     else => refuse(not_a_route)
   }
 
-  if ledger.routes.any(route => route.name == name) {
-    refuse("there's already a route called {name}")
-  }
-
+  if names.has(name) { refuse("there's already a route called {name}") }
   need = read_weight(weight)
   ledger.routes.push(Route { name, shed: known(ledger, shed, :shed), need, truck })
+  names.add(name)
 }
 
 fn add_restart(edit ledger: Ledger, words: [Str]) {

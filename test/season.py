@@ -91,6 +91,14 @@ for title, survey_every in [("surveyed often", 4), ("surveyed once", STORMS)]:
     expect_truth(run(title, lines, 0), held)
 
 lines, held = season(4)
+routes = [line for line in lines if line.startswith("route ")]
+loaded = [line for line in lines if line not in routes]
+loaded += [f"{route} with truck{number}" for number, route in enumerate(routes)]
+before = run("no route names a truck", lines, 0).split("\n\n")
+after = run("every route names a truck", loaded, 0).split("\n\n")
+changed = [new for old, new in zip(before, after, strict=True) if old != new]
+assert len(changed) == 1 and changed[0].count(" truck") == TRUCKS, changed
+
 wrong = "2099-01-01 00:00 survey shed3 2900t±1%"
 assert wrong in run("one wrong survey", lines + [wrong], 1)
 wrong_buckets = [line.replace("bucket 1..2t", "bucket 0.5..0.6t") for line in lines]
