@@ -1,7 +1,7 @@
 # Notes
 
 ## Open questions
-- **May two routes name the same truck?** The ticket on routes' trucks doesn't say. Its formula would give each of them all the truck's salt, which breaks rule 2: one 10 t load would cover two 10 t routes from an empty shed. So for now they share it in the order that they're listed, as below. The other safe choice is to refuse the second route as bad input.
+- **May two routes name the same truck?** The ticket on routes' trucks doesn't say. Its formula would give each of them all the truck's salt, which breaks rule 2: one 10 t load would cover two 10 t routes from an empty shed. So for now they share it in the order that they're listed, as below. So their files' order matters if they're in different ones, as it does for one shed's routes. The other safe choice is to refuse the second route as bad input.
 
 ## Rules that must always hold
 1. If the declarations and the remaining records are true and complete, the salt that's really there is between the two figures, whatever was set aside.

@@ -20,7 +20,7 @@ The [report](examples/report.txt) on [those records](examples/county.txt) begins
     bridges     river  25.00 t        25.00 t  covered
     farm-roads  river  40.00 t        65.00 t  short
 
-It goes on to the trucks, each loader's bucket, and the county's totals. A shed's routes share its salt in the order that they're listed. A route is **covered** if the lower figure is enough for it and those before it, **short** if even the upper figure isn't, and otherwise **uncertain**.
+It goes on to the trucks, each loader's bucket, and the county's totals. A shed's routes share its salt in the order that they're listed. A route is **covered** if the lower figure is enough for it and those before it, **short** if even the upper figure isn't, and otherwise **uncertain**. A route may also count [the salt on its truck](#a-routes-truck).
 
 Name any number of files, such as one for each log, or none to read standard input. They're merged by time, and [a tie is refused](#records-with-the-same-time) if the order of the files could matter. The exit code is 0, or 1 if records contradict each other, 2 if the input can't be read, and 3 if the report can't be written. A season of 18,000 records for 10 sheds and 60 trucks takes about two seconds, and three such seasons take about ten. `--recover` can double that.
 
@@ -32,6 +32,7 @@ There's one on each line, and a name is one word. A comment is a line that begin
     truck NAME capacity WEIGHT
     loader NAME bucket WEIGHT
     route NAME from SHED needs WEIGHT
+    route NAME from SHED needs WEIGHT with TRUCK
 
 The rest begin with a date and a time, as in `2027-01-04 04:10`. A PLACE is a shed or a truck.
 
@@ -56,6 +57,27 @@ An AMOUNT is `?` if nobody knows it, or else one or more of these, which all des
 
 A load with both a count and a weight narrows that loader's bucket, and so every other load that it counted, earlier or later. A bucket is taken to have one size, so make a count's precision wide enough for heaped and slack scoops.
 
+## A route's truck
+
+Salt that's been loaded has left the shed, so name the truck to count it toward a route:
+
+    route hospital from north needs 25t with t12
+    route lake from north needs 10t
+
+If t12 holds 9 to 10 t, and north at least 26 t, the table is:
+
+    Route     Shed   Truck    Needs  Running total  Verdict
+    hospital  north  t12    25.00 t        16.00 t  covered
+    lake      north  -      10.00 t        26.00 t  covered
+
+The route uses the truck's salt first, and the rest is its **share** of the shed's. That's at most its greatest need less the truck's lower figure, and at least its smallest need less the upper figure, but never below nothing. If the truck is disputed, it's anything from nothing to the whole need. With no truck, it's the need. "Running total" and the verdicts go by shares, with two exceptions for a route with a truck:
+- If its share is certainly nothing, it's covered, even if the shed is disputed or an earlier route is short.
+- If its share may be nothing, it's uncertain where it would have been short.
+
+Spare salt on a truck isn't the shed's. The truck may be declared anywhere and loaded at any shed, and naming it links it to none. Anything after `with` but one declared truck is bad input.
+
+**One load isn't counted twice.** If several routes name one truck, even from different sheds, each gets only what those listed before it leave there.
+
 ## Records with the same time
 
 Times may have seconds, as in `08:00:30`, and `08:00` is the same time as `08:00:00`. Two rules keep the program from guessing. A line that breaks one is listed with an earlier line that it can't go with, there's no report, and the exit code is 2.
@@ -69,7 +91,7 @@ Times may have seconds, as in `08:00:30`, and `08:00` is the same time as `08:00
 
 Sharing a loader is no reason to refuse. Within one file, or on standard input, records with the same time go in the order of their lines. Logs that are joined by `cat` are one file, so this rule doesn't protect them: name them separately.
 
-So the order in which you name files of dated records changes no break, figure, verdict or exit code. It can change which records a contradiction quotes, and the gap between them. Routes have no date, and go in the order that they're read, so keep a shed's routes in one file.
+So the order in which you name files of dated records changes no break, figure, verdict or exit code. It can change which records a contradiction quotes, and the gap between them. Routes have no date, and go in the order that they're read, so keep a shed's routes in one file, and also any that name the same truck.
 
 ## Contradictions
 
@@ -83,7 +105,7 @@ That report ends by naming the records that can't all be true:
       input:24: 2027-01-04 07:30 unload t30 river all
       input:26: 2027-01-05 08:00 survey river 15..20t
 
-Until that's mended or set aside, the shed is **disputed** and covers no route, and so is any shed that's linked to it by a truck or a loader. Correct the wrong record, or add the missing one, such as `2027-01-05 07:00 loss river ?`. Mending one contradiction may uncover another. Long lists are cut to ten, unless you pass `--all`.
+Until that's mended or set aside, the shed is **disputed** and its salt covers no route, and so is any shed that's linked to it by a truck or a loader. Correct the wrong record, or add the missing one, such as `2027-01-05 07:00 loss river ?`. Mending one contradiction may uncover another. Long lists are cut to ten, unless you pass `--all`.
 
 The figures are only as true as the records. A wrong or missing record that contradicts nothing can't be noticed. Nor is it noticed if unweighed loads would need one bucket to have had different sizes, all within its range (see [NOTES.md](NOTES.md)).
 
@@ -123,7 +145,8 @@ The proofs run from the records, once they've been read, to the figures in pound
 Proved:
 - If the records are true, the salt in each shed and truck, in the county and on the roads is between its two figures. The county's figure counts every shed and truck exactly once. Both rest on the last check below.
 - Sizing a bucket never rules out its true size, even a fractional one, or a true load that was counted in it. Its range takes in every weighed load that doesn't contradict it, and is narrowed by nothing else. A narrower bucket never gives a wider counted load.
-- A route is covered exactly when its shed's lower figure meets the most that it and the earlier routes need, and short exactly when the upper figure is below the least that they need. If the records are true, the shed has the salt for all its covered routes at once.
+- A route's running total adds up its share and those of its shed's earlier routes. It's covered exactly when the shed's lower figure meets the most that this can be, and short exactly when the upper figure is below the least, but for the two exceptions for a route with a truck.
+- If the records are true, all the covered routes can go out in the order listed, each taking the most that it needs from its truck and then its shed, and no shed or truck runs out.
 - A load or an unload leaves the salt in the county as it was, wherever it comes in the records. That's about the salt itself. The county's figures can change, since the record is also evidence: see the last rule that's proved below.
 - The figures come from the declarations and from just the records that aren't set aside. If those are true and complete, the salt in each shed and truck and in the county is between its figures, whatever was set aside.
 - Every record before the restart is set aside, and unless there's a break, no other is. There's no break without `--recover`.
@@ -144,14 +167,15 @@ Proved from those checks:
 - A load or an unload that's added after the other records, and contradicts none, never widens the county's totals, however it's measured. They stay exactly the same if it may have been of an amount for which there was certainly the salt and the room, unless it says `all` or is both counted and weighed.
 
 Only tested:
-- Reading the text: that no line is skipped, which lines and figures are accepted, their digits, and that each becomes the right record, with the right time. That the records end up in order of time is proved, but not the order of ties.
+- Reading the text: that no line is skipped, which lines and figures are accepted, their digits, and that each becomes the right record, with the right time, shed and truck. That the records end up in order of time is proved, but not the order of ties.
 - That a tie between files is refused just if it meets no exception, and which lines are then listed. That the order of whole files changes no break, figure, bucket, verdict or exit code.
 - That a contradiction is printed, once, and sets the exit code. Which records it quotes, that they clash by themselves, and by how much.
 - Which sheds and buckets a contradiction reaches, and that the rest keep the figures that they'd have without it.
 - That the latest restart is the one that counts. Which places and loaders make up a group, that its breaks are judged by their declarations, and that it starts again after its last one.
 - That `--recover` leaves nothing disputed, keeps the exit code and the figures of a group without a break, and uses no dated record that it quotes. Which contradictions it lists, and in what order.
 - The "Started again" table, and when the salt on the roads is `unknown`.
-- That the report puts each figure in the right row, judges each route by its own shed, rounds routes' needs up, and counts weighed loads.
+- That the report puts each figure in the right row, judges routes by the figures that it shows, rounds their needs and running totals up, and counts weighed loads.
+- That naming a truck changes nothing outside the routes' table, and when that table has a column for trucks.
 - That the checks always pass, that nothing overflows, and how long a run takes.
 
-The tests compare tiny counties, with trucks and loaders, with a model that tries every amount (src/model.tests), check made-up true histories against their rough records (src/truth.tests), read logs full of ties in every order (src/ties.tests), compare restarts and breaks with a model that tries every time in turn (src/recovery.tests), and run a whole season, with and without breaks (test/season.py).
+The tests compare tiny counties, with trucks and loaders, with a model that tries every amount (src/model.tests), check made-up true histories against their rough records (src/truth.tests), read logs full of ties in every order (src/ties.tests), compare restarts and breaks with a model that tries every time in turn (src/recovery.tests), compare verdicts with a model that tries every need and load (src/routes.tests), and run a whole season, with and without breaks (test/season.py).
