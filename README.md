@@ -140,15 +140,19 @@ The [report](examples/recovered.txt) begins:
 
 ## What's proved, and what isn't
 
-The proofs run from the records, once they've been read, to the figures in pounds. src/stock.stet says what the records mean: which amounts, in whole pounds, they could have left with each place always within its capacity. There a counted load may weigh anything from its fewest and smallest buckets to its most and largest, rounded outward. src/rules.stet states the main rules. They're about runs that finish, and none says that a run will. After a restart or a break, they're about the remaining records, so one about adding a record only holds if the same others remain.
+The proofs run from the records, once they've been read, to the figures in whole pounds. src/stock.stet says what the records mean, and src/rules.stet states the main rules. These limits apply to all of them:
+- **"True" also means complete.** Every capacity, bucket, time and measurement is right, and no move is missing or entered twice.
+- **Each counted load is judged by itself.** Amounts "fit" the records if they meet every measurement and capacity, and a counted load may weigh anything from its fewest and smallest buckets to its most and largest. That's safe, but a range may be wider than one size of bucket would allow, and a contradiction may be missed.
+- **After a restart or a break, they're about the remaining records.** So a rule about adding a record only holds if the same others remain.
+- **They're about runs that finish.** None says that a run will.
 
 Proved:
-- If the records are true, the salt in each shed and truck, in the county and on the roads is between its two figures. The county's figure counts every shed and truck exactly once. Both rest on the last check below.
-- Sizing a bucket never rules out its true size, even a fractional one, or a true load that was counted in it. Its range takes in every weighed load that doesn't contradict it, and is narrowed by nothing else. A narrower bucket never gives a wider counted load.
-- A route's running total adds up its share and those of its shed's earlier routes. It's covered exactly when the shed's lower figure meets the most that this can be, and short exactly when the upper figure is below the least, but for the two exceptions for a route with a truck.
-- If the records are true, all the covered routes can go out in the order listed, each taking the most that it needs from its truck and then its shed, and no shed or truck runs out.
-- A load or an unload leaves the salt in the county as it was, wherever it comes in the records. That's about the salt itself. The county's figures can change, since the record is also evidence: see the last rule that's proved below.
-- The figures come from the declarations and from just the records that aren't set aside. If those are true and complete, the salt in each shed and truck and in the county is between its figures, whatever was set aside.
+- If the records are true, the salt in each shed and truck, in the county and on the roads is between its two figures. The county's figure counts every shed and truck exactly once. Both rest on the check below that no move joins unlinked parts.
+- Sizing a bucket never rules out its true size, even a fractional one, or a true load that was counted in it. Its range is narrowed by every weighed load that doesn't contradict it, and by nothing else. A narrower bucket never gives a wider counted load.
+- A route's running total adds up its share and those of its shed's earlier routes. It's covered exactly when the shed's lower figure meets the most that this total can be, and short exactly when the upper figure is below the least. The only exceptions are [the two for a route with a truck](#a-routes-truck).
+- If the records are true, all the covered routes can go out, each taking the most that it needs from its truck and then its shed, and no shed or truck runs out. **That's in the order of the `route` lines, and not of the report's table,** which groups them by shed. If routes from different sheds name one truck, the table's order can leave a covered route without salt.
+- A load or an unload leaves the salt in the county as it was, wherever it comes in the records. The county's figures can still change, since the record also shows that the salt and the room were there.
+- The figures come from the declarations and from just the records that aren't set aside. If those are true, the salt in each shed and truck and in the county is between its figures, whatever was set aside.
 - Every record before the restart is set aside, and unless there's a break, no other is. There's no break without `--recover`.
 - Records that are accepted never have two moves with the same time, from and to the same places.
 - If two records are next to each other, and meet one of the three exceptions at each place that they share, swapping them changes none of the amounts that the records allow, for the same bucket sizes.
@@ -162,12 +166,12 @@ Checked on every run, which stops with no report if a check fails:
 Proved from those checks:
 - A contradiction is found when, and only when, no amounts fit the records, and then the county's totals are withheld. A shed or a truck that still has figures gets them from a part of the county whose own records fit.
 - Given a group's records and declarations, each break is the earliest time at which its records since the break before can't all be true, judged without any later one. Its records after the last break can all be true.
-- No range of salt is wider than the records make it, in the meaning above.
+- No range of salt is wider than it has to be: each of its ends comes from amounts that fit the records.
 - Adding surveys at any times, or weights, counts or `all` to any moves, never widens a shed's, a truck's, a bucket's or a total's range, so long as no contradiction is then reported.
-- A load or an unload that's added after the other records, and contradicts none, never widens the county's totals, however it's measured. They stay exactly the same if it may have been of an amount for which there was certainly the salt and the room, unless it says `all` or is both counted and weighed.
+- A load or an unload that's added after the other records, and contradicts none, never widens the county's totals, however it's measured. They stay exactly the same if there was certainly both the salt and the room for some amount in its range, unless it says `all` or is both counted and weighed.
 
 Only tested:
-- Reading the text: that no line is skipped, which lines and figures are accepted, their digits, and that each becomes the right record, with the right time, shed and truck. That the records end up in order of time is proved, but not the order of ties.
+- Reading the text: that no line is skipped, which lines and figures are accepted, their digits and units, and that each becomes the right record, with the right time, shed and truck. That the records end up in order of time is proved, but not the order of ties.
 - That a tie between files is refused just if it meets no exception, and which lines are then listed. That the order of whole files changes no break, figure, bucket, verdict or exit code.
 - That a contradiction is printed, once, and sets the exit code. Which records it quotes, that they clash by themselves, and by how much.
 - Which sheds and buckets a contradiction reaches, and that the rest keep the figures that they'd have without it.
