@@ -165,7 +165,7 @@ Checked on every run, which stops with no report if a check fails:
 
 Proved from those checks:
 - A contradiction is found when, and only when, no amounts fit the records, and then the county's totals are withheld. A shed or a truck that still has figures gets them from a part of the county whose own records fit.
-- Given a group's records and declarations, each break is the earliest time at which its records since the break before can't all be true, judged without any later one. Its records after the last break can all be true.
+- Given a group's records and declarations, each break is the earliest time at which no amounts fit its records since the break before, judged without any later one. Some amounts fit its records after the last break.
 - No range of salt is wider than it has to be: each of its ends comes from amounts that fit the records.
 - Adding surveys at any times, or weights, counts or `all` to any moves, never widens a shed's, a truck's, a bucket's or a total's range, so long as no contradiction is then reported.
 - A load or an unload that's added after the other records, and contradicts none, never widens the county's totals, however it's measured. They stay exactly the same if there was certainly both the salt and the room for some amount in its range, unless it says `all` or is both counted and weighed.
