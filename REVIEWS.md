@@ -44,3 +44,28 @@ The worst come first. Each case was run with these declarations, and a time with
    | 1 shed, 5 trucks, 25,000 trips weighed to ±40 lb | 65,000 | 31 s |
 
    So `--recover` can triple the time, where README.md says double. I didn't count the slowest as a bug, since it's fifteen times the season that the owner has asked for.
+
+## 2027-01-07, at c6caa62
+
+**No bug found.** This review looked where the one above didn't. The code is the same, so cases 1 to 9 still stand.
+
+### What I tried
+- 10,000 true histories in exact fractions, with parts of a pound and of a bucket, and sheds of 40 lb to 300,000 t. None was called a contradiction, and every figure held the truth.
+- The same histories with one record changed. Each of the 9,809 contradictions quoted that record under `--all`, and still clashed with every other measurement taken away. With random bytes changed too, none panicked.
+- 400 seasons of 18,000 records, in shapes that test/season.py doesn't have: one shed, sheds that run nearly empty, no surveys, every load weighed, `?` or `all` for every spread, and spreaders that read high. The slowest took 8 s. A county with 1,000 trucks took 11 s, and one with 8,000 contradictions took 2 s and 70 MB.
+- 20,000 files at once, a named pipe with a late writer, a pipe that stalls for 35 s, a `±` split between two writes, files named like options, a full disk, 20,000 bad lines, and records cut short at every byte.
+- The largest numbers, control characters in names, Latin-1, a log with its newest line first, and mistyped years with a restart or `--recover`.
+
+### For the owner to decide
+The worst come first, with the same declarations and date as above. Each is documented, or could fairly be wanted.
+
+10. **Under `--recover`, a small contradiction can hide a large one.** Take `06:00 survey north 21..22t`, `07:00 load north t12 12.05t±40lb`, and a wrong `08:00 survey north 90..100t`. A plain run lists t12 as 60 lb over its capacity, and the surveys as 80.03 t apart. `--recover` lists only the 60 lb, and calls hospital covered by the wrong survey. The exit code is 1. That's what the ticket asks for, but should the report say when a remaining record contradicts those that were set aside?
+11. **A log with its newest line first gets its ties backwards.** With `09:00 spread t12 all`, `08:00 load north t12 9t±40lb` and `08:00 survey north 48..50t` in that order, hospital is covered and the exit code is 0. Oldest first, north has at most 41.02 t, and it's short. README.md says that ties go in the order of their lines. Should one be refused in a file whose times run backwards?
+12. **These gaps each hid a load of `9t±40lb` that followed `survey north 48..50t`, and left hospital covered with exit code 0:**
+    - The clocks go back between a survey at 01:50 and the load at 01:10.
+    - A night shift keeps one date for a survey at 23:30 and the load at 00:20.
+    - The load's log is an empty file, or a pipe from a command that failed.
+    - The load is piped in while other files are named, so standard input isn't read.
+13. **The short list often leaves out the wrong record.** In a season from test/season.py, I dropped the decimal point from one delivery, as in `2512t±40lb`. In 10 of 20 tries, that line wasn't among the ten that were shown, though the report says to correct the record that's wrong. `--all` always showed it. Should the largest amounts be kept, as surveys are?
+14. **Neither way of starting again gets past a mistyped year.** Take `2028-01-04 08:00 survey north 20..22t`, `09:00 restart` and `10:00 survey north 60..62t`. North is still disputed. Under `--recover` its break is in 2028, so it has 0 to 200 t, and this winter's surveys are set aside. That's safe, and the line is quoted, but it has to be mended.
+15. **A gap of "at least" can be more than the mistake.** `07:00 load north t12 1±0 buckets by cat 1.5t±0t` and `08:00 load north t1 7±0 buckets by cat 11.2t±0t` "contradict each other by at least 0.70 t". But changing the first weight by 0.1 t mends it, and with the loads in the other order the gap is 0.10 t.
