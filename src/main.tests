@@ -1253,3 +1253,32 @@ test "a truck covers its route though the shed is disputed, and a disputed one m
     expect run_command("", input: input) == CommandResult { exit_code: 1, stdout }
   })
 }
+
+const two_depots = """
+  shed north capacity 200t
+  shed river capacity 100t
+  truck t12 capacity 12t
+  truck t30 capacity 12t
+  loader cat bucket 1..2t
+  loader deere bucket 1..2t
+  route hospital from north needs 45t
+
+  """
+
+fn run_two_depots(log: Str) -> CommandResult {
+  write_file("county", two_depots)
+  write_file("log", log)
+  run_command("county log")
+}
+
+test "two loaders that filled one truck aren't taken to have counted the same salt" with scenarios {
+  log = """
+    2027-01-04 07:00 survey north 51..52t
+    2027-01-04 08:00 load north t12 3±0 buckets by cat 3±0 buckets by deere
+    """
+  stderr = "salt: log:2: this move has counts by both cat and deere; "
+    + "give each loader's part its own line and time\n"
+  with_tool(() => {
+    expect run_two_depots(log) == CommandResult { exit_code: 2, stderr }
+  })
+}
