@@ -51,6 +51,12 @@ pub fn Move.place(self) -> Str {
 pub spec fn Move.is_from(self, place: Text) -> Bool { @from is :place(name) and name == place }
 pub spec fn Move.is_to(self, place: Text) -> Bool { @to is :place(name) and name == place }
 
+pub spec fn Move.has_one_loader_at_most(self) -> Bool {
+  every first in @counts {
+    every second in @counts { first.loader == second.loader }
+  }
+}
+
 pub type Action = survey(place: Text, held: Range) | move(Move)
 pub data Event { at: Moment, action: Action, line: LineId }
 

@@ -27,6 +27,13 @@ pub fn read(files: [File]) -> Ledger {
     }
   }
 
+  // All of a move's counts are taken to be of the same salt, which two loaders can't have lifted.
+  claim if succeeds {
+    every event in result.events {
+      if event.action is :move(move) { move.has_one_loader_at_most() }
+    }
+  }
+
   lines = files.flat_map(file => records_in(file))
   var ledger = Ledger { lines: Frozen.of(lines) }
 

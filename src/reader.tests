@@ -56,6 +56,32 @@ test "a move keeps every measurement, in whatever order they're written" (
   expect action_of(record) == :move(move)
 }
 
+type Counter = cat | deere | volvo
+type Said = weight | count(Counter)
+
+test "a move of any kind is refused just if two loaders counted it" (
+  first: Said,
+  rest: List<Said>,
+) {
+  ends = each("delivery north", "load north t12", "unload t12 north", "spread t12", "loss north")
+  var text = "loader deere bucket 1..2t\nloader volvo bucket 1..2t\n2027-01-04 04:10 {ends}"
+  var counters = List<Counter>()
+  for said in [first] + rest {
+    match said {
+      :weight => text.add(" 1..9t")
+      :count(counter) => {
+        text.add(" 3±1 buckets by {counter}")
+        counters.push_unique(counter)
+      }
+    }
+  }
+
+  expect mistake_in(text) == match counters {
+    [one, other, ..] => "this move has counts by both {one} and {other}; give each loader's part its own line and time"
+    else => "no mistake"
+  }
+}
+
 test "a capacity that's a range counts as its upper end" {
   expect read_text("shed east capacity 9..10t").places["east"].capacity == 20_000
 }
