@@ -53,6 +53,8 @@ An AMOUNT is `?` if nobody knows it, or else one or more of these, which all des
 - a count, such as `6±5% buckets by cat` or `5..7 buckets by cat`
 - `all`, if it left the truck or the shed empty
 
+**If two loaders filled one truck, give each one's part its own line and time.** Any move with counts by two different loaders is refused. But several counts by one loader, or several weights, still describe the same salt, and are never added up.
+
 **Don't enter a delivery that's only booked.** No clock is read, so a record that's dated in the future counts, and can cover a route today with salt that hasn't come. The only sign is the report's first line, which gives the latest record's time.
 
 A load with both a count and a weight narrows that loader's bucket, and so every other load that it counted, earlier or later. A bucket is taken to have one size, so make a count's precision wide enough for heaped and slack scoops.
@@ -154,7 +156,7 @@ Proved:
 - A load or an unload leaves the salt in the county as it was, wherever it comes in the records. The county's figures can still change, since the record also shows that the salt and the room were there.
 - The figures come from the declarations and from just the records that aren't set aside. If those are true, the salt in each shed and truck and in the county is between its figures, whatever was set aside.
 - Every record before the restart is set aside, and unless there's a break, no other is. There's no break without `--recover`.
-- Records that are accepted never have two moves with the same time, from and to the same places.
+- Records that are accepted never have two moves with the same time, from and to the same places, or a move with counts by two loaders.
 - If two records are next to each other, and meet one of the three exceptions at each place that they share, swapping them changes none of the amounts that the records allow, for the same bucket sizes.
 - A weight or a count that's accepted is rounded outward from the numbers in it, and no further than to the next pound or thousandth. What's shown under "At least" is rounded down to 0.01 t, and under "At most" up.
 

@@ -242,7 +242,19 @@ fn measured(ledger: Ledger, take move: Move, words: [Str]) -> Move {
     at += 1
   }
 
+  require_one_loader(move.counts)
   move
+}
+
+// Two loaders each put in a part, so taking either count for the whole move would lose the other.
+fn require_one_loader(counts: [Count]) {
+  first = counts.first() else return
+  if counts.first_where(count => count.loader != first.loader) is some(other) {
+    refuse(
+      "this move has counts by both {first.loader} and {other.loader}; "
+        + "give each loader's part its own line and time"
+    )
+  }
 }
 
 fn read_count(ledger: Ledger, word: Str, loader: Str) -> Count {
