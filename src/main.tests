@@ -1282,3 +1282,26 @@ test "two loaders that filled one truck aren't taken to have counted the same sa
     expect run_two_depots(log) == CommandResult { exit_code: 2, stderr }
   })
 }
+
+fn refused_for_no_unit(line: Str, word: Str) -> CommandResult {
+  advice = "a tolerance in pounds needs a t or lb before it too, as in 8.9t±40lb"
+  stderr = "salt: {line}: the unit is missing from the first number in `{word}`; {advice}\n"
+  CommandResult { exit_code: 2, stderr }
+}
+
+test "a scale ticket without its t isn't read as pounds" with scenarios {
+  log = """
+    2027-01-04 07:00 survey north 48..50t
+    2027-01-04 08:00 load north t12 8.9±40lb
+    """
+  with_tool(() => {
+    expect run_two_depots(log) == refused_for_no_unit("log:2", "8.9±40lb")
+  })
+}
+
+test "a bucket needs its own unit too, even if it's meant in pounds" with scenarios {
+  with_tool(() => {
+    write_file("county", "{two_depots}loader volvo bucket 3000+-200lb\n")
+    expect run_command("county") == refused_for_no_unit("county:8", "3000+-200lb")
+  })
+}
