@@ -80,6 +80,19 @@ test "a figure is read as the numbers that were written" (
   expect read_figure("{start}{each("±", "+-")}{end}") == :around(meant, right)
 }
 
+// The slip may get a weight refused, or make it rougher, but mustn't rule out what was weighed.
+test "tons that lose their t aren't read as some other weight" (
+  tons: Thousandths,
+  second: Thousandths,
+  unit: Unit,
+) {
+  rest = "{each("±", "+-", "..")}{written(second)}{unit.suffix}"
+  if read_weight("{written(tons)}t{rest}") is some(meant)
+      and read_weight("{written(tons)}{rest}") is some(read) {
+    expect meant.is_within(read)
+  }
+}
+
 test states_precision {
   "12t"     => false
   "12t±0t"  => true

@@ -82,6 +82,33 @@ test "a move of any kind is refused just if two loaders counted it" (
   }
 }
 
+const lines_with_a_weight = [
+  "shed east capacity WEIGHT",
+  "truck t30 capacity WEIGHT",
+  "loader deere bucket WEIGHT",
+  "route hill from north needs WEIGHT",
+  "route hill from north needs WEIGHT with t12",
+  "2027-01-04 04:10 survey north WEIGHT",
+  "2027-01-04 04:10 delivery north WEIGHT",
+  "2027-01-04 04:10 load north t12 6±1 buckets by cat WEIGHT",
+  "2027-01-04 04:10 unload t12 north WEIGHT all",
+  "2027-01-04 04:10 spread t12 1..2t WEIGHT",
+  "2027-01-04 04:10 loss north WEIGHT",
+]
+
+test "in any line, a weight needs its own unit just if its tolerance is in pounds" {
+  line = each(lines_with_a_weight)
+  (own_unit, separator, unit) = (each("", "t", "lb"), each("±", "+-", ".."), each("t", "lb"))
+  word = "8.9{own_unit}{separator}17900{unit}"
+  expect mistake_in(line.replace("WEIGHT", word))
+    == if own_unit == "" and separator != ".." and unit == "lb" {
+      "the unit is missing from the first number in `{word}`; "
+        + "a tolerance in pounds needs a t or lb before it too, as in 8.9t±40lb"
+    } else {
+      "no mistake"
+    }
+}
+
 test "a capacity that's a range counts as its upper end" {
   expect read_text("shed east capacity 9..10t").places["east"].capacity == 20_000
 }
