@@ -48,6 +48,8 @@ The rest begin with a date and a time, as in `2027-01-04 04:10`. A PLACE is a sh
 
 A WEIGHT is in US tons or pounds, with its precision: `400t±10%`, `8.9t±40lb` or `380..420t`. You can type `+-` for `±`. Only a capacity or a route's need may be a plain `12t`.
 
+**If the tolerance is in pounds, the number before it needs its own unit.** So `8.9±40lb` is refused, and so is `17800±40lb`: write `8.9t±40lb` or `17800lb±40lb`. In `8.9±0.1t` and `17000..18000lb`, the first number takes the second's unit, so a unit that's left out there by mistake isn't refused.
+
 An AMOUNT is `?` if nobody knows it, or else one or more of these, which all describe the same salt:
 - a weight, from a scale ticket or a spreader's log
 - a count, such as `6±5% buckets by cat` or `5..7 buckets by cat`

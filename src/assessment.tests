@@ -131,7 +131,7 @@ test "a load that no bucket explains is reported with what sized the bucket" {
 
 // No size explains both loads, but they're only half a pound apart, which rounding forgives.
 test "a load that's within rounding of another doesn't push it out of the bucket's sizing" {
-  half: List<Text> = ["delivery north 0.5±0 buckets by cat 1501±0lb"]
+  half: List<Text> = ["delivery north 0.5±0 buckets by cat 1501lb±0lb"]
   whole: List<Text> = ["delivery north 1±0 buckets by cat 2000..3001lb"]
   both = assessed(each(whole + half, half + whole))
   expect both.contradictions.is_empty()

@@ -27,6 +27,11 @@ pub fn states_precision(word: Str) -> Bool {
   read_figure(word) is some(figure) and figure is not :bare(_)
 }
 
+// Whether a figure has a tolerance in pounds, but no unit of its own.
+pub fn lacks_unit(word: Str) -> Bool {
+  read_figure(word) is some(:around(Number { unit: :plain, .. }, Number { unit: :pounds, .. }))
+}
+
 // Reads a weight, in pounds.
 pub fn read_weight(word: Str) -> Range? {
   claim if result is some(range) {
@@ -113,22 +118,30 @@ fn outward(low: i128, high: i128, divisor: Int) -> Range? {
   Range { low: max(low, 0).floor_div(divisor), high: amounts.divide_up(high, divisor) }
 }
 
+// The first number may leave its unit to the second, as in 380..420t and 8.9±0.1t. But a scale
+// weighs tons to within pounds, so a tolerance in pounds doesn't tell the number's unit.
 fn read_figure(word: Str) -> Figure? {
-  if read_pair(word, "..") is some((low, high)) { return :between(low, high) }
+  if read_pair(word, "..") is some((low, high)) {
+    return :between(if high.unit is :percent { low } else { low.with_default(high.unit) }, high)
+  }
+
   if (read_pair(word, "±") else read_pair(word, "+-")) is some((middle, tolerance)) {
-    return :around(middle, tolerance)
+    return :around(
+      if tolerance.unit is :tons { middle.with_default(:tons) } else { middle },
+      tolerance,
+    )
   }
 
   :bare(try read_number(word))
 }
 
-// The first number may leave its unit to the second, as in 380..420t.
+fn Number.with_default(self, unit: Unit) -> Number {
+  if @unit is :plain { Number { ..self, unit } } else { self }
+}
+
 fn read_pair(word: Str, separator: Str) -> (Number, Number)? {
   (before, after) = word.cut_text(separator)
-  var first = try read_number(before)
-  second = try read_number(try after)
-  if first.unit is :plain and second.unit is not :percent { first.unit = second.unit }
-  (first, second)
+  (try read_number(before), try read_number(try after))
 }
 
 fn read_number(text: Str) -> Number? {

@@ -30,6 +30,8 @@ test "a weight that could be misread is refused" {
     "12±1",
     "12t±1",
     "12±5%",
+    "8.9±40lb",
+    "17800±40lb",
     "5%",
     "2..1t",
     "1.0001t",
@@ -74,10 +76,11 @@ test "a figure is read as the numbers that were written" (
   end = written(second) + second_unit.suffix
   expect read_figure(start) == :bare(left)
 
-  borrows_unit = first_unit is :plain and second_unit is :tons | :pounds
-  meant = if borrows_unit { Number { ..left, unit: second_unit } } else { left }
-  expect read_figure("{start}..{end}") == :between(meant, right)
-  expect read_figure("{start}{each("±", "+-")}{end}") == :around(meant, right)
+  borrowing = Number { ..left, unit: second_unit }
+  low = if first_unit is :plain and second_unit is :tons | :pounds { borrowing } else { left }
+  middle = if first_unit is :plain and second_unit is :tons { borrowing } else { left }
+  expect read_figure("{start}..{end}") == :between(low, right)
+  expect read_figure("{start}{each("±", "+-")}{end}") == :around(middle, right)
 }
 
 // The slip may get a weight refused, or make it rougher, but mustn't rule out what was weighed.

@@ -90,7 +90,7 @@ test "a gap of a few pounds isn't shown as none" with scenarios {
 test "a gap is shown in tons from a tenth of one" with scenarios {
   (pounds, shown) = each((199, "199 lb"), (200, "0.10 t"), (219, "0.10 t"))
   with_tool(() => {
-    input = "{county}2027-01-03 06:00 delivery north 0±0lb {pounds}±0lb"
+    input = "{county}2027-01-03 06:00 delivery north 0lb±0lb {pounds}lb±0lb"
     expect run_command("", input: input).stdout.contains("by at least {shown}:")
   })
 }
@@ -1304,4 +1304,41 @@ test "a bucket needs its own unit too, even if it's meant in pounds" with scenar
     write_file("county", "{two_depots}loader volvo bucket 3000+-200lb\n")
     expect run_command("county") == refused_for_no_unit("county:8", "3000+-200lb")
   })
+}
+
+test "one loader may count twice, and a unit may be left to tons or to a range" with scenarios {
+  log = """
+    2027-01-04 07:00 survey north 51..52t
+    2027-01-04 07:00 survey river 30..31t
+    2027-01-04 07:00 survey t12 empty
+    2027-01-04 07:00 survey t30 empty
+    2027-01-04 08:00 load north t12 2..3 buckets by cat 3..4 buckets by cat
+    2027-01-04 08:05 load north t12 3±0 buckets by deere
+    2027-01-04 08:10 load river t30 8.9±0.1t 17000..17900lb
+    2027-01-04 09:00 spread t30 8000lb±40lb
+    """
+  stdout = """
+    Salt as of 2027-01-04 09:00
+
+    Shed   At least  At most
+    north   39.00 t  46.00 t
+    river   21.05 t  22.20 t
+
+    Route     Shed     Needs  Running total  Verdict
+    hospital  north  45.00 t        45.00 t  uncertain
+
+    Truck  At least  At most
+    t12      6.00 t  12.00 t
+    t30      4.78 t   4.97 t
+
+    Bucket of  At least  At most  Weighed
+    cat          1.00 t   2.00 t  0 loads
+    deere        1.00 t   2.00 t  0 loads
+
+    County               At least  At most
+    in sheds and trucks   76.98 t  79.02 t
+    spread on roads        3.98 t   4.02 t
+
+    """
+  with_tool(() => { expect run_two_depots(log) == CommandResult { stdout } })
 }

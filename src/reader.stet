@@ -266,8 +266,15 @@ fn read_count(ledger: Ledger, word: Str, loader: Str) -> Count {
 }
 
 fn read_weight(word: Str) -> Range {
-  figures.read_weight(word)
-    else refuse("`{word}` isn't a weight such as 12t, 400t±10%, 8.9t±40lb or 380..420t")
+  if figures.read_weight(word) is some(weight) { return weight }
+  if figures.lacks_unit(word) {
+    refuse(
+      "the unit is missing from the first number in `{word}`; "
+        + "a tolerance in pounds needs a t or lb before it too, as in 8.9t±40lb"
+    )
+  }
+
+  refuse("`{word}` isn't a weight such as 12t, 400t±10%, 8.9t±40lb or 380..420t")
 }
 
 fn read_measured_weight(word: Str) -> Range {

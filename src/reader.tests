@@ -39,7 +39,7 @@ test "a move keeps every measurement, in whatever order they're written" (
   for word in [first] + rest {
     match word {
       :weight(pounds) => {
-        record.add(" {pounds}±0lb")
+        record.add(" {pounds}lb±0lb")
         move.weights.push(Range.exactly(pounds))
       }
       :count(buckets) => {
@@ -251,7 +251,7 @@ const written_times = [
 const written_ends = ["load north t12", "unload t12 north"]
 
 const written_weights = [
-  ["8t±5%", "7.6..8.4t", "16000+-800lb"],
+  ["8t±5%", "7.6..8.4t", "16000lb+-800lb"],
   ["8t±1t", "8.0+-1t", "7t..18000lb"],
 ]
 

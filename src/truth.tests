@@ -101,7 +101,7 @@ fn History.written(self, detail: Int, seed: u64, weighs_crossings: Bool = false)
   var rng = random.new(seed), lines = List<Text>()
   for record in @records {
     var taken = record.measurements.filter(_ => rng.below(most_detail) < detail)
-    if weighs_crossings and record.crossing is some(pounds) { taken.push("{pounds}±0lb") }
+    if weighs_crossings and record.crossing is some(pounds) { taken.push("{pounds}lb±0lb") }
     if not taken.is_empty() {
       lines.push("{record.words} {taken.join(" ")}")
     } else if not record.is_survey {
@@ -246,7 +246,7 @@ test "however roughly loads and unloads are known, they add no doubt to the coun
 
   // What was there, and all that came in or went out, is known to the pound.
   opening =
-    List.filled_by(names.size, place => "survey {names[place]} {history.opening[place]}±0lb")
+    List.filled_by(names.size, place => "survey {names[place]} {history.opening[place]}lb±0lb")
   for detail in 0..=most_detail {
     records = history.written(detail, seed, weighs_crossings: true)
     expect assess(ledger_of(county, opening + records)).totals?.in_county
