@@ -1342,3 +1342,18 @@ test "one loader may count twice, and a unit may be left to tons or to a range" 
     """
   with_tool(() => { expect run_two_depots(log) == CommandResult { stdout } })
 }
+
+test "a log with its newest line first doesn't lose the load after a survey" with scenarios {
+  log = """
+    2027-01-04 09:00 spread t12 all
+    2027-01-04 08:00 load north t12 9t±40lb
+    2027-01-04 08:00 survey north 48..50t
+    """
+  problem = "this and log:2 are in a file that runs backward, and both name north at the same time"
+  stderr = "salt: log:3: {problem}; give each record its own time, with seconds if need be\n"
+  with_tool(() => {
+    expect run_two_depots(log) == CommandResult { exit_code: 2, stderr }
+    expect run_command("", input: two_depots + log).stderr
+      == stderr.replace("log:3", "input:10").replace("log:2", "input:9")
+  })
+}
