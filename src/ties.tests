@@ -1,4 +1,5 @@
 // Draws logs whose records often have the same time, and checks what's made of them.
+import random
 import ./reader { File, Mistake }
 import ./recovery { Outcome }
 import ./report
@@ -24,17 +25,19 @@ type Deed =
   | unload(Truck, Shed, is_all: Bool)
   | spread(Truck, is_all: Bool)
   | loss(Place, is_all: Bool)
+  | restart
 
 type Amount = unknown | weighed | counted | counted_and_weighed
 type Small = Int where 0 <= it <= 3
 type Choice = Size where it < 2
+type Time = Size where it < 3
 
 // Each inner list is two ways to write one time.
-const written_times = [["08:00", "08:00:00"], ["08:00:01", "08:00:01.000"]]
+const written_times = [["08:00", "08:00:00"], ["08:00:01", "08:00:01.000"], ["09:00", "09:00:00"]]
 
 data Record {
   deed: Deed,
-  time: Choice = 0,
+  time: Time = 0,
   spelling: Choice = 0,
   amount: Amount = :unknown,
   least: Small = 0,
@@ -50,6 +53,7 @@ fn Deed.written(self) -> Text {
     :unload(truck, shed, _) => "unload {truck} {shed}"
     :spread(truck, _) => "spread {truck}"
     :loss(place, _) => "loss {place}"
+    :restart => "restart"
   }
 }
 
@@ -58,6 +62,8 @@ fn Deed.says_all(self) -> Bool {
 }
 
 fn Record.written(self) -> Text {
+  start = "2027-01-04 {written_times[@time][@spelling]} {@deed.written()}"
+  if @deed is :restart { return start }
   weight = "{@least}..{@least + @slack}t"
   count = "1..{1 + @slack} buckets by cat"
   var said: List<Text> = match @amount {
@@ -70,7 +76,7 @@ fn Record.written(self) -> Text {
 
   if @deed.says_all() { said.push("all") }
   if said.is_empty() { said.push("?") }
-  "2027-01-04 {written_times[@time][@spelling]} {@deed.written()} {said.join(" ")}"
+  "{start} {said.join(" ")}"
 }
 
 type Log = List<Record>
@@ -92,7 +98,7 @@ fn mistakes_in(logs: [Log]) -> List<Mistake> {
 
 fn is_one_move(first: Record, second: Record) -> Bool {
   first.time == second.time
-    and first.deed is not :survey(_)
+    and first.deed is not :survey(_) | :restart
     and first.deed.written() == second.deed.written()
 }
 
@@ -103,7 +109,7 @@ fn Deed.puts_into(self, place: Place) -> Bool {
     :delivery(taker) => taker == place
     :load(_, truck, _) => truck.name == place.name
     :unload(_, shed, _) => shed.name == place.name
-    :survey(_) | :spread(_, _) | :loss(_, _) => false
+    :survey(_) | :spread(_, _) | :loss(_, _) | :restart => false
   }
 }
 
@@ -112,7 +118,7 @@ fn Deed.takes_from(self, place: Place) -> Bool {
     :loss(giver, _) => giver == place
     :load(shed, _, _) => shed.name == place.name
     :unload(truck, _, _) | :spread(truck, _) => truck.name == place.name
-    :survey(_) | :delivery(_) => false
+    :survey(_) | :delivery(_) | :restart => false
   }
 }
 
@@ -123,13 +129,24 @@ fn is_excepted(pair: [Deed], place: Place) -> Bool {
     or pair.all(deed => deed.takes_from(place) and not deed.says_all())
 }
 
-data Entry { record: Record, log: Size, position: Text }
+fn falls_more_than_it_rises(log: Log) -> Bool {
+  var falls = 0, rises = 0
+  for index in 1..log.size {
+    if log[index].time < log[index - 1].time { falls += 1 }
+    if log[index].time > log[index - 1].time { rises += 1 }
+  }
+
+  falls > rises
+}
+
+data Entry { record: Record, log: Size, is_in_backward_log: Bool, position: Text }
 
 fn entries_of(logs: [Log]) -> List<Entry> {
   var entries = List<Entry>()
   for log, records in logs {
+    is_in_backward_log = falls_more_than_it_rises(records)
     for index, record in records {
-      entries.push(Entry { record, log, position: "{log}:{index + 1}" })
+      entries.push(Entry { record, log, is_in_backward_log, position: "{log}:{index + 1}" })
     }
   }
 
@@ -143,12 +160,14 @@ fn complaints(earlier: Entry, later: Entry) -> List<Text> {
     return ["this move has the same kind, time and places as {earlier.position}; {advice}"]
   }
 
-  if earlier.log == later.log or earlier.record.time != later.record.time { return [] }
+  if earlier.record.time != later.record.time { return [] }
+  if earlier.log == later.log and not later.is_in_backward_log { return [] }
+  why = if earlier.log == later.log { "a file that runs backward" } else { "different files" }
   pair = [earlier.record.deed, later.record.deed]
   places =
     Place.all.filter(place => pair.all(deed => deed.names(place)) and not is_excepted(pair, place))
   places.map(
-    place => "this and {earlier.position} are in different files, and both name {place} "
+    place => "this and {earlier.position} are in {why}, and both name {place} "
       + "at the same time; give each record its own time, with seconds if need be"
   )
 }
@@ -186,21 +205,39 @@ fn all_deeds() -> List<Deed> {
   deeds
 }
 
-test "so is the second of any two records, in one log or in two" {
+test "so is the second of any two records, in two logs or in one that runs either way" {
   first = Record { deed: each(all_deeds()), amount: :counted }
   for deed in all_deeds() {
     for time in 0..2 {
       second = Record { deed, time, spelling: 1, amount: :counted_and_weighed }
       check_refusals([[first, second]])
       check_refusals([[first], [second]])
+      check_refusals([[Record { deed: :restart, time: 2 }, first, second]])
+      check_refusals([[first, second, Record { deed: :restart, time: 2 }]])
     }
   }
 }
 
+type Times = List<Time> where it.size <= 8
+
+test "a log's direction comes from all its dated lines, and from no other log's" (
+  before: Times,
+  after: Times,
+  other: Times,
+  time: Time,
+) {
+  tie: Log = [Record { deed: :survey(:north), time }, Record { deed: :delivery(:north), time }]
+  deed = each(Deed.restart, :survey(:south))
+  (earlier, later) =
+    (before.map(at => Record { deed, time: at }), after.map(at => Record { deed, time: at }))
+  beside = other.map(at => Record { deed, time: at })
+  check_refusals([beside, earlier + tie + later, beside])
+}
+
 // The report's tables, without the records that it quotes, or none if the files are refused.
-fn tables_for(files: [File]) -> Text? {
+fn tables_for(files: [File], recover: Bool = false) -> Text? {
   ledger = reader.read(files) catch _ { return none }
-  report.write(ledger, Outcome.of(ledger, false), 1).cut_text("These records").0
+  report.write(ledger, Outcome.of(ledger, recover), 1).cut_text("These records").0
 }
 
 type LogNumber = Size where it < 3
@@ -222,5 +259,30 @@ test "the order of the files changes no figure, verdict or refusal" (additions: 
     }
 
     if tables is some(text) and not text.contains("disputed") { kept = logs }
+  }
+}
+
+type ShortLog = Log where it.size <= 16
+
+test "newest first, a log is refused or gets its true figures, in whatever order its ties are" (
+  additions: ShortLog,
+  seed: u64,
+  recover: Bool,
+) {
+  set_time_limit(120s)
+  var rng = random.new(seed)
+
+  // With only one time, a log would have no direction.
+  var kept: Log = [Record { deed: :delivery(:t2) }, Record { deed: :delivery(:t2), time: 2 }]
+  for record in additions {
+    oldest_first = (kept + [record]).sorted_by(each => each.time)
+    var log = oldest_first.reversed()
+    tables = tables_for(files_of([log]), recover)
+    expect tables is none or tables == tables_for(files_of([oldest_first]), recover)
+
+    rng.shuffle(edit log)
+    log.sort_by(each => -each.time)
+    expect tables_for(files_of([log]), recover) == tables
+    if tables is some(text) and not text.contains("disputed") { kept = oldest_first }
   }
 }
