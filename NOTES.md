@@ -13,6 +13,7 @@
 7. The order in which files of dated records are named never changes a break, a figure, a verdict or the exit code. It may change which records a contradiction quotes, and its gap.
 8. No figure rests on a dated record that's set aside, or that the report quotes in a contradiction.
 9. Naming a route's truck changes nothing in the report outside the routes' table.
+10. In a file that runs backward, the order of lines with the same time never changes a figure or a verdict. As in rule 7, it may change what a contradiction quotes, and its gap.
 
 ## Other rules
 - A record that's dated in the future counts, since no clock is read.
@@ -30,7 +31,8 @@
 - A line ends at LF, CR LF or CR. A form feed or another of Unicode's line breaks ends a record or a comment too, but isn't counted in line numbers.
 - If any line can't be read, there's no report. Wrong declarations are listed first, and other wrong lines once those are mended.
 - Times are compared to the millisecond, and any further digits are dropped. "Started again" shows a fraction of a second if there is one, as in `08:00:00.250`.
-- A line that breaks both rules on records with the same time gets the message about one move. A line that's refused by either still counts as an earlier record for the lines after it.
+- A line that repeats a move gets the message about one move, even if it breaks another rule on records with the same time. A line that's refused by any of those rules still counts as an earlier record for the lines after it.
+- Any line with a date and a time counts toward its file's direction, even if it's refused or set aside.
 - A number has up to nine digits and three decimals, and a tolerance is at most 1000%. A tolerance that reaches below zero stops at zero.
 - Amounts are rounded outward to whole pounds, and shown rounded outward to 0.01 t. Routes are judged on the pounds.
 - A load's count and weight agree if they're less than a pound apart. So a weighed load of less than one bucket narrows it a little less than exact arithmetic would: by 1 lb for half a bucket.

@@ -22,7 +22,7 @@ The [report](examples/report.txt) on [those records](examples/county.txt) begins
 
 It goes on to the trucks, each loader's bucket, and the county's totals. A shed's routes share its salt in the order that they're listed. A route is **covered** if the lower figure is enough for it and those before it, **short** if even the upper figure isn't, and otherwise **uncertain**. A route may also count [the salt on its truck](#a-routes-truck).
 
-Name any number of files, such as one for each log, or none to read standard input. They're merged by time, and [a tie is refused](#records-with-the-same-time) if the order of the files could matter. The exit code is 0, or 1 if records contradict each other, 2 if the input can't be read, and 3 if the report can't be written. A season of 18,000 records for 10 sheds and 60 trucks takes about two seconds, and three such seasons take about ten. `--recover` can double that.
+Name any number of files, such as one for each log, or none to read standard input. They're merged by time, and [a tie is refused](#records-with-the-same-time) if its order could matter and isn't known. The exit code is 0, or 1 if records contradict each other, 2 if the input can't be read, and 3 if the report can't be written. A season of 18,000 records for 10 sheds and 60 trucks takes about two seconds, and three such seasons take about ten. `--recover` can double that.
 
 ## Records
 
@@ -84,7 +84,7 @@ Spare salt on a truck isn't the shed's. The truck may be declared anywhere and l
 
 ## Records with the same time
 
-Times may have seconds, as in `08:00:30`, and `08:00` is the same time as `08:00:00`. Two rules keep the program from guessing. A line that breaks one is listed with an earlier line that it can't go with, there's no report, and the exit code is 2.
+Times may have seconds, as in `08:00:30`, and `08:00` is the same time as `08:00:00`. Three rules keep the program from guessing. A line that breaks one is listed with an earlier line that it can't go with, there's no report, and the exit code is 2.
 
 **Put all the measurements of a move on one line.** Two moves of the same kind, with the same time and places, are refused whatever their measurements, in one file or in two. If both really happened, give each its own time. But one move that's logged with two different times still counts twice, and can cover a route with salt that never came.
 
@@ -93,9 +93,11 @@ Times may have seconds, as in `08:00:30`, and `08:00` is the same time as `08:00
 - Both put salt into it.
 - Both take salt out of it, and neither says `all`.
 
-Sharing a loader is no reason to refuse. Within one file, or on standard input, records with the same time go in the order of their lines. Logs that are joined by `cat` are one file, so this rule doesn't protect them: name them separately.
+Sharing a loader is no reason to refuse. Logs that are joined by `cat` are one file, so this rule doesn't protect them: name them separately.
 
-So the order in which you name files of dated records changes no break, figure, verdict or exit code. It can change which records a contradiction quotes, and the gap between them. Routes have no date, and go in the order that they're read, so keep a shed's routes in one file, and also any that name the same truck.
+**In a file that runs backward, two records with the same time are judged as if they were in different files.** A file, or standard input, runs backward if its time falls more often than it rises, from each dated line to the next, including a restart. In any other file, records with the same time go in the order of their lines. So a log with its newest line first isn't protected if all its lines have one time, or if it's joined to others that rise as often as it falls.
+
+So the order in which you name files of dated records changes no break, figure, verdict or exit code, and nor does the order of a backward file's ties. Either can change which records a contradiction quotes, and the gap between them. Routes have no date, and go in the order that they're read, so keep a shed's routes in one file, and also any that name the same truck.
 
 ## Contradictions
 
@@ -176,7 +178,7 @@ Proved from those checks:
 
 Only tested:
 - Reading the text: that no line is skipped, which lines and figures are accepted, their digits and units, and that each becomes the right record, with the right time, shed and truck. That the records end up in order of time is proved, but not the order of ties.
-- That a tie between files is refused just if it meets no exception, and which lines are then listed. That the order of whole files changes no break, figure, bucket, verdict or exit code.
+- Which files run backward. That a tie in one, or between files, is refused just if it meets no exception, and which lines are then listed. That the order of whole files changes no break, figure, bucket, verdict or exit code, and that nor does the order of a backward file's ties.
 - That a contradiction is printed, once, and sets the exit code. Which records it quotes, that they clash by themselves, and by how much.
 - Which sheds and buckets a contradiction reaches, and that the rest keep the figures that they'd have without it.
 - That the latest restart is the one that counts. Which places and loaders make up a group, that its breaks are judged by their declarations, and that it starts again after its last one.
@@ -186,4 +188,4 @@ Only tested:
 - That naming a truck changes nothing outside the routes' table, and when that table has a column for trucks.
 - That the checks always pass, that nothing overflows, and how long a run takes.
 
-The tests compare tiny counties, with trucks and loaders, with a model that tries every amount (src/model.tests), check made-up true histories against their rough records (src/truth.tests), read logs full of ties in every order (src/ties.tests), compare restarts and breaks with a model that tries every time in turn (src/recovery.tests), compare verdicts with a model that tries every need and load (src/routes.tests), and run a whole season, with and without breaks (test/season.py).
+The tests compare tiny counties, with trucks and loaders, with a model that tries every amount (src/model.tests), check made-up true histories against their rough records (src/truth.tests), read logs full of ties in every order and newest line first (src/ties.tests), compare restarts and breaks with a model that tries every time in turn (src/recovery.tests), compare verdicts with a model that tries every need and load (src/routes.tests), and run a whole season, with and without breaks (test/season.py).

@@ -1357,3 +1357,48 @@ test "a log with its newest line first doesn't lose the load after a survey" wit
       == stderr.replace("log:3", "input:10").replace("log:2", "input:9")
   })
 }
+
+test "a log that falls as often as it rises keeps its ties, and a backward one its harmless ties"
+    with scenarios {
+  yard = """
+    2027-01-04 08:00 survey north 48..50t
+    2027-01-04 08:00 load north t12 9t±40lb
+    2027-01-04 09:00 spread t12 all
+    2027-01-04 07:00 survey t12 empty
+    """
+  river = """
+    2027-01-04 10:00 load river t30 8..9t
+    2027-01-04 10:00 loss river 1..2t
+    2027-01-04 06:00 survey river 30..32t
+    2027-01-04 06:00 survey t30 empty
+    """
+  stdout = """
+    Salt as of 2027-01-04 10:00
+
+    Shed   At least  At most
+    north   38.98 t  41.02 t
+    river   19.00 t  23.00 t
+
+    Route     Shed     Needs  Running total  Verdict
+    hospital  north  45.00 t        45.00 t  short
+
+    Truck  At least  At most
+    t12      0.00 t   0.00 t
+    t30      8.00 t   9.00 t
+
+    Bucket of  At least  At most  Weighed
+    cat          1.00 t   2.00 t  0 loads
+    deere        1.00 t   2.00 t  0 loads
+
+    County               At least  At most
+    in sheds and trucks   66.98 t  72.02 t
+    spread on roads        8.98 t   9.02 t
+
+    """
+  with_tool(() => {
+    write_file("county", two_depots)
+    write_file("yard", yard)
+    write_file("river", river)
+    expect run_command("county yard river") == CommandResult { stdout }
+  })
+}

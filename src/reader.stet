@@ -34,7 +34,13 @@ pub fn read(files: [File]) -> Ledger {
     }
   }
 
-  lines = files.flat_map(file => records_in(file))
+  var lines = List<Line>(), backward_files = Set<Text>()
+  for file in files {
+    records = records_in(file)
+    if ties.runs_backward(records.filter_map(time_of)) { backward_files.add(file.name) }
+    lines.append(records)
+  }
+
   var ledger = Ledger { lines: Frozen.of(lines) }
 
   // Names are read first, so that the files may come in any order. A mistake there ends the
@@ -43,7 +49,7 @@ pub fn read(files: [File]) -> Ledger {
     declare(edit ledger, line.text.words().list(), id)
   })
 
-  var seen = ties.Seen.new(), route_names = Set<Text>()
+  var seen = ties.Seen.new(backward_files), route_names = Set<Text>()
   check_each(lines, (id, line) => {
     invariant every at: Moment, from: Origin, to: Destination {
       ledger.events.count(event => event.is_move(at, from, to))
@@ -72,10 +78,14 @@ fn explain(clash: Clash, lines: [Line]) -> Text {
     :same_move(earlier) =>
       "this move has the same kind, time and places as {lines[earlier].position()}; "
         + "put one move's measurements on one line, or else give each move its own time"
-    :unordered(earlier, place) =>
-      "this and {lines[earlier].position()} are in different files, and both name {place} "
-        + "at the same time; give each record its own time, with seconds if need be"
+    :unordered(earlier, place) => explain_tie(lines[earlier], "different files", place)
+    :backward(earlier, place) => explain_tie(lines[earlier], "a file that runs backward", place)
   }
+}
+
+fn explain_tie(earlier: Line, source: Str, place: Str) -> Text {
+  "this and {earlier.position()} are in {source}, and both name {place} at the same time; "
+    + "give each record its own time, with seconds if need be"
 }
 
 // Goes through all the lines, and then fails with each one that was refused.
@@ -172,6 +182,12 @@ fn add_restart(edit ledger: Ledger, words: [Str]) {
 fn read_event(ledger: Ledger, words: [Str], line: LineId) -> Event {
   at = read_time(words)
   Event { at, action: read_action(ledger, words[2..]), line }
+}
+
+// A time that can't be read is refused later, along with the other mistakes.
+fn time_of(line: Line) -> Moment? {
+  if not line.text[0].is_digit() { return none }
+  read_time(line.text.words().list()) catch _ { return none }
 }
 
 fn read_time(words: [Str]) -> Moment {

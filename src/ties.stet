@@ -32,7 +32,8 @@ fn effects(action: Action) -> List<(Text, Effect)> {
   }
 }
 
-// The three ways in which two files may name one place at one time.
+// The three ways in which two files, or two lines of one that runs backward, may name one place at
+// one time.
 spec fn is_excepted(first: Effect, second: Effect) -> Bool {
   (first, second) is (:surveys, :surveys) | (:adds, :adds) | (:takes, :takes)
 }
@@ -43,7 +44,7 @@ fn order_matters(first: Effect, second: Effect) -> Bool {
   first != second or first is :empties
 }
 
-// Whether two records may have the same time in different files, as far as their order goes.
+// Whether two records may have the same time when nothing says which came first.
 pub spec fn may_tie(first: Action, second: Action) -> Bool {
   every place: Text {
     if effect_at(first, place) is some(one) and effect_at(second, place) is some(other) {
@@ -52,13 +53,26 @@ pub spec fn may_tie(first: Action, second: Action) -> Bool {
   }
 }
 
+// Whether a file's time falls more often than it rises, given those of its dated lines.
+pub fn runs_backward(times: [Moment]) -> Bool {
+  var falls = 0, rises = 0
+  for index in 1..times.size {
+    if times[index] < times[index - 1] { falls += 1 }
+    if times[index] > times[index - 1] { rises += 1 }
+  }
+
+  falls > rises
+}
+
 // Why a record can't go with an earlier line.
 pub type Clash =
   | same_move(earlier: LineId)               // they may be one move, which would count twice
   | unordered(earlier: LineId, place: Text)  // only the order of their files says which came first
+  | backward(earlier: LineId, place: Text)   // their file runs backward, so its ties may do too
 
 // The records that have been read so far, even those that clashed.
 pub type Seen {
+  backward_files: Set<Text>,
   moves: Map<(Moment, Origin, Destination), LineId> = Map(),  // a move's ends also tell its kind
 
   // The first line to have each effect at each time and place. Files are read one after another,
@@ -66,7 +80,7 @@ pub type Seen {
   first_lines: Map<(Moment, Text, Effect), LineId> = Map(),
 }
 
-pub fn Seen.new() -> Seen { Seen {} }
+pub fn Seen.new(take backward_files: Set<Text>) -> Seen { Seen { backward_files } }
 
 pub spec fn Seen.has_move(self, at: Moment, from: Origin, to: Destination) -> Bool {
   @moves.has((at, from, to))
@@ -95,12 +109,13 @@ pub fn Seen.add(edit self, event: Event, lines: [Line]) -> Clash? {
 }
 
 fn Seen.find_unordered(self, event: Event, lines: [Line]) -> Clash? {
+  file = lines[event.line].file
   for (place, effect) in effects(event.action) {
     for other in Effect.all {
       if order_matters(effect, other)
-          and @first_lines.get((event.at, place, other)) is some(earlier)
-          and lines[earlier].file != lines[event.line].file {
-        return :unordered(earlier, place)
+          and @first_lines.get((event.at, place, other)) is some(earlier) {
+        if lines[earlier].file != file { return :unordered(earlier, place) }
+        if @backward_files.has(file) { return :backward(earlier, place) }
       }
     }
   }
