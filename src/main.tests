@@ -1402,3 +1402,44 @@ test "a log that falls as often as it rises keeps its ties, and a backward one i
     expect run_command("county yard river") == CommandResult { stdout }
   })
 }
+
+test "the table shows which route gets the salt on a truck that two sheds share" with scenarios {
+  log = """
+    route bridge from river needs 10t with t12
+    route hill from north needs 10t with t12
+    route farm from river needs 40t with t30
+    route lake from river needs 8t with t30
+    2027-01-04 07:00 survey north 55t±0t
+    2027-01-04 07:00 survey river empty
+    2027-01-04 07:00 survey t12 10t±0t
+    2027-01-04 07:00 survey t30 10t±0t
+    """
+  stdout = """
+    Salt as of 2027-01-04 07:00
+
+    Shed   At least  At most
+    north   55.00 t  55.00 t
+    river    0.00 t   0.00 t
+
+    Route     Shed   Truck    Needs  Running total  Verdict
+    hospital  north  -      45.00 t        45.00 t  covered
+    bridge    river  t12    10.00 t         0.00 t  covered
+    hill      north  t12    10.00 t        55.00 t  covered
+    farm      river  t30    40.00 t        30.00 t  short
+    lake      river  t30     8.00 t        38.00 t  short
+
+    Truck  At least  At most
+    t12     10.00 t  10.00 t
+    t30     10.00 t  10.00 t
+
+    Bucket of  At least  At most  Weighed
+    cat          1.00 t   2.00 t  0 loads
+    deere        1.00 t   2.00 t  0 loads
+
+    County               At least  At most
+    in sheds and trucks   75.00 t  75.00 t
+    spread on roads        0.00 t   0.00 t
+
+    """
+  with_tool(() => { expect run_two_depots(log) == CommandResult { stdout } })
+}
