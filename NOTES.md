@@ -1,7 +1,7 @@
 # Notes
 
 ## Open questions
-- **May two routes name the same truck?** The ticket on routes' trucks doesn't say. Its formula would give each of them all the truck's salt, which breaks rule 2: one 10 t load would cover two 10 t routes from an empty shed. So for now they share it in the order that they're listed, as below. So their files' order matters if they're in different ones, as it does for one shed's routes. The other safe choice is to refuse the second route as bad input.
+None.
 
 ## Rules that must always hold
 1. If the declarations and the remaining records are true and complete, the salt that's really there is between the two figures, whatever was set aside.
@@ -14,6 +14,7 @@
 8. No figure rests on a dated record that's set aside, or that the report quotes in a contradiction.
 9. Naming a route's truck changes nothing in the report outside the routes' table.
 10. In a file that runs backward, the order of lines with the same time never changes a figure or a verdict. As in rule 7, it may change what a contradiction quotes, and its gap.
+11. Going down the routes' table, every covered route finds its salt, if the records are true.
 
 ## Other rules
 - A record that's dated in the future counts, since no clock is read.
@@ -21,7 +22,7 @@
 - A restart counts even if there's nothing before it to set aside: every shed is listed as started again, and the salt on the roads is unknown.
 - A break in a group that has no shed adds no row to "Started again", but still makes the salt on the roads unknown.
 - If several groups break at the same time, their contradictions are listed together in the usual order, which is that of the lines that they quote.
-- Routes share their shed's salt in the order that they're listed. So do routes that name the same truck, even from different sheds: each gets what the earlier ones leave on it, whatever their verdicts.
+- When the routes' table is grouped by shed, the sheds come in the order of their first routes.
 - A route that names a truck uses that salt first, and the rest is its share of the shed's. If the share is certainly nothing, the route is covered. If it may be nothing, as when the truck is disputed, the route is never short.
 - The county's total, in rule 4, is the salt and not its range. A recorded move is also evidence that the salt was there, so it can narrow the range. One that's entered with a time before a survey changes what that survey shows, so it can also shift or widen it. So can one that changes a group or a break, under `--recover`.
 - Only weighed loads narrow a bucket. Every other load may be anywhere within its count times the bucket's range, so two stretches between surveys that would need different bucket sizes aren't a contradiction.

@@ -80,7 +80,9 @@ The route uses the truck's salt first, and the rest is its **share** of the shed
 
 Spare salt on a truck isn't the shed's. The truck may be declared anywhere and loaded at any shed, and naming it links it to none. Anything after `with` but one declared truck is bad input.
 
-**One load isn't counted twice.** If several routes name one truck, even from different sheds, each gets only what those listed before it leave there.
+**One load isn't counted twice.** If several routes name one truck, even from different sheds, each gets only what those listed before it leave there, whatever their verdicts.
+
+**Send routes out in the table's order.** If any truck is named by routes from different sheds, the whole table is in the order that the routes are listed. Otherwise it's grouped by shed, which changes no figure or verdict. A covered route may not find its salt if one below it goes out first.
 
 ## Records with the same time
 
@@ -156,7 +158,7 @@ Proved:
 - If the records are true, the salt in each shed and truck, in the county and on the roads is between its two figures. The county's figure counts every shed and truck exactly once. Both rest on the check below that no move joins unlinked parts.
 - Sizing a bucket never rules out its true size, even a fractional one, or a true load that was counted in it. Its range is narrowed by every weighed load that doesn't contradict it, and by nothing else. A narrower bucket never gives a wider counted load.
 - A route's running total adds up its share and those of its shed's earlier routes. It's covered exactly when the shed's lower figure meets the most that this total can be, and short exactly when the upper figure is below the least. The only exceptions are [the two for a route with a truck](#a-routes-truck).
-- If the records are true, all the covered routes can go out, each taking the most that it needs from its truck and then its shed, and no shed or truck runs out. **That's in the order of the `route` lines, and not of the report's table,** which groups them by shed. If routes from different sheds name one truck, the table's order can leave a covered route without salt.
+- If the records are true, all the covered routes can go out, each taking the most that it needs from its truck and then its shed, and no shed or truck runs out. That's in the order in which they're judged.
 - A load or an unload leaves the salt in the county as it was, wherever it comes in the records. The county's figures can still change, since the record also shows that the salt and the room were there.
 - The figures come from the declarations and from just the records that aren't set aside. If those are true, the salt in each shed and truck and in the county is between its figures, whatever was set aside.
 - Every record before the restart is set aside, and unless there's a break, no other is. There's no break without `--recover`.
@@ -185,7 +187,8 @@ Only tested:
 - That `--recover` leaves nothing disputed, keeps the exit code and the figures of a group without a break, and uses no dated record that it quotes. Which contradictions it lists, and in what order.
 - The "Started again" table, and when the salt on the roads is `unknown`.
 - That the report puts each figure in the right row, judges routes by the figures that it shows, rounds their needs and running totals up, and counts weighed loads.
+- That the routes' table is in the order in which they're judged, when it's grouped by shed, and that grouping changes no figure or verdict.
 - That naming a truck changes nothing outside the routes' table, and when that table has a column for trucks.
 - That the checks always pass, that nothing overflows, and how long a run takes.
 
-The tests compare tiny counties, with trucks and loaders, with a model that tries every amount (src/model.tests), check made-up true histories against their rough records (src/truth.tests), read logs full of ties in every order and newest line first (src/ties.tests), compare restarts and breaks with a model that tries every time in turn (src/recovery.tests), compare verdicts with a model that tries every need and load (src/routes.tests), and run a whole season, with and without breaks (test/season.py).
+The tests compare tiny counties, with trucks and loaders, with a model that tries every amount (src/model.tests), check made-up true histories against their rough records (src/truth.tests), read logs full of ties in every order and newest line first (src/ties.tests), compare restarts and breaks with a model that tries every time in turn (src/recovery.tests), compare verdicts with a model that tries every need and load (src/routes.tests), send routes out down the printed table (src/report.tests), and run a whole season, with and without breaks (test/season.py).

@@ -1131,8 +1131,8 @@ test "one load doesn't cover two routes, and goes to the first that's listed" wi
   routes = """
     Route  Shed   Truck   Needs  Running total  Verdict
     lane   north  -      0.00 t         0.00 t  covered
-    hill   north  t12    6.00 t         3.00 t  short
     ridge  south  t12    6.00 t         0.00 t  covered
+    hill   north  t12    6.00 t         3.00 t  short
     mill   south  t12    6.00 t         6.00 t  short
     """
   with_tool(() => {

@@ -84,10 +84,12 @@ fn show_start(start: Start) -> Text {
 }
 
 fn storm_routes(ledger: Ledger, found: Assessment) -> Text {
-  var by_shed = Map<Text, List<List<Text>>>()
-  for index, coverage in routes.cover(ledger.routes, found.held) {
-    route = ledger.routes[index]
-    by_shed.get_or_insert(route.shed, []).push([
+  // They're judged in the order that they're shown, since that's how a dispatcher sends them out.
+  shown = routes.in_table_order(ledger.routes)
+  var rows = List<List<Text>>()
+  for index, coverage in routes.cover(shown, found.held) {
+    route = shown[index]
+    rows.push([
       route.name,
       route.shed,
       route.truck else "-",
@@ -99,7 +101,6 @@ fn storm_routes(ledger: Ledger, found: Assessment) -> Text {
 
   var header: List<Text> = ["Route", "Shed", "Truck", "Needs", "Running total", "Verdict"]
   var columns: List<unicode.Align> = [:left, :left, :left, :right, :right]
-  var rows = by_shed.values().flat_map(own => own)
   if ledger.routes.all(route => route.truck is none) {
     truck_column = 2
     header.remove(truck_column)

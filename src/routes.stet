@@ -30,6 +30,22 @@ pub spec fn Coverage.is_right(
   }
 }
 
+// Groups routes by shed, unless that could change which of them gets a truck's salt.
+pub fn in_table_order(routes: [Route]) -> List<Route> {
+  if sheds_share_a_truck(routes) { return copy routes }
+  routes.group_by(route => route.shed).values().flatten()
+}
+
+fn sheds_share_a_truck(routes: [Route]) -> Bool {
+  var shed_of = Map<Text, Text>()
+  for route in routes {
+    truck = route.truck else continue
+    if shed_of.get_or_insert(truck, route.shed) != route.shed { return true }
+  }
+
+  false
+}
+
 // Judges routes, which take the salt in the order given. A disputed place isn't in `held`.
 pub fn cover(routes: [Route], held: Map<Text, Range>) -> List<Coverage> {
   claim result.size == routes.size
