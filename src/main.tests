@@ -1443,3 +1443,53 @@ test "the table shows which route gets the salt on a truck that two sheds share"
     """
   with_tool(() => { expect run_two_depots(log) == CommandResult { stdout } })
 }
+
+test "a shortened contradiction shows the delivery that lost its decimal point" with scenarios {
+  log = """
+    shed north capacity 600t
+    2027-01-04 06:00 survey north 100..110t
+    2027-01-04 07:00 delivery north 24..25t
+    2027-01-04 07:05 delivery north 24..25t
+    2027-01-04 07:10 delivery north 24..25t
+    2027-01-04 07:15 delivery north 24..25t
+    2027-01-04 07:20 delivery north 24..25t
+    2027-01-04 07:25 delivery north 24..25t
+    2027-01-04 07:30 delivery north 24..25t
+    2027-01-04 07:35 delivery north 24..25t
+    2027-01-04 07:40 delivery north 24..25t
+    2027-01-04 07:45 delivery north 24..25t
+    2027-01-04 07:50 delivery north 251.2t±40lb
+    2027-01-04 07:55 delivery north 24..25t
+    """
+  stdout = """
+    Salt as of 2027-01-04 07:55
+
+    Shed   At least   At most
+    north  disputed  disputed
+
+    County               At least   At most
+    in sheds and trucks  disputed  disputed
+    spread on roads      disputed  disputed
+
+    These records contradict each other by at least 15.18 t:
+      log:1: shed north capacity 600t
+      log:2: 2027-01-04 06:00 survey north 100..110t
+      log:3: 2027-01-04 07:00 delivery north 24..25t
+      log:4: 2027-01-04 07:05 delivery north 24..25t
+      log:5: 2027-01-04 07:10 delivery north 24..25t
+      log:6: 2027-01-04 07:15 delivery north 24..25t
+      log:7: 2027-01-04 07:20 delivery north 24..25t
+      log:8: 2027-01-04 07:25 delivery north 24..25t
+      log:9: 2027-01-04 07:30 delivery north 24..25t
+      log:13: 2027-01-04 07:50 delivery north 251.2t±40lb
+      ... and 4 more records, which --all shows
+
+    Correct or remove the record that's wrong. If salt came or went unrecorded,
+    add a delivery or a loss, with ? for its amount.
+
+    """
+  with_tool(() => {
+    write_file("log", log)
+    expect run_command("log") == CommandResult { exit_code: 1, stdout }
+  })
+}
