@@ -38,5 +38,6 @@ None.
 - Amounts are rounded outward to whole pounds, and shown rounded outward to 0.01 t. Routes are judged on the pounds.
 - A load's count and weight agree if they're less than a pound apart. So a weighed load of less than one bucket narrows it a little less than exact arithmetic would: by 1 lb for half a bucket.
 - A capacity that's given as a range counts as its upper end, and a route's need is shown by its upper end.
+- A contradiction's heaviest move is chosen by those whole pounds. A weight counts even if its lower end is nothing.
 - Records that clash in several ways are reported once, with the widest gap.
 - The county's totals are disputed if any shed or truck is.

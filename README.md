@@ -113,7 +113,9 @@ That report ends by naming the records that can't all be true:
       input:24: 2027-01-04 07:30 unload t30 river all
       input:26: 2027-01-05 08:00 survey river 15..20t
 
-Until that's mended or set aside, the shed is **disputed** and its salt covers no route, and so is any shed that's linked to it by a truck or a loader. Correct the wrong record, or add the missing one, such as `2027-01-05 07:00 loss river ?`. Mending one contradiction may uncover another. Long lists are cut to ten, unless you pass `--all`.
+Until that's mended or set aside, the shed is **disputed** and its salt covers no route, and so is any shed that's linked to it by a truck or a loader. Correct the wrong record, or add the missing one, such as `2027-01-05 07:00 loss river ?`. Mending one contradiction may uncover another.
+
+Long lists are cut to ten, unless you pass `--all`. A contradiction's ten records always include its heaviest move, which may have lost a decimal point. That's the one with the weight whose lower end is greatest, or the first read of equals. The rest are its surveys, and then its first lines. Counts don't matter here, so **a wrong count, or a wrong weight that isn't the heaviest, may only be shown by `--all`.**
 
 The figures are only as true as the records. A wrong or missing record that contradicts nothing can't be noticed. Nor is it noticed if unweighed loads would need one bucket to have had different sizes, all within its range (see [NOTES.md](NOTES.md)).
 
@@ -181,7 +183,7 @@ Proved from those checks:
 Only tested:
 - Reading the text: that no line is skipped, which lines and figures are accepted, their digits and units, and that each becomes the right record, with the right time, shed and truck. That the records end up in order of time is proved, but not the order of ties.
 - Which files run backward. That a tie in one, or between files, is refused just if it meets no exception, and which lines are then listed. That the order of whole files changes no break, figure, bucket, verdict or exit code, and that nor does the order of a backward file's ties.
-- That a contradiction is printed, once, and sets the exit code. Which records it quotes, that they clash by themselves, and by how much.
+- That a contradiction is printed, once, and sets the exit code. Which records it quotes, that they clash by themselves, and by how much. Which ten a shortened list keeps.
 - Which sheds and buckets a contradiction reaches, and that the rest keep the figures that they'd have without it.
 - That the latest restart is the one that counts. Which places and loaders make up a group, that its breaks are judged by their declarations, and that it starts again after its last one.
 - That `--recover` leaves nothing disputed, keeps the exit code and the figures of a group without a break, and uses no dated record that it quotes. Which contradictions it lists, and in what order.

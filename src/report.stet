@@ -5,7 +5,7 @@ import unicode
 import ./amounts { Pounds, Range }
 import ./assessment { Assessment, Contradiction }
 import ./figures { show_tons, shows_ceiling, shows_floor }
-import ./ledger { Ledger, Line, LineId, PlaceKind }
+import ./ledger { Event, Ledger, Line, LineId, PlaceKind }
 import ./recovery { Outcome, Start }
 import ./routes
 
@@ -160,13 +160,9 @@ fn section(
 
 fn disputes(ledger: Ledger, contradictions: [Contradiction], limit: Size) -> List<Text> {
   if contradictions.is_empty() { return [] }
-  var surveys = Set<LineId>()
-  for event in ledger.events {
-    if event.action is :survey(_, _) { surveys.add(event.line) }
-  }
-
+  suspects = Suspects.among(ledger.events)
   var sections =
-    contradictions.first_items(limit).map(each => dispute(ledger, each, surveys, limit))
+    contradictions.first_items(limit).map(each => dispute(ledger, each, suspects, limit))
   if contradictions.size > limit {
     sections.push(left_out(contradictions.size - limit, "contradiction"))
   }
@@ -175,14 +171,36 @@ fn disputes(ledger: Ledger, contradictions: [Contradiction], limit: Size) -> Lis
   sections
 }
 
-// Two surveys may have hundreds of loads between them, so a shortened list keeps the surveys first.
-fn dispute(
-  ledger: Ledger,
-  contradiction: Contradiction,
-  surveys: Set<LineId>,
-  limit: Size,
-) -> Text {
-  lines = contradiction.lines.sorted_by(id => not surveys.has(id))
+// The records that a shortened list may have to keep.
+data Suspects {
+  surveys: Set<LineId> = Set(),
+  weights: Map<LineId, Pounds> = Map(),  // the greatest lower end, for each move that has a weight
+}
+
+fn Suspects.among(events: [Event]) -> Suspects {
+  var suspects = Suspects {}
+  for event in events {
+    match event.action {
+      :survey(_, _) => suspects.surveys.add(event.line)
+      :move(move) => if move.weights.max_by(weight => weight.low) is some(heaviest) {
+        suspects.weights[event.line] = heaviest.low
+      }
+    }
+  }
+
+  suspects
+}
+
+// Two surveys may have hundreds of moves between them. The heaviest goes first, since it may have
+// lost its decimal point, and then the surveys.
+fn Suspects.ranked(self, lines: [LineId]) -> List<LineId> {
+  weighed = lines.filter(id => @weights.has(id))
+  heaviest = weighed.max_by(id => (@weights[id], -id))
+  lines.sorted_by(id => (heaviest != id, not @surveys.has(id)))
+}
+
+fn dispute(ledger: Ledger, contradiction: Contradiction, suspects: Suspects, limit: Size) -> Text {
+  lines = suspects.ranked(contradiction.lines)
   var text = "These records contradict each other by at least {show_gap(contradiction.gap)}:\n"
   for id in lines.first_items(limit).sorted() { text.add("  {quote(ledger.lines[id])}\n") }
   if lines.size > limit { text.add("  {left_out(lines.size - limit, "record")}") }

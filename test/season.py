@@ -101,6 +101,10 @@ assert len(changed) == 1 and changed[0].count(" truck") == TRUCKS, changed
 
 wrong = "2099-01-01 00:00 survey shed3 2900t±1%"
 assert wrong in run("one wrong survey", lines + [wrong], 1)
+mistyped = [line for line in lines if " delivery " in line][100]
+heavy = mistyped.replace("lb±", "00lb±")
+with_heavy = [heavy if line == mistyped else line for line in lines]
+assert heavy in run("one mistyped delivery", with_heavy, 1)
 wrong_buckets = [line.replace("bucket 1..2t", "bucket 0.5..0.6t") for line in lines]
 run("every bucket wrong", wrong_buckets, 1)
 run("no deliveries", [line for line in lines if " delivery " not in line], 1)
