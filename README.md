@@ -160,7 +160,8 @@ Proved:
 - If the records are true, the salt in each shed and truck, in the county and on the roads is between its two figures. The county's figure counts every shed and truck exactly once. Both rest on the check below that no move joins unlinked parts.
 - Sizing a bucket never rules out its true size, even a fractional one, or a true load that was counted in it. Its range is narrowed by every weighed load that doesn't contradict it, and by nothing else. A narrower bucket never gives a wider counted load.
 - A route's running total adds up its share and those of its shed's earlier routes. It's covered exactly when the shed's lower figure meets the most that this total can be, and short exactly when the upper figure is below the least. The only exceptions are [the two for a route with a truck](#a-routes-truck).
-- If the records are true, all the covered routes can go out, each taking the most that it needs from its truck and then its shed, and no shed or truck runs out. That's in the order in which they're judged.
+- If the records are true, all the covered routes can go out, each taking the most that it needs from its truck and then its shed, and no shed or truck runs out. That's in the order in which they're judged, whichever that is.
+- Putting routes in the table's order leaves each shed and each truck with the same routes, in the order that they're listed.
 - A load or an unload leaves the salt in the county as it was, wherever it comes in the records. The county's figures can still change, since the record also shows that the salt and the room were there.
 - The figures come from the declarations and from just the records that aren't set aside. If those are true, the salt in each shed and truck and in the county is between its figures, whatever was set aside.
 - Every record before the restart is set aside, and unless there's a break, no other is. There's no break without `--recover`.
@@ -189,7 +190,7 @@ Only tested:
 - That `--recover` leaves nothing disputed, keeps the exit code and the figures of a group without a break, and uses no dated record that it quotes. Which contradictions it lists, and in what order.
 - The "Started again" table, and when the salt on the roads is `unknown`.
 - That the report puts each figure in the right row, judges routes by the figures that it shows, rounds their needs and running totals up, and counts weighed loads.
-- That the routes' table is in the order in which they're judged, when it's grouped by shed, and that grouping changes no figure or verdict.
+- That routes are printed in the order in which they're judged, and that a covered one finds its salt even if those above it that aren't covered go out too. When the table is grouped by shed, and that grouping changes no figure or verdict.
 - That naming a truck changes nothing outside the routes' table, and when that table has a column for trucks.
 - That the checks always pass, that nothing overflows, and how long a run takes.
 

@@ -2,6 +2,8 @@
 import ./amounts { Range }
 import ./ledger { Route }
 
+part proofs/routes
+
 pub type Verdict =
   | covered    // there's certainly enough
   | uncertain  // there may be enough
@@ -30,15 +32,50 @@ pub spec fn Coverage.is_right(
   }
 }
 
+// Whether each shed and each truck has the same routes in both lists, in the same order.
+spec fn keeps_turns(shown: [Route], listed: [Route]) -> Bool {
+  every shed: Text {
+    identical(shown.filter(route => route.shed == shed), listed.filter(route => route.shed == shed))
+  }
+    and every truck: Text {
+      identical(
+        shown.filter(route => route.truck == truck),
+        listed.filter(route => route.truck == truck),
+      )
+    }
+}
+
+spec fn each_truck_has_one_shed(routes: [Route]) -> Bool {
+  every one in routes {
+    every other in routes {
+      if one.truck is not none and one.truck == other.truck { one.shed == other.shed }
+    }
+  }
+}
+
 // Groups routes by shed, unless that could change which of them gets a truck's salt.
 pub fn in_table_order(routes: [Route]) -> List<Route> {
+  claim keeps_turns(result, routes)
+
   if sheds_share_a_truck(routes) { return copy routes }
-  routes.group_by(route => route.shed).values().flatten()
+  by_shed = routes.group_by(route => route.shed)
+  proof grouping_keeps_turns(routes, by_shed)
+  by_shed.values().flatten()
 }
 
 fn sheds_share_a_truck(routes: [Route]) -> Bool {
+  claim result == not each_truck_has_one_shed(routes)
+
   var shed_of = Map<Text, Text>()
-  for route in routes {
+  for index, route in routes {
+    invariant every earlier in routes[..index] {
+      if earlier.truck is some(named) { shed_of.get(named) == earlier.shed }
+    }
+
+    invariant every named, shed in shed_of {
+      any earlier in routes[..index] { earlier.truck == named and earlier.shed == shed }
+    }
+
     truck = route.truck else continue
     if shed_of.get_or_insert(truck, route.shed) != route.shed { return true }
   }

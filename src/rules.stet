@@ -95,20 +95,19 @@ pub proof fn covered_routes_have_their_salt(ledger: Ledger, truth: Stock) {
   the_truth_is_in_range(ledger, truth)
 }
 
-// No ton is promised twice: if all the covered routes go out, no shed or truck runs out.
-pub proof fn covered_routes_can_all_go_out(ledger: Ledger, truth: Stock) {
-  require every route in ledger.routes {
+// No ton is promised twice: if all the covered routes go out in the order that they're judged,
+// whichever that is, no shed or truck runs out.
+pub proof fn covered_routes_can_all_go_out(ledger: Ledger, listed: [Route], truth: Stock) {
+  require every route in listed {
     ledger.places.get(route.shed)?.kind == :shed
       and if route.truck is some(truck) { ledger.places.get(truck)?.kind == :truck }
   }
 
   claim if calibrate(ledger) returns sizes {
     if assess(ledger) returns found {
-      if routes.cover(ledger.routes, found.held) returns coverage {
+      if routes.cover(listed, found.held) returns coverage {
         if County.of(ledger, sizes).could_hold(ledger.events, truth) {
-          every name, _ in ledger.places {
-            after_covered(truth, ledger.routes, coverage).at(name) >= 0
-          }
+          every name, _ in ledger.places { after_covered(truth, listed, coverage).at(name) >= 0 }
         }
       }
     }
@@ -117,9 +116,9 @@ pub proof fn covered_routes_can_all_go_out(ledger: Ledger, truth: Stock) {
   the_truth_is_in_range(ledger, truth)
   if calibrate(ledger) returns sizes {
     if assess(ledger) returns found {
-      if routes.cover(ledger.routes, found.held) returns coverage {
+      if routes.cover(listed, found.held) returns coverage {
         if County.of(ledger, sizes).could_hold(ledger.events, truth) {
-          nothing_runs_out(ledger, truth, ledger.routes, found.held, coverage)
+          nothing_runs_out(ledger, truth, listed, found.held, coverage)
         }
       }
     }
