@@ -54,9 +54,7 @@ proof fn one_group_has_all(
   if done == 0 { return }
   shed = by_shed.keys()[done - 1]
   group = by_shed.values()[done - 1]
-  prove identical(group, routes.filter(route => route.shed == shed))
   one_group_has_all(routes, by_shed, done - 1, home, picks)
-  filter_join(by_shed.values()[..done - 1].flat_map(own => own), group, picks)
   if shed == home {
     filtering_first_changes_nothing(routes, shed, picks)
   } else {
