@@ -23,6 +23,8 @@ const logs = 3
 
 data Record { minute: Int, words: Text, log: Int }
 
+fn Record.written(self) -> Text { "2027-01-04 00:{@minute.zero_pad(2)} {@words}" }
+
 fn Record.names(self) -> List<Text> {
   (sheds + trucks + loaders).filter(name => @words.words().has(name))
 }
@@ -65,11 +67,21 @@ fn ledger_from(records: [Record], order: [Int] = [0, 1, 2], declared: Str = coun
   var files: List<File> = [File { name: "county", text: declared }]
   for log in order {
     own = records.filter(record => record.log == log)
-    text = own.map(record => "2027-01-04 00:{record.minute.zero_pad(2)} {record.words}").join("\n")
+    text = own.map(record => record.written()).join("\n")
     files.push(File { name: "{log}", text })
   }
 
   reader.read(files)
+}
+
+// They aren't read again by themselves, since part of a log may run backward when the whole
+// doesn't.
+fn with_only(whole: Ledger, records: [Record]) -> Ledger {
+  wanted = Set.of(records.map(record => "{record.log}: {record.written()}"))
+  whole.with_events(whole.events.filter(event => {
+    line = whole.lines[event.line]
+    wanted.has("{line.file}: {line.text}")
+  }))
 }
 
 fn moment_of(minute: Int) -> Moment {
@@ -111,16 +123,17 @@ fn Model.of(records: [Record], recover: Bool) -> Model {
   if recover {
     // A group that comes up again has no break left.
     linked = (sheds + trucks).map(name => linked_to(name, model.remaining))
-    for members in linked { model.recover(members) }
+    whole = ledger_from(records)
+    for members in linked { model.recover(whole, members) }
   }
 
   model
 }
 
-fn Model.recover(edit self, members: Set<Text>) {
+fn Model.recover(edit self, whole: Ledger, members: Set<Text>) {
   for minute in 0..minutes {
     so_far = @remaining.filter(record => record.minute <= minute and members.has(record.names()[0]))
-    ledger = ledger_from(so_far)
+    ledger = with_only(whole, so_far)
     contradictions = assess(ledger).contradictions
     if contradictions.is_empty() { continue }
     @quotes[minute].append(contradictions.map(each => quoted(ledger, each)))
@@ -138,7 +151,7 @@ test "the starts, figures and contradictions are those of the model" (seed: u64)
   for recover in [false, true] {
     outcome = Outcome.of(ledger, recover)
     model = Model.of(records, recover)
-    remaining = ledger_from(model.remaining)
+    remaining = with_only(ledger, model.remaining)
     expected = assess(remaining)
     expect outcome.starts == model.starts
     expect outcome.found.held == expected.held and outcome.found.totals == expected.totals
