@@ -187,7 +187,8 @@ fn read_event(ledger: Ledger, words: [Str], line: LineId) -> Event {
 // A time that can't be read is refused later, along with the other mistakes.
 fn time_of(line: Line) -> Moment? {
   if not line.text[0].is_digit() { return none }
-  read_time(line.text.words().list()) catch _ { return none }
+  (day, rest) = line.text.cut(' ')
+  read_time([day, (try rest).cut(' ').0]) catch _ { return none }
 }
 
 fn read_time(words: [Str]) -> Moment {

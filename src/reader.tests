@@ -236,6 +236,13 @@ test "a move can't be entered twice, but a survey can" {
   expect mistake_in("2027-01-04 04:10 survey t12 empty\n".repeat(2)) == "no mistake"
 }
 
+test "a line that's refused counts toward its file's direction, if its time can be read" {
+  tie = "2027-01-04 04:10 loss north ?\n2027-01-04 04:10 survey north empty"
+  (first, falls) =
+    each(("2027-01-04 05:00", true), ("2027-01-04 25:00 restart", false), ("2027-01-05", false))
+  expect mistake_in("{first}\n{tie}").contains("runs backward") == falls
+}
+
 type Choice = Size where it < 2
 type Style = Size where it < 3
 
