@@ -22,7 +22,7 @@ The [report](examples/report.txt) on [those records](examples/county.txt) begins
 
 It goes on to the trucks, each loader's bucket, and the county's totals. A shed's routes share its salt in the order that they're listed. A route is **covered** if the lower figure is enough for it and those before it, **short** if even the upper figure isn't, and otherwise **uncertain**. A route may also count [the salt on its truck](#a-routes-truck).
 
-Name any number of files, such as one for each log, or none to read standard input. They're merged by time, and [a tie is refused](#records-with-the-same-time) if its order could matter and isn't known. The exit code is 0, or 1 if records contradict each other, 2 if the input can't be read, and 3 if the report can't be written. A season of 18,000 records for 10 sheds and 60 trucks takes about two seconds, and three such seasons take about ten. `--recover` can double that.
+Name any number of files, such as one for each log, or none to read standard input. They're merged by time, and [a tie is refused](#records-with-the-same-time) if its order could matter and isn't known. The exit code is 0, or 1 if records contradict each other, 2 if the input can't be read, in which case there's no report, and 3 if the report can't be written. A season of 18,000 records for 10 sheds and 60 trucks takes about two seconds, and three such seasons take about ten. `--recover` can double that.
 
 ## Records
 
@@ -113,11 +113,11 @@ That report ends by naming the records that can't all be true:
       input:24: 2027-01-04 07:30 unload t30 river all
       input:26: 2027-01-05 08:00 survey river 15..20t
 
-Until that's mended or set aside, the shed is **disputed** and its salt covers no route, and so is any shed that's linked to it by a truck or a loader. Correct the wrong record, or add the missing one, such as `2027-01-05 07:00 loss river ?`. Mending one contradiction may uncover another.
+Until that's mended or set aside, the shed is **disputed** and its salt covers no route, and so is any shed that's linked to it by a truck or a loader. A later survey doesn't lift that. Correct the wrong record, or add the missing one, such as `2027-01-05 07:00 loss river ?`. Mending one contradiction may uncover another.
 
 Long lists are cut to ten, unless you pass `--all`. A contradiction's ten records always include its heaviest move, which may have lost a decimal point. That's the one with the weight whose lower end is greatest, or the first read of equals. The rest are its surveys, and then its first lines. Counts don't matter here, so **a wrong count, or a wrong weight that isn't the heaviest, may only be shown by `--all`.**
 
-The figures are only as true as the records. A wrong or missing record that contradicts nothing can't be noticed. Nor is it noticed if unweighed loads would need one bucket to have had different sizes, all within its range (see [NOTES.md](NOTES.md)).
+The figures are only as true as the records. A wrong or missing record that contradicts nothing can't be noticed. Nor is it noticed if unweighed loads would need one bucket to have had different sizes, all within its range.
 
 ## Starting again
 
