@@ -1,6 +1,8 @@
 // These tests run the real main on a simulated machine.
 import server/scenarios { CommandResult, run_command, write_file }
 
+with scenarios
+
 const county = """
   shed north capacity 900t
   truck t12 capacity 12t
@@ -15,11 +17,27 @@ const storm = """
 
   """
 
-fn with_tool(scene: fn()) {
-  scenarios.run(main, autostart: false, files: [("county", county), ("storm", storm)], scene)
+// Writes each file, and runs the command with their names after its other arguments.
+fn run_salt(arguments: Str = "", files: [(Str, Str)] = [], input: Str = "") -> CommandResult {
+  var result = CommandResult {}
+  scenarios.run(main, autostart: false, () => {
+    for (name, text) in files { write_file(name, text) }
+    result = run_command("{arguments} {files.map(file => file.0).join(" ")}", input: input)
+  })
+
+  result
 }
 
-test "the report, from files or from standard input" with scenarios {
+// What a run gives if this report ends in contradictions.
+fn contradicted(report: Str) -> CommandResult {
+  advice = """
+    Correct or remove the record that's wrong. If salt came or went unrecorded,
+    add a delivery or a loss, with ? for its amount.
+    """
+  CommandResult { exit_code: 1, stdout: "{report}\n{advice}\n" }
+}
+
+test "the report, from files or from standard input" {
   stdout = """
     Salt as of 2027-01-04 07:05
 
@@ -34,13 +52,11 @@ test "the report, from files or from standard input" with scenarios {
     spread on roads        7.12 t    7.88 t
 
     """
-  with_tool(() => {
-    expect run_command("county storm") == CommandResult { stdout }
-    expect run_command("", input: county + storm) == CommandResult { stdout }
-  })
+  expect run_salt(files: [("county", county), ("storm", storm)]) == CommandResult { stdout }
+  expect run_salt(input: county + storm) == CommandResult { stdout }
 }
 
-test "records that contradict each other are quoted, and give no figures" with scenarios {
+test "records that contradict each other are quoted, and give no figures" {
   stdout = """
     Salt as of 2027-01-05 09:00
 
@@ -59,73 +75,59 @@ test "records that contradict each other are quoted, and give no figures" with s
       storm:3: 2027-01-04 04:10 load north t12 8.9t±30lb
       late:1: 2027-01-05 09:00 survey north 50t±10%
 
-    Correct or remove the record that's wrong. If salt came or went unrecorded,
-    add a delivery or a loss, with ? for its amount.
+    """
+  late = "2027-01-05 09:00 survey north 50t±10%"
+  var files: List<(Str, Str)> = [("county", county), ("storm", storm), ("late", late)]
+  expect run_salt(files: files) == contradicted(stdout)
+
+  files.push(("mended", "2027-01-05 08:00 loss north ?"))
+  mended = run_salt(files: files)
+  expect mended.exit_code == 0 and mended.stdout.contains("north   45.00 t  55.00 t")
+}
+
+test "with no events, a shed covers nothing" {
+  report = run_salt(input: "{county}route hill from north needs 1lb").stdout
+  expect report.starts_with("Nothing has been recorded yet.") and report.contains("uncertain")
+}
+
+test "a gap of a few pounds isn't shown as none" {
+  input = "{county}2027-01-03 06:00 delivery north 100..200lb 203..300lb"
+  expect run_salt(input: input).stdout.contains("by at least 3 lb:")
+}
+
+test "a gap is shown in tons from a tenth of one" {
+  (pounds, shown) = each((199, "199 lb"), (200, "0.10 t"), (219, "0.10 t"))
+  input = "{county}2027-01-03 06:00 delivery north 0lb±0lb {pounds}lb±0lb"
+  expect run_salt(input: input).stdout.contains("by at least {shown}:")
+}
+
+test "input that can't be read gives no report" {
+  expect run_salt("x", files: [("county", county)])
+    == CommandResult { exit_code: 2, stderr: "salt: \"x\": no such file or folder\n" }
+
+  stderr = """
+    salt: county:1: there's already a shed called north
+    salt: county:2: there's already a truck called t12
 
     """
-  with_tool(() => {
-    write_file("late", "2027-01-05 09:00 survey north 50t±10%")
-    expect run_command("county storm late") == CommandResult { exit_code: 1, stdout }
-
-    write_file("mended", "2027-01-05 08:00 loss north ?")
-    mended = run_command("county storm late mended")
-    expect mended.exit_code == 0 and mended.stdout.contains("north   45.00 t  55.00 t")
-  })
+  expect run_salt(files: [("county", county), ("county", county)])
+    == CommandResult { exit_code: 2, stderr }
 }
 
-test "with no events, a shed covers nothing" with scenarios {
-  with_tool(() => {
-    report = run_command("", input: "{county}route hill from north needs 1lb").stdout
-    expect report.starts_with("Nothing has been recorded yet.") and report.contains("uncertain")
-  })
+test "a comment doesn't hide the rest of a log whose lines end in CR" {
+  route = "route hill from north needs 85t\n2027-01-03 06:00 survey north 100t±10%"
+  log = "# loader's log\r2027-01-04 04:10 load north t12 9t±0t\r"
+  expect run_salt(files: [("county", county), ("route", route), ("log", log)]).stdout
+    .contains("85.00 t  uncertain")
 }
 
-test "a gap of a few pounds isn't shown as none" with scenarios {
-  with_tool(() => {
-    input = "{county}2027-01-03 06:00 delivery north 100..200lb 203..300lb"
-    expect run_command("", input: input).stdout.contains("by at least 3 lb:")
-  })
-}
-
-test "a gap is shown in tons from a tenth of one" with scenarios {
-  (pounds, shown) = each((199, "199 lb"), (200, "0.10 t"), (219, "0.10 t"))
-  with_tool(() => {
-    input = "{county}2027-01-03 06:00 delivery north 0lb±0lb {pounds}lb±0lb"
-    expect run_command("", input: input).stdout.contains("by at least {shown}:")
-  })
-}
-
-test "input that can't be read gives no report" with scenarios {
-  with_tool(() => {
-    expect run_command("county x")
-      == CommandResult { exit_code: 2, stderr: "salt: \"x\": no such file or folder\n" }
-
-    stderr = """
-      salt: county:1: there's already a shed called north
-      salt: county:2: there's already a truck called t12
-
-      """
-    expect run_command("county county") == CommandResult { exit_code: 2, stderr }
-  })
-}
-
-test "a comment doesn't hide the rest of a log whose lines end in CR" with scenarios {
-  with_tool(() => {
-    write_file("route", "route hill from north needs 85t\n2027-01-03 06:00 survey north 100t±10%")
-    write_file("log", "# loader's log\r2027-01-04 04:10 load north t12 9t±0t\r")
-    expect run_command("county route log").stdout.contains("85.00 t  uncertain")
-  })
-}
-
-test "a ticket that's typed in twice isn't two deliveries" with scenarios {
+test "a ticket that's typed in twice isn't two deliveries" {
   input = """
     route hill from north needs 45t
     2027-01-03 08:00 delivery north 24t±40lb
     2027-01-03 08:00 delivery north 24t+-40lb
     """
-  with_tool(() => {
-    expect run_command("", input: county + input) == refused_as_one_move("input:5", "input:4")
-  })
+  expect run_salt(input: county + input) == refused_as_one_move("input:5", "input:4")
 }
 
 const depot = """
@@ -136,15 +138,8 @@ const depot = """
   route hill from north needs 45t
   """
 
-// Names the depot's file, and then a file for each log. Its records are all on 2027-01-04.
-fn run_logs(logs: [(Str, List<Str>)]) -> CommandResult {
-  write_file("depot", depot)
-  for (name, records) in logs {
-    write_file(name, records.map(record => "2027-01-04 {record}\n").join(""))
-  }
-
-  run_command("depot {logs.map(log => log.0).join(" ")}")
-}
+// A log of records that are all on 2027-01-04.
+fn dated(records: [Str]) -> Text { records.map(record => "2027-01-04 {record}\n").join("") }
 
 fn refused_as_one_move(line: Str, earlier: Str) -> CommandResult {
   advice = "put one move's measurements on one line, or else give each move its own time"
@@ -152,26 +147,22 @@ fn refused_as_one_move(line: Str, earlier: Str) -> CommandResult {
   CommandResult { exit_code: 2, stderr }
 }
 
-test "a delivery that's in two logs isn't two deliveries" with scenarios {
-  with_tool(() => {
-    expect run_logs([
-      ("surveys", ["06:00 survey north empty"]),
-      ("scale", ["07:00 delivery north 24t±40lb"]),
-      ("yard", ["07:00 delivery north 22..26t"]),
-    ]) == refused_as_one_move("yard:1", "scale:1")
-  })
+test "a delivery that's in two logs isn't two deliveries" {
+  surveys = dated(["06:00 survey north empty"])
+  scale = dated(["07:00 delivery north 24t±40lb"])
+  yard = dated(["07:00 delivery north 22..26t"])
+  expect run_salt(files: [("depot", depot), ("surveys", surveys), ("scale", scale), ("yard", yard)])
+    == refused_as_one_move("yard:1", "scale:1")
 }
 
-test "a load's count and its ticket, on two lines of one log, aren't two loads" with scenarios {
-  day: List<Str> = [
+test "a load's count and its ticket, on two lines of one log, aren't two loads" {
+  day = dated([
     "06:00 survey north 60..70t",
     "08:00 load north t12 6±5% buckets by cat",
     "08:00 spread t30 ?",
     "08:00:00 load north t12 8.9t±40lb",
-  ]
-  with_tool(() => {
-    expect run_logs([("day", day)]) == refused_as_one_move("day:4", "day:2")
-  })
+  ])
+  expect run_salt(files: [("depot", depot), ("day", day)]) == refused_as_one_move("day:4", "day:2")
 }
 
 fn refused_as_unordered(line: Str, earlier: Str, place: Str) -> CommandResult {
@@ -180,34 +171,30 @@ fn refused_as_unordered(line: Str, earlier: Str, place: Str) -> CommandResult {
   CommandResult { exit_code: 2, stderr }
 }
 
-test "the order of the files doesn't decide whether a survey came before a load" with scenarios {
-  loads: (Str, List<Str>) = ("loads", ["08:00 load north t12 9t±40lb"])
-  surveys: (Str, List<Str>) = ("surveys", ["08:00 survey north 48..50t"])
-  with_tool(() => {
-    expect run_logs([loads, surveys]) == refused_as_unordered("surveys:1", "loads:1", "north")
-    expect run_logs([surveys, loads]) == refused_as_unordered("loads:1", "surveys:1", "north")
-  })
+test "the order of the files doesn't decide whether a survey came before a load" {
+  loads = dated(["08:00 load north t12 9t±40lb"])
+  surveys = dated(["08:00 survey north 48..50t"])
+  expect run_salt(files: [("depot", depot), ("loads", loads), ("surveys", surveys)])
+    == refused_as_unordered("surveys:1", "loads:1", "north")
+  expect run_salt(files: [("depot", depot), ("surveys", surveys), ("loads", loads)])
+    == refused_as_unordered("loads:1", "surveys:1", "north")
 }
 
-test "nor whether a delivery came before a load" with scenarios {
-  with_tool(() => {
-    expect run_logs([
-      ("scale", ["08:00 delivery north 24t±40lb"]),
-      ("loads", ["07:10 load north t30 8..10t", "08:00:00 load north t12 9t±40lb"]),
-    ]) == refused_as_unordered("loads:2", "scale:1", "north")
-  })
+test "nor whether a delivery came before a load" {
+  scale = dated(["08:00 delivery north 24t±40lb"])
+  loads = dated(["07:10 load north t30 8..10t", "08:00:00 load north t12 9t±40lb"])
+  expect run_salt(files: [("depot", depot), ("scale", scale), ("loads", loads)])
+    == refused_as_unordered("loads:2", "scale:1", "north")
 }
 
-test "nor whether a truck was emptied before it unloaded" with scenarios {
-  with_tool(() => {
-    expect run_logs([
-      ("spreader", ["09:00 spread t12 all"]),
-      ("yard", ["09:00 unload t12 north 1..2t"]),
-    ]) == refused_as_unordered("yard:1", "spreader:1", "t12")
-  })
+test "nor whether a truck was emptied before it unloaded" {
+  spreader = dated(["09:00 spread t12 all"])
+  yard = dated(["09:00 unload t12 north 1..2t"])
+  expect run_salt(files: [("depot", depot), ("spreader", spreader), ("yard", yard)])
+    == refused_as_unordered("yard:1", "spreader:1", "t12")
 }
 
-test "files may share a time where the order can't matter" with scenarios {
+test "files may share a time where the order can't matter" {
   stdout = """
     Salt as of 2027-01-04 09:00
 
@@ -229,35 +216,31 @@ test "files may share a time where the order can't matter" with scenarios {
     spread on roads       11.00 t  11.00 t
 
     """
-  with_tool(() => {
-    expect run_logs([
-      (
-        "surveys",
-        ["06:00 survey north 40..50t", "06:00 survey t12 empty", "06:00 survey t30 empty"],
-      ),
-      ("drone", ["06:00 survey north 44..54t"]),
-      (
-        "east",
-        [
-          "07:00 load north t12 4..5 buckets by cat 8t±0t",
-          "08:00 spread t12 5t±0t",
-          "09:00 unload t12 north all",
-        ],
-      ),
-      (
-        "west",
-        [
-          "07:00 load north t30 5±0 buckets by cat",
-          "08:00 spread t30 6t±0t",
-          "09:00 unload t30 north all",
-        ],
-      ),
-      ("scale", ["09:00 delivery north 24t±40lb"]),
-    ]) == CommandResult { stdout }
-  })
+  surveys =
+    dated(["06:00 survey north 40..50t", "06:00 survey t12 empty", "06:00 survey t30 empty"])
+  drone = dated(["06:00 survey north 44..54t"])
+  east = dated([
+    "07:00 load north t12 4..5 buckets by cat 8t±0t",
+    "08:00 spread t12 5t±0t",
+    "09:00 unload t12 north all",
+  ])
+  west = dated([
+    "07:00 load north t30 5±0 buckets by cat",
+    "08:00 spread t30 6t±0t",
+    "09:00 unload t30 north all",
+  ])
+  scale = dated(["09:00 delivery north 24t±40lb"])
+  expect run_salt(files: [
+    ("depot", depot),
+    ("surveys", surveys),
+    ("drone", drone),
+    ("east", east),
+    ("west", west),
+    ("scale", scale),
+  ]) == CommandResult { stdout }
 }
 
-test "in one file, records with the same time go in the order of their lines" with scenarios {
+test "in one file, records with the same time go in the order of their lines" {
   stdout = """
     Salt as of 2027-01-04 08:00
 
@@ -279,15 +262,13 @@ test "in one file, records with the same time go in the order of their lines" wi
     spread on roads        0.00 t   0.00 t
 
     """
-  with_tool(() => {
-    expect run_logs([
-      ("day", ["08:00 survey north 48..50t", "08:00 load north t12 9t±40lb"]),
-      ("trucks", ["08:00 survey t30 empty"]),
-    ]) == CommandResult { stdout }
-  })
+  day = dated(["08:00 survey north 48..50t", "08:00 load north t12 9t±40lb"])
+  trucks = dated(["08:00 survey t30 empty"])
+  expect run_salt(files: [("depot", depot), ("day", day), ("trucks", trucks)])
+    == CommandResult { stdout }
 }
 
-test "seconds set records in order, and one line holds both weights of a move" with scenarios {
+test "seconds set records in order, and one line holds both weights of a move" {
   stdout = """
     Salt as of 2027-01-04 09:00
 
@@ -309,35 +290,32 @@ test "seconds set records in order, and one line holds both weights of a move" w
     spread on roads        0.00 t   0.00 t
 
     """
-  with_tool(() => {
-    expect run_logs([
-      ("surveys", ["08:00 survey north 48..50t"]),
-      ("loads", ["08:00:30 load north t12 9t±40lb"]),
-      ("scale", ["09:00 delivery north 24t±40lb 22..26t"]),
-    ]) == CommandResult { stdout }
-  })
+  surveys = dated(["08:00 survey north 48..50t"])
+  loads = dated(["08:00:30 load north t12 9t±40lb"])
+  scale = dated(["09:00 delivery north 24t±40lb 22..26t"])
+  expect run_salt(files: [
+    ("depot", depot),
+    ("surveys", surveys),
+    ("loads", loads),
+    ("scale", scale),
+  ]) == CommandResult { stdout }
 }
 
-test "a record that's dated in the future counts, and shows in the first line" with scenarios {
+test "a record that's dated in the future counts, and shows in the first line" {
   input = "{depot}\n2099-01-04 07:00 delivery north 50t±0t"
-  with_tool(() => {
-    report = run_command("", input: input).stdout
-    expect report.starts_with("Salt as of 2099-01-04 07:00\n") and report.contains("  covered")
-  })
+  report = run_salt(input: input).stdout
+  expect report.starts_with("Salt as of 2099-01-04 07:00\n") and report.contains("  covered")
 }
 
-test "a name can't send escape codes to the terminal" with scenarios {
+test "a name can't send escape codes to the terminal" {
   name = "\u{1b}[2J"
-  with_tool(() => {
-    disputed =
-      run_command("", input: "shed {name} capacity 1t\n2027-01-03 06:00 survey {name} 5t±1%")
-    expect disputed.exit_code == 1 and not disputed.stdout.contains(name)
-    refused = run_command("", input: "2027-01-03 06:00 survey {name} empty")
-    expect refused.exit_code == 2 and not refused.stderr.contains(name)
-  })
+  disputed = run_salt(input: "shed {name} capacity 1t\n2027-01-03 06:00 survey {name} 5t±1%")
+  expect disputed.exit_code == 1 and not disputed.stdout.contains(name)
+  refused = run_salt(input: "2027-01-03 06:00 survey {name} empty")
+  expect refused.exit_code == 2 and not refused.stderr.contains(name)
 }
 
-test "each loader's bucket is reported" with scenarios {
+test "each loader's bucket is reported" {
   input = """
     loader cat bucket 1..2t
     loader deere bucket 1t±20%
@@ -348,13 +326,10 @@ test "each loader's bucket is reported" with scenarios {
     cat          1.41 t   1.57 t  1 load
     deere        0.80 t   1.20 t  0 loads
     """
-  with_tool(() => {
-    expect run_command("", input: county + input).stdout.contains(buckets)
-  })
+  expect run_salt(input: county + input).stdout.contains(buckets)
 }
 
-test "routes are judged by their own shed's lower bound, with no help from an unnamed truck"
-    with scenarios {
+test "routes are judged by their own shed's lower bound, with no help from an unnamed truck" {
   input = """
     route hill from north needs 80t
     route ridge from south needs 1t
@@ -369,23 +344,19 @@ test "routes are judged by their own shed's lower bound, with no help from an un
     lake   north  30.00 t       112.00 t  short
     ridge  south   1.00 t         1.00 t  uncertain
     """
-  with_tool(() => {
-    expect run_command("", input: county + storm + input).stdout.contains(routes)
-  })
+  expect run_salt(input: county + storm + input).stdout.contains(routes)
 }
 
-test "a need is shown rounded up, and judged on the pounds" with scenarios {
+test "a need is shown rounded up, and judged on the pounds" {
   input = """
     route hill from north needs 2001lb
     route mill from north needs 0.5lb
     2027-01-03 06:00 survey north 2001.5..2020.5lb
     """
-  with_tool(() => {
-    report = run_command("", input: county + input).stdout
-    expect report.contains("north    1.00 t   1.02 t")
-    expect report.contains("hill   north  1.01 t         1.01 t  covered")
-    expect report.contains("mill   north  0.01 t         1.01 t  uncertain")
-  })
+  report = run_salt(input: county + input).stdout
+  expect report.contains("north    1.00 t   1.02 t")
+  expect report.contains("hill   north  1.01 t         1.01 t  covered")
+  expect report.contains("mill   north  0.01 t         1.01 t  uncertain")
 }
 
 // A record for each minute from 07:00.
@@ -393,28 +364,23 @@ fn repeated(count: Int, record: Str) -> Text {
   List.filled_by(count, minute => "2027-01-04 07:{minute.zero_pad(2)} {record}\n").join("")
 }
 
-test "a long contradiction is shortened, but keeps its surveys" with scenarios {
+test "a long contradiction is shortened, but keeps its surveys" {
   last = "2027-01-05 06:00 survey north 500t±1%"
   input = "{county}2027-01-03 06:00 survey north 100t±1%\n{repeated(20, "loss north 1t±1%")}{last}"
-  with_tool(() => {
-    expect run_command("", input: input).stdout
-      .contains("{last}\n  ... and 12 more records, which --all shows\n")
-    in_full = run_command("--all", input: input).stdout
-    expect in_full.count("\n  input:") == 22 and not in_full.contains("...")
-  })
+  expect run_salt(input: input).stdout
+    .contains("{last}\n  ... and 12 more records, which --all shows\n")
+  in_full = run_salt("--all", input: input).stdout
+  expect in_full.count("\n  input:") == 22 and not in_full.contains("...")
 }
 
-test "a long list of contradictions is shortened" with scenarios {
+test "a long list of contradictions is shortened" {
   input = county + repeated(11, "delivery north 1t±1% 2t±1%")
-  with_tool(() => {
-    shortened = run_command("", input: input).stdout
-    expect shortened.count("These records") == 10
-      and shortened.contains("and 1 more contradiction,")
-    expect run_command("--all", input: input).stdout.count("These records") == 11
-  })
+  shortened = run_salt(input: input).stdout
+  expect shortened.count("These records") == 10 and shortened.contains("and 1 more contradiction,")
+  expect run_salt("--all", input: input).stdout.count("These records") == 11
 }
 
-test "the largest figures don't overflow, and larger ones are refused" with scenarios {
+test "the largest figures don't overflow, and larger ones are refused" {
   (tolerance, exit_code) = each(("1000%", 0), ("999999999.999%", 2))
   input = """
     shed north capacity 999999999.999t±{tolerance}
@@ -422,20 +388,17 @@ test "the largest figures don't overflow, and larger ones are refused" with scen
     2027-01-04 04:10 delivery north 999999999.999±{tolerance} buckets by cat
     2027-01-04 04:11 loss north 0.001±{tolerance} buckets by cat 999999999.999t±{tolerance}
     """
-  with_tool(() => { expect run_command("", input: input).exit_code == exit_code })
+  expect run_salt(input: input).exit_code == exit_code
 }
 
-const example: [u8] = embed "../examples/county.txt"
-const example_report: [u8] = embed "../examples/report.txt"
+const example: Str = embed "../examples/county.txt"
+const example_report: Str = embed "../examples/report.txt"
 
-test "the README's example" with scenarios {
-  with_tool(() => {
-    write_file("example", example)
-    expect run_command("example") == CommandResult { stdout: example_report.utf8_lossy() }
-  })
+test "the README's example" {
+  expect run_salt(files: [("example", example)]) == CommandResult { stdout: example_report }
 }
 
-test "the latest restart sets aside all that's earlier, and keeps its own time" with scenarios {
+test "the latest restart sets aside all that's earlier, and keeps its own time" {
   county_file = """
     shed north capacity 900t
     shed river capacity 300t
@@ -472,14 +435,10 @@ test "the latest restart sets aside all that's earlier, and keeps its own time" 
     spread on roads       unknown   unknown
 
     """
-  with_tool(() => {
-    write_file("county", county_file)
-    write_file("office", office)
-    expect run_command("county office") == CommandResult { stdout }
-  })
+  expect run_salt(files: [("county", county_file), ("office", office)]) == CommandResult { stdout }
 }
 
-test "records before a restart link nothing, and later ones can be disputed" with scenarios {
+test "records before a restart link nothing, and later ones can be disputed" {
   log = """
     shed north capacity 900t
     shed river capacity 300t
@@ -519,52 +478,42 @@ test "records before a restart link nothing, and later ones can be disputed" wit
       log:9: 2027-01-03 08:00 survey north 100..110t
       log:11: 2027-01-05 08:00 survey north 60..70t
 
-    Correct or remove the record that's wrong. If salt came or went unrecorded,
-    add a delivery or a loss, with ? for its amount.
-
     """
-  with_tool(() => {
-    write_file("log", log)
-    expect run_command("log") == CommandResult { exit_code: 1, stdout }
-  })
+  expect run_salt(files: [("log", log)]) == contradicted(stdout)
 }
 
-test "a restart counts by itself, and shows in the first line" with scenarios {
+test "a restart counts by itself, and shows in the first line" {
   (before, rows) = each(("", 0), (county, 1), (county + storm, 1))
-  with_tool(() => {
-    result = run_command("", input: "{before}2099-01-04 07:00:30 restart")
-    expect result.exit_code == 0 and result.stdout.starts_with("Salt as of 2099-01-04 07:00\n")
-    expect result.stdout.count("from 2099-01-04 07:00:30  no\n") == rows
-    expect result.stdout.count("north    0.00 t  900.00 t\n") == rows
-    expect result.stdout.count("unknown") == 2
-  })
+  result = run_salt(input: "{before}2099-01-04 07:00:30 restart")
+  expect result.exit_code == 0 and result.stdout.starts_with("Salt as of 2099-01-04 07:00\n")
+  expect result.stdout.count("from 2099-01-04 07:00:30  no\n") == rows
+  expect result.stdout.count("north    0.00 t  900.00 t\n") == rows
+  expect result.stdout.count("unknown") == 2
 }
 
-test "a start is shown with as much of its time as it has" with scenarios {
+test "a start is shown with as much of its time as it has" {
   (written, shown) =
     each(("07:00:00", "07:00"), ("07:00:05", "07:00:05"), ("07:00:00.05", "07:00:00.050"))
-  with_tool(() => {
-    report = run_command("", input: "{county}2027-01-04 {written} restart").stdout
-    expect report.contains("from 2027-01-04 {shown}  no\n")
-  })
+  report = run_salt(input: "{county}2027-01-04 {written} restart").stdout
+  expect report.contains("from 2027-01-04 {shown}  no\n")
 }
 
-test "bad input is refused even before a restart" with scenarios {
-  office: (Str, List<Str>) = ("office", ["09:00 restart"])
-  with_tool(() => {
-    expect run_logs([
-      office,
-      ("loads", ["08:00 load north t12 9t±40lb"]),
-      ("surveys", ["08:00 survey north 48..50t"]),
-    ]) == refused_as_unordered("surveys:1", "loads:1", "north")
-    expect run_logs([office, ("surveys", ["08:00 survey south empty"])]) == CommandResult {
-      exit_code: 2,
-      stderr: "salt: surveys:1: no shed or truck is called south\n",
-    }
-  })
+test "bad input is refused even before a restart" {
+  office = dated(["09:00 restart"])
+  loads = dated(["08:00 load north t12 9t±40lb"])
+  surveys = dated(["08:00 survey north 48..50t"])
+  expect run_salt(files: [
+    ("depot", depot),
+    ("office", office),
+    ("loads", loads),
+    ("surveys", surveys),
+  ]) == refused_as_unordered("surveys:1", "loads:1", "north")
+  unknown_shed = dated(["08:00 survey south empty"])
+  expect run_salt(files: [("depot", depot), ("office", office), ("surveys", unknown_shed)])
+    == CommandResult { exit_code: 2, stderr: "salt: surveys:1: no shed or truck is called south\n" }
 }
 
-test "--recover starts a group again after its break, and leaves the others" with scenarios {
+test "--recover starts a group again after its break, and leaves the others" {
   county_file = """
     shed north capacity 900t
     shed river capacity 300t
@@ -611,17 +560,11 @@ test "--recover starts a group again after its break, and leaves the others" wit
       county:11: 2026-11-20 08:00 survey t12 empty
       county:12: 2026-11-28 05:00 spread t12 8..9t
 
-    Correct or remove the record that's wrong. If salt came or went unrecorded,
-    add a delivery or a loss, with ? for its amount.
-
     """
-  with_tool(() => {
-    write_file("county", county_file)
-    expect run_command("--recover county") == CommandResult { exit_code: 1, stdout }
-  })
+  expect run_salt("--recover", files: [("county", county_file)]) == contradicted(stdout)
 }
 
-test "a break sets aside all its group's records with that time" with scenarios {
+test "a break sets aside all its group's records with that time" {
   county_file = """
     shed north capacity 900t
     truck t12 capacity 12t
@@ -661,20 +604,15 @@ test "a break sets aside all its group's records with that time" with scenarios 
       surveys:1: 2027-01-02 08:00 survey north 40..50t
       surveys:2: 2027-01-05 08:00 survey north 400..450t
 
-    Correct or remove the record that's wrong. If salt came or went unrecorded,
-    add a delivery or a loss, with ? for its amount.
-
     """
-  with_tool(() => {
-    write_file("county", county_file)
-    write_file("surveys", surveys)
-    write_file("yard", yard)
-    expect run_command("--recover county surveys yard") == CommandResult { exit_code: 1, stdout }
-  })
+  expect run_salt("--recover", files: [
+    ("county", county_file),
+    ("surveys", surveys),
+    ("yard", yard),
+  ]) == contradicted(stdout)
 }
 
-test "the latest break is listed first, and a load that's set aside sizes no bucket"
-    with scenarios {
+test "the latest break is listed first, and a load that's set aside sizes no bucket" {
   log = """
     shed north capacity 900t
     truck t12 capacity 12t
@@ -718,17 +656,11 @@ test "the latest break is listed first, and a load that's set aside sizes no buc
       log:2: truck t12 capacity 12t
       log:7: 2026-12-02 06:00 spread t12 80t±0t
 
-    Correct or remove the record that's wrong. If salt came or went unrecorded,
-    add a delivery or a loss, with ? for its amount.
-
     """
-  with_tool(() => {
-    write_file("log", log)
-    expect run_command("--recover log") == CommandResult { exit_code: 1, stdout }
-  })
+  expect run_salt("--recover", files: [("log", log)]) == contradicted(stdout)
 }
 
-test "a break is judged without any later record" with scenarios {
+test "a break is judged without any later record" {
   log = """
     shed north capacity 900t
     truck t12 capacity 12t
@@ -768,17 +700,11 @@ test "a break is judged without any later record" with scenarios {
       log:7: 2027-01-04 06:00 spread t12 10t±0t
       log:9: 2027-01-05 04:00 load north t12 4±0 buckets by cat 6t±0t
 
-    Correct or remove the record that's wrong. If salt came or went unrecorded,
-    add a delivery or a loss, with ? for its amount.
-
     """
-  with_tool(() => {
-    write_file("log", log)
-    expect run_command("--recover log") == CommandResult { exit_code: 1, stdout }
-  })
+  expect run_salt("--recover", files: [("log", log)]) == contradicted(stdout)
 }
 
-test "--recover works on what a restart leaves" with scenarios {
+test "--recover works on what a restart leaves" {
   log = """
     shed north capacity 900t
     shed river capacity 300t
@@ -818,76 +744,57 @@ test "--recover works on what a restart leaves" with scenarios {
       log:9: 2027-01-03 08:00 survey north 100..110t
       log:11: 2027-01-05 08:00 survey north 60..70t
 
-    Correct or remove the record that's wrong. If salt came or went unrecorded,
-    add a delivery or a loss, with ? for its amount.
-
     """
-  with_tool(() => {
-    write_file("log", log)
-    expect run_command("--recover log") == CommandResult { exit_code: 1, stdout }
-  })
+  expect run_salt("--recover", files: [("log", log)]) == contradicted(stdout)
 }
 
-test "one move on two lines is refused even if it would be set aside" with scenarios {
+test "one move on two lines is refused even if it would be set aside" {
   log = """
     shed north capacity 900t
     2027-01-02 08:00 delivery north 24..25t
     2027-01-02 08:00 delivery north 24.6t±40lb
     2027-01-05 08:00 restart
     """
-  with_tool(() => {
-    write_file("log", log)
-    expect run_command("--recover log") == refused_as_one_move("log:3", "log:2")
-  })
+  expect run_salt("--recover", files: [("log", log)]) == refused_as_one_move("log:3", "log:2")
 }
 
-test "the limit of ten is for all the breaks together, and keeps the latest" with scenarios {
+test "the limit of ten is for all the breaks together, and keeps the latest" {
   input = county + repeated(11, "delivery north 1t±1% 2t±1%")
-  with_tool(() => {
-    shortened = run_command("--recover", input: input).stdout
-    expect shortened.count("These records") == 10
-      and shortened.contains("and 1 more contradiction,")
-    expect not shortened.contains("07:00 delivery")
-    expect run_command("--recover --all", input: input).stdout.count("These records") == 11
-  })
+  shortened = run_salt("--recover", input: input).stdout
+  expect shortened.count("These records") == 10 and shortened.contains("and 1 more contradiction,")
+  expect not shortened.contains("07:00 delivery")
+  expect run_salt("--recover --all", input: input).stdout.count("These records") == 11
 }
 
-test "a break's long contradiction keeps its surveys, though they're set aside" with scenarios {
+test "a break's long contradiction keeps its surveys, though they're set aside" {
   last = "2027-01-05 06:00 survey north 500t±1%"
   input = "{county}2027-01-03 06:00 survey north 100t±1%\n{repeated(20, "loss north 1t±1%")}{last}"
-  with_tool(() => {
-    expect run_command("--recover", input: input).stdout
-      .contains("{last}\n  ... and 12 more records, which --all shows\n")
-  })
+  expect run_salt("--recover", input: input).stdout
+    .contains("{last}\n  ... and 12 more records, which --all shows\n")
 }
 
-test "a break that reaches no shed still leaves the roads unknown" with scenarios {
-  with_tool(() => {
-    result = run_command("--recover", input: "{county}2027-01-03 06:00 spread t12 80t±0t")
-    expect result.exit_code == 1 and result.stdout.count("unknown") == 2
-    expect not result.stdout.contains("Started again")
-  })
+test "a break that reaches no shed still leaves the roads unknown" {
+  result = run_salt("--recover", input: "{county}2027-01-03 06:00 spread t12 80t±0t")
+  expect result.exit_code == 1 and result.stdout.count("unknown") == 2
+  expect not result.stdout.contains("Started again")
 }
 
-test "--recover changes nothing if the records agree" with scenarios {
-  with_tool(() => {
-    expect run_command("--recover county storm") == run_command("county storm")
-  })
+test "--recover changes nothing if the records agree" {
+  expect run_salt("--recover", files: [("county", county), ("storm", storm)])
+    == run_salt(files: [("county", county), ("storm", storm)])
 }
 
-const example_later: [u8] = embed "../examples/later.txt"
-const example_recovered: [u8] = embed "../examples/recovered.txt"
+const example_later: Str = embed "../examples/later.txt"
+const example_recovered: Str = embed "../examples/recovered.txt"
 
-test "the README's recovery" with scenarios {
-  with_tool(() => {
-    write_file("examples/county.txt", example)
-    write_file("examples/later.txt", example_later)
-    expect run_command("--recover examples/county.txt examples/later.txt")
-      == CommandResult { exit_code: 1, stdout: example_recovered.utf8_lossy() }
-  })
+test "the README's recovery" {
+  expect run_salt("--recover", files: [
+    ("examples/county.txt", example),
+    ("examples/later.txt", example_later),
+  ]) == CommandResult { exit_code: 1, stdout: example_recovered }
 }
 
-test "the routes' table has a column for trucks if any route names one" with scenarios {
+test "the routes' table has a column for trucks if any route names one" {
   input = """
     route hill from north needs 80t
     route ridge from south needs 1t with spare-truck
@@ -899,12 +806,10 @@ test "the routes' table has a column for trucks if any route names one" with sce
     hill   north  -            80.00 t        80.00 t  covered
     ridge  south  spare-truck   1.00 t         1.00 t  uncertain
     """
-  with_tool(() => {
-    expect run_command("", input: county + storm + input).stdout.contains(routes)
-  })
+  expect run_salt(input: county + storm + input).stdout.contains(routes)
 }
 
-test "a shed can't be a route's truck" with scenarios {
+test "a shed can't be a route's truck" {
   input = """
     shed north capacity 200t
     shed river capacity 100t
@@ -913,12 +818,10 @@ test "a shed can't be a route's truck" with scenarios {
     route hill from north needs 25t with river
     """
   stderr = "salt: input:5: river is a shed, but a truck belongs here\n"
-  with_tool(() => {
-    expect run_command("", input: input) == CommandResult { exit_code: 2, stderr }
-  })
+  expect run_salt(input: input) == CommandResult { exit_code: 2, stderr }
 }
 
-test "a route can't name two trucks" with scenarios {
+test "a route can't name two trucks" {
   input = """
     shed north capacity 200t
     truck t12 capacity 12t
@@ -926,12 +829,10 @@ test "a route can't name two trucks" with scenarios {
     route hospital from north needs 25t with t12 t30
     """
   stderr = "salt: input:4: expected one truck after `with`\n"
-  with_tool(() => {
-    expect run_command("", input: input) == CommandResult { exit_code: 2, stderr }
-  })
+  expect run_salt(input: input) == CommandResult { exit_code: 2, stderr }
 }
 
-test "a route uses its truck's salt first" with scenarios {
+test "a route uses its truck's salt first" {
   input = """
     shed north capacity 200t
     truck t12 capacity 12t
@@ -967,12 +868,10 @@ test "a route uses its truck's salt first" with scenarios {
     spread on roads        0.00 t   0.00 t
 
     """
-  with_tool(() => {
-    expect run_command("", input: input) == CommandResult { stdout }
-  })
+  expect run_salt(input: input) == CommandResult { stdout }
 }
 
-test "a share is judged on the pounds" with scenarios {
+test "a share is judged on the pounds" {
   input = """
     shed a capacity 50t
     shed b capacity 50t
@@ -1021,13 +920,10 @@ test "a share is judged on the pounds" with scenarios {
     spread on roads        0.00 t    0.00 t
 
     """
-  with_tool(() => {
-    expect run_command("", input: input) == CommandResult { stdout }
-  })
+  expect run_salt(input: input) == CommandResult { stdout }
 }
 
-test "a route's truck may be loaded at another shed, and may start again without it"
-    with scenarios {
+test "a route's truck may be loaded at another shed, and may start again without it" {
   routes = """
     route hospital from north needs 25t with t12  # loaded at river
     route hill from north needs 15t with t30
@@ -1071,19 +967,12 @@ test "a route's truck may be loaded at another shed, and may start again without
       log:2: 2027-01-04 06:00 survey t30 10..11t
       log:3: 2027-01-04 07:00 survey t30 7..8t
 
-    Correct or remove the record that's wrong. If salt came or went unrecorded,
-    add a delivery or a loss, with ? for its amount.
-
     """
-  with_tool(() => {
-    write_file("routes", routes)
-    write_file("county", declared)
-    write_file("log", log)
-    expect run_command("--recover routes county log") == CommandResult { exit_code: 1, stdout }
-  })
+  expect run_salt("--recover", files: [("routes", routes), ("county", declared), ("log", log)])
+    == contradicted(stdout)
 }
 
-test "a load before a restart doesn't count toward a route" with scenarios {
+test "a load before a restart doesn't count toward a route" {
   input = """
     shed north capacity 200t
     truck t12 capacity 12t
@@ -1112,12 +1001,10 @@ test "a load before a restart doesn't count toward a route" with scenarios {
     spread on roads       unknown  unknown
 
     """
-  with_tool(() => {
-    expect run_command("", input: input) == CommandResult { stdout }
-  })
+  expect run_salt(input: input) == CommandResult { stdout }
 }
 
-test "one load doesn't cover two routes, and goes to the first that's listed" with scenarios {
+test "one load doesn't cover two routes, and goes to the first that's listed" {
   input = """
     shed south capacity 50t
     route lane from north needs 0t
@@ -1135,12 +1022,10 @@ test "one load doesn't cover two routes, and goes to the first that's listed" wi
     hill   north  t12    6.00 t         3.00 t  short
     mill   south  t12    6.00 t         6.00 t  short
     """
-  with_tool(() => {
-    expect run_command("", input: county + input).stdout.contains(routes)
-  })
+  expect run_salt(input: county + input).stdout.contains(routes)
 }
 
-test "a route that its truck may cover isn't short, even after one that is" with scenarios {
+test "a route that its truck may cover isn't short, even after one that is" {
   input = """
     shed north capacity 200t
     truck t1 capacity 12t
@@ -1182,13 +1067,10 @@ test "a route that its truck may cover isn't short, even after one that is" with
     spread on roads        0.00 t   0.00 t
 
     """
-  with_tool(() => {
-    expect run_command("", input: input) == CommandResult { stdout }
-  })
+  expect run_salt(input: input) == CommandResult { stdout }
 }
 
-test "a truck covers its route though the shed is disputed, and a disputed one may be empty or full"
-    with scenarios {
+test "a truck covers its route though the shed is disputed, and a disputed one may be empty or full" {
   input = """
     shed north capacity 200t
     shed river capacity 100t
@@ -1245,13 +1127,8 @@ test "a truck covers its route though the shed is disputed, and a disputed one m
       input:13: 2027-01-04 15:00 survey t4 9..10t
       input:19: 2027-01-04 16:00 survey t4 empty
 
-    Correct or remove the record that's wrong. If salt came or went unrecorded,
-    add a delivery or a loss, with ? for its amount.
-
     """
-  with_tool(() => {
-    expect run_command("", input: input) == CommandResult { exit_code: 1, stdout }
-  })
+  expect run_salt(input: input) == contradicted(stdout)
 }
 
 const two_depots = """
@@ -1265,22 +1142,15 @@ const two_depots = """
 
   """
 
-fn run_two_depots(log: Str) -> CommandResult {
-  write_file("county", two_depots)
-  write_file("log", log)
-  run_command("county log")
-}
-
-test "two loaders that filled one truck aren't taken to have counted the same salt" with scenarios {
+test "two loaders that filled one truck aren't taken to have counted the same salt" {
   log = """
     2027-01-04 07:00 survey north 51..52t
     2027-01-04 08:00 load north t12 3±0 buckets by cat 3±0 buckets by deere
     """
   stderr = "salt: log:2: this move has counts by both cat and deere; "
     + "give each loader's part its own line and time\n"
-  with_tool(() => {
-    expect run_two_depots(log) == CommandResult { exit_code: 2, stderr }
-  })
+  expect run_salt(files: [("county", two_depots), ("log", log)])
+    == CommandResult { exit_code: 2, stderr }
 }
 
 fn refused_for_no_unit(line: Str, word: Str) -> CommandResult {
@@ -1289,24 +1159,21 @@ fn refused_for_no_unit(line: Str, word: Str) -> CommandResult {
   CommandResult { exit_code: 2, stderr }
 }
 
-test "a scale ticket without its t isn't read as pounds" with scenarios {
+test "a scale ticket without its t isn't read as pounds" {
   log = """
     2027-01-04 07:00 survey north 48..50t
     2027-01-04 08:00 load north t12 8.9±40lb
     """
-  with_tool(() => {
-    expect run_two_depots(log) == refused_for_no_unit("log:2", "8.9±40lb")
-  })
+  expect run_salt(files: [("county", two_depots), ("log", log)])
+    == refused_for_no_unit("log:2", "8.9±40lb")
 }
 
-test "a bucket needs its own unit too, even if it's meant in pounds" with scenarios {
-  with_tool(() => {
-    write_file("county", "{two_depots}loader volvo bucket 3000+-200lb\n")
-    expect run_command("county") == refused_for_no_unit("county:8", "3000+-200lb")
-  })
+test "a bucket needs its own unit too, even if it's meant in pounds" {
+  declared = "{two_depots}loader volvo bucket 3000+-200lb\n"
+  expect run_salt(files: [("county", declared)]) == refused_for_no_unit("county:8", "3000+-200lb")
 }
 
-test "one loader may count twice, and a unit may be left to tons or to a range" with scenarios {
+test "one loader may count twice, and a unit may be left to tons or to a range" {
   log = """
     2027-01-04 07:00 survey north 51..52t
     2027-01-04 07:00 survey river 30..31t
@@ -1340,10 +1207,10 @@ test "one loader may count twice, and a unit may be left to tons or to a range" 
     spread on roads        3.98 t   4.02 t
 
     """
-  with_tool(() => { expect run_two_depots(log) == CommandResult { stdout } })
+  expect run_salt(files: [("county", two_depots), ("log", log)]) == CommandResult { stdout }
 }
 
-test "a log with its newest line first doesn't lose the load after a survey" with scenarios {
+test "a log with its newest line first doesn't lose the load after a survey" {
   log = """
     2027-01-04 09:00 spread t12 all
     2027-01-04 08:00 load north t12 9t±40lb
@@ -1351,15 +1218,13 @@ test "a log with its newest line first doesn't lose the load after a survey" wit
     """
   problem = "this and log:2 are in a file that runs backward, and both name north at the same time"
   stderr = "salt: log:3: {problem}; give each record its own time, with seconds if need be\n"
-  with_tool(() => {
-    expect run_two_depots(log) == CommandResult { exit_code: 2, stderr }
-    expect run_command("", input: two_depots + log).stderr
-      == stderr.replace("log:3", "input:10").replace("log:2", "input:9")
-  })
+  expect run_salt(files: [("county", two_depots), ("log", log)])
+    == CommandResult { exit_code: 2, stderr }
+  expect run_salt(input: two_depots + log).stderr
+    == stderr.replace("log:3", "input:10").replace("log:2", "input:9")
 }
 
-test "a log that falls as often as it rises keeps its ties, and a backward one its harmless ties"
-    with scenarios {
+test "a log that falls as often as it rises keeps its ties, and a backward one its harmless ties" {
   yard = """
     2027-01-04 08:00 survey north 48..50t
     2027-01-04 08:00 load north t12 9t±40lb
@@ -1395,15 +1260,11 @@ test "a log that falls as often as it rises keeps its ties, and a backward one i
     spread on roads        8.98 t   9.02 t
 
     """
-  with_tool(() => {
-    write_file("county", two_depots)
-    write_file("yard", yard)
-    write_file("river", river)
-    expect run_command("county yard river") == CommandResult { stdout }
-  })
+  expect run_salt(files: [("county", two_depots), ("yard", yard), ("river", river)])
+    == CommandResult { stdout }
 }
 
-test "the table shows which route gets the salt on a truck that two sheds share" with scenarios {
+test "the table shows which route gets the salt on a truck that two sheds share" {
   log = """
     route bridge from river needs 10t with t12
     route hill from north needs 10t with t12
@@ -1441,10 +1302,10 @@ test "the table shows which route gets the salt on a truck that two sheds share"
     spread on roads        0.00 t   0.00 t
 
     """
-  with_tool(() => { expect run_two_depots(log) == CommandResult { stdout } })
+  expect run_salt(files: [("county", two_depots), ("log", log)]) == CommandResult { stdout }
 }
 
-test "a shortened contradiction shows the delivery that lost its decimal point" with scenarios {
+test "a shortened contradiction shows the delivery that lost its decimal point" {
   log = """
     shed north capacity 600t
     2027-01-04 06:00 survey north 100..110t
@@ -1484,12 +1345,6 @@ test "a shortened contradiction shows the delivery that lost its decimal point" 
       log:13: 2027-01-04 07:50 delivery north 251.2t±40lb
       ... and 4 more records, which --all shows
 
-    Correct or remove the record that's wrong. If salt came or went unrecorded,
-    add a delivery or a loss, with ? for its amount.
-
     """
-  with_tool(() => {
-    write_file("log", log)
-    expect run_command("log") == CommandResult { exit_code: 1, stdout }
-  })
+  expect run_salt(files: [("log", log)]) == contradicted(stdout)
 }
