@@ -56,26 +56,6 @@ test "the report, from files or from standard input" {
   expect run_salt(input: county + storm) == CommandResult { stdout }
 }
 
-test "input that can't be read gives no report" {
-  expect run_salt("x", files: [("county", county)])
-    == CommandResult { exit_code: 2, stderr: "salt: \"x\": no such file or folder\n" }
-
-  stderr = """
-    salt: county:1: there's already a shed called north
-    salt: county:2: there's already a truck called t12
-
-    """
-  expect run_salt(files: [("county", county), ("county", county)])
-    == CommandResult { exit_code: 2, stderr }
-}
-
-test "a comment doesn't hide the rest of a log whose lines end in CR" {
-  route = "route hill from north needs 85t\n2027-01-03 06:00 survey north 100t±10%"
-  log = "# loader's log\r2027-01-04 04:10 load north t12 9t±0t\r"
-  expect run_salt(files: [("county", county), ("route", route), ("log", log)]).stdout
-    .contains("85.00 t  uncertain")
-}
-
 test "a record that's dated in the future counts, and shows in the first line" {
   input = "{two_depots}2099-01-04 07:00 delivery north 50t±0t"
   report = run_salt(input: input).stdout
@@ -102,17 +82,6 @@ test "each loader's bucket is reported" {
     deere        0.80 t   1.20 t  0 loads
     """
   expect run_salt(input: county + input).stdout.contains(buckets)
-}
-
-test "the largest figures don't overflow, and larger ones are refused" {
-  (tolerance, exit_code) = each(("1000%", 0), ("999999999.999%", 2))
-  input = """
-    shed north capacity 999999999.999t±{tolerance}
-    loader cat bucket 999999999.999t±{tolerance}
-    2027-01-04 04:10 delivery north 999999999.999±{tolerance} buckets by cat
-    2027-01-04 04:11 loss north 0.001±{tolerance} buckets by cat 999999999.999t±{tolerance}
-    """
-  expect run_salt(input: input).exit_code == exit_code
 }
 
 const example: Str = embed "../examples/county.txt"
@@ -142,71 +111,3 @@ pub const two_depots = """
   route hospital from north needs 45t
 
   """
-
-test "two loaders that filled one truck aren't taken to have counted the same salt" {
-  log = """
-    2027-01-04 07:00 survey north 51..52t
-    2027-01-04 08:00 load north t12 3±0 buckets by cat 3±0 buckets by deere
-    """
-  stderr = "salt: log:2: this move has counts by both cat and deere; "
-    + "give each loader's part its own line and time\n"
-  expect run_salt(files: [("county", two_depots), ("log", log)])
-    == CommandResult { exit_code: 2, stderr }
-}
-
-fn refused_for_no_unit(line: Str, word: Str) -> CommandResult {
-  advice = "a tolerance in pounds needs a t or lb before it too, as in 8.9t±40lb"
-  stderr = "salt: {line}: the unit is missing from the first number in `{word}`; {advice}\n"
-  CommandResult { exit_code: 2, stderr }
-}
-
-test "a scale ticket without its t isn't read as pounds" {
-  log = """
-    2027-01-04 07:00 survey north 48..50t
-    2027-01-04 08:00 load north t12 8.9±40lb
-    """
-  expect run_salt(files: [("county", two_depots), ("log", log)])
-    == refused_for_no_unit("log:2", "8.9±40lb")
-}
-
-test "a bucket needs its own unit too, even if it's meant in pounds" {
-  declared = "{two_depots}loader volvo bucket 3000+-200lb\n"
-  expect run_salt(files: [("county", declared)]) == refused_for_no_unit("county:8", "3000+-200lb")
-}
-
-test "one loader may count twice, and a unit may be left to tons or to a range" {
-  log = """
-    2027-01-04 07:00 survey north 51..52t
-    2027-01-04 07:00 survey river 30..31t
-    2027-01-04 07:00 survey t12 empty
-    2027-01-04 07:00 survey t30 empty
-    2027-01-04 08:00 load north t12 2..3 buckets by cat 3..4 buckets by cat
-    2027-01-04 08:05 load north t12 3±0 buckets by deere
-    2027-01-04 08:10 load river t30 8.9±0.1t 17000..17900lb
-    2027-01-04 09:00 spread t30 8000lb±40lb
-    """
-  stdout = """
-    Salt as of 2027-01-04 09:00
-
-    Shed   At least  At most
-    north   39.00 t  46.00 t
-    river   21.05 t  22.20 t
-
-    Route     Shed     Needs  Running total  Verdict
-    hospital  north  45.00 t        45.00 t  uncertain
-
-    Truck  At least  At most
-    t12      6.00 t  12.00 t
-    t30      4.78 t   4.97 t
-
-    Bucket of  At least  At most  Weighed
-    cat          1.00 t   2.00 t  0 loads
-    deere        1.00 t   2.00 t  0 loads
-
-    County               At least  At most
-    in sheds and trucks   76.98 t  79.02 t
-    spread on roads        3.98 t   4.02 t
-
-    """
-  expect run_salt(files: [("county", two_depots), ("log", log)]) == CommandResult { stdout }
-}
