@@ -1,4 +1,5 @@
-// These tests run the real main on a simulated machine.
+// Runs the real main on a simulated machine. The tests of each subject are in command/, and share
+// this runner and these records.
 import server/scenarios { CommandResult, run_command, write_file }
 
 with scenarios
@@ -14,6 +15,17 @@ pub const storm = """
   2027-01-03 06:00 survey t12 empty
   2027-01-04 04:10 load north t12 8.9t±30lb
   2027-01-04 07:05 spread t12 7.5t±5%
+
+  """
+
+pub const two_depots = """
+  shed north capacity 200t
+  shed river capacity 100t
+  truck t12 capacity 12t
+  truck t30 capacity 12t
+  loader cat bucket 1..2t
+  loader deere bucket 1..2t
+  route hospital from north needs 45t
 
   """
 
@@ -37,7 +49,7 @@ pub fn contradicted(report: Str) -> CommandResult {
   CommandResult { exit_code: 1, stdout: "{report}\n{advice}\n" }
 }
 
-test "the report, from files or from standard input" {
+test "files and standard input get the same report" {
   stdout = """
     Salt as of 2027-01-04 07:05
 
@@ -87,27 +99,16 @@ test "each loader's bucket is reported" {
 const example: Str = embed "../examples/county.txt"
 const example_report: Str = embed "../examples/report.txt"
 
-test "the README's example" {
+test "the README's county gets the report that it links to" {
   expect run_salt(files: [("example", example)]) == CommandResult { stdout: example_report }
 }
 
 const example_later: Str = embed "../examples/later.txt"
 const example_recovered: Str = embed "../examples/recovered.txt"
 
-test "the README's recovery" {
+test "the README's example of --recover gets the report that it links to" {
   expect run_salt("--recover", files: [
     ("examples/county.txt", example),
     ("examples/later.txt", example_later),
   ]) == CommandResult { exit_code: 1, stdout: example_recovered }
 }
-
-pub const two_depots = """
-  shed north capacity 200t
-  shed river capacity 100t
-  truck t12 capacity 12t
-  truck t30 capacity 12t
-  loader cat bucket 1..2t
-  loader deere bucket 1..2t
-  route hospital from north needs 45t
-
-  """

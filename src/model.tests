@@ -264,7 +264,7 @@ type Sample = Weight where it.low > 0
 data Sizing { count: Count, weight: Sample, is_first: Bool }
 
 // Here one load always sizes the bucket that the others are counted in.
-test "so are those that rest on a bucket which a weighed load has narrowed" (
+test "figures that rest on a bucket which a weighed load has narrowed are those of the model" (
   sizing: Sizing,
   surveyed: Weight,
   loads: [(Count, Weight); 3],

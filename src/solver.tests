@@ -33,7 +33,7 @@ fn possible_totals(edges: [SmallEdge], chosen: [Bool]) -> List<Int> {
   totals
 }
 
-test "the answers are the same as by trying every amount" (edges: SmallEdges) {
+test "a network's answers are the same as by trying every amount" (edges: SmallEdges) {
   network = network_of(edges)
   chosen = edges.map(edge => edge.is_chosen and edge.to == outside)
   totals = possible_totals(edges, chosen)

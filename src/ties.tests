@@ -205,7 +205,7 @@ fn all_deeds() -> List<Deed> {
   deeds
 }
 
-test "so is the second of any two records, in two logs or in one that runs either way" {
+test "any two records are refused just if they can't go together, in two logs or in one" {
   first = Record { deed: each(all_deeds()), amount: :counted }
   for deed in all_deeds() {
     for time in 0..2 {

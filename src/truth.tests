@@ -158,7 +158,7 @@ test "giving a measurement again changes nothing that's reported" (seed: u64) {
 }
 
 // The proved rules are about a county with no contradiction anywhere.
-test "a contradiction at another depot changes none of these figures" (seed: u64) {
+test "a contradiction changes no figure of the places that it isn't linked to" (seed: u64) {
   records = History.of(seed).written(4, seed)
   larger = "{county}\nshed east capacity 9t"
   alone = assess(ledger_of(larger, records))
@@ -213,7 +213,7 @@ test "a move that certainly fits leaves the county's total as it was" (seed: u64
   expect moved.totals is not none and moved.totals == before.totals
 }
 
-test "so does a run of moves that are counted or take all, at any point in a history" (seed: u64) {
+test "a run of counted or `all` moves that certainly fit keeps the county's total" (seed: u64) {
   set_time_limit(120s)
   var rng = random.new(seed)
   var records = History.of(seed).written(4, seed)
@@ -287,7 +287,10 @@ test "the truth is in range after a restart, whatever was written before it" (
   expect_truth(Outcome.of(ledger, false).found, history)
 }
 
-test "so it is after a break that's later than all the wrong records" (seed: u64, other: u64) {
+test "the truth is in range after a break that's later than all the wrong records" (
+  seed: u64,
+  other: u64,
+) {
   set_time_limit(120s)
   var history = History.of(seed)
   honest = history.written(4, seed)
