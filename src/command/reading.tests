@@ -24,6 +24,32 @@ test "a comment doesn't hide the rest of a log whose lines end in CR" {
     .contains("85.00 t  uncertain")
 }
 
+test "a named file is read whatever ends its lines, and standard input then isn't" {
+  log = "\u{feff}# the fleet\r\n"
+    + "shed north capacity 200t\r\n"
+    + "truck #12 capacity 12t # the new one\r"
+    + "2027-01-04 06:00 survey north 100t+-10%\r\n"
+    + "2027-01-04 06:00 survey #12 empty\n"
+    + "# page two\u{c}"
+    + "2027-01-04 07:00\tload north #12 8..9t"
+  input = "2027-01-04 08:00 loss north 5..6t\n"
+  stdout = """
+    Salt as of 2027-01-04 07:00
+
+    Shed   At least   At most
+    north   81.00 t  102.00 t
+
+    Truck  At least  At most
+    #12      8.00 t   9.00 t
+
+    County               At least   At most
+    in sheds and trucks   90.00 t  110.00 t
+    spread on roads        0.00 t    0.00 t
+
+    """
+  expect run_salt(files: [("log", log)], input: input) == CommandResult { stdout }
+}
+
 test "the largest figures don't overflow, and larger ones are refused" {
   (tolerance, exit_code) = each(("1000%", 0), ("999999999.999%", 2))
   input = """

@@ -9,6 +9,38 @@ test "with no events, a shed covers nothing" {
   expect report.starts_with("Nothing has been recorded yet.") and report.contains("uncertain")
 }
 
+test "with no events, a route is short if its shed could never hold enough" {
+  log = """
+    shed north capacity 180..200t
+    truck t12 capacity 12t
+    loader cat bucket 1.5t±10%
+    route hospital from north needs 40..45t
+    route highway from north needs 161t
+    """
+  stdout = """
+    Nothing has been recorded yet.
+
+    Shed   At least   At most
+    north    0.00 t  200.00 t
+
+    Route     Shed      Needs  Running total  Verdict
+    hospital  north   45.00 t        45.00 t  uncertain
+    highway   north  161.00 t       206.00 t  short
+
+    Truck  At least  At most
+    t12      0.00 t  12.00 t
+
+    Bucket of  At least  At most  Weighed
+    cat          1.35 t   1.65 t  0 loads
+
+    County               At least   At most
+    in sheds and trucks    0.00 t  212.00 t
+    spread on roads        0.00 t    0.00 t
+
+    """
+  expect run_salt(files: [("log", log)]) == CommandResult { stdout }
+}
+
 test "routes are judged by their own shed's lower bound, with no help from an unnamed truck" {
   input = """
     route hill from north needs 80t
@@ -270,6 +302,43 @@ test "one load doesn't cover two routes, and goes to the first that's listed" {
     mill   south  t12    6.00 t         6.00 t  short
     """
   expect run_salt(input: county + input).stdout.contains(routes)
+}
+
+test "the table is still grouped by shed if only one shed's routes share a truck" {
+  log = """
+    shed north capacity 200t
+    shed river capacity 100t
+    truck t12 capacity 12t
+    route bridge from river needs 12t with t12
+    route hospital from north needs 45t
+    route farm from river needs 10t with t12
+    route hill from north needs 10t
+    2027-01-04 06:00 survey north 50..56t
+    2027-01-04 06:00 survey river 12..14t
+    2027-01-04 06:00 survey t12 9..10t
+    """
+  stdout = """
+    Salt as of 2027-01-04 06:00
+
+    Shed   At least  At most
+    north   50.00 t  56.00 t
+    river   12.00 t  14.00 t
+
+    Route     Shed   Truck    Needs  Running total  Verdict
+    bridge    river  t12    12.00 t         3.00 t  covered
+    farm      river  t12    10.00 t        13.00 t  uncertain
+    hospital  north  -      45.00 t        45.00 t  covered
+    hill      north  -      10.00 t        55.00 t  uncertain
+
+    Truck  At least  At most
+    t12      9.00 t  10.00 t
+
+    County               At least  At most
+    in sheds and trucks   71.00 t  80.00 t
+    spread on roads        0.00 t   0.00 t
+
+    """
+  expect run_salt(files: [("log", log)]) == CommandResult { stdout }
 }
 
 test "the table shows which route gets the salt on a truck that two sheds share" {

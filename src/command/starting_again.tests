@@ -104,6 +104,30 @@ test "a start is shown with as much of its time as it has" {
   expect report.contains("from 2027-01-04 {shown}  no\n")
 }
 
+test "a restart is compared with other records to the millisecond" {
+  log = """
+    shed north capacity 200t
+    2027-01-04 08:00:00.249 survey north 10..20t
+    2027-01-04 08:00:00.25 survey north 50..60t
+    2027-01-04 08:00:00.2509 restart
+    """
+  stdout = """
+    Salt as of 2027-01-04 08:00
+
+    Shed   At least  At most
+    north   50.00 t  60.00 t
+
+    Started again  Uses records                  Surveyed since
+    north          from 2027-01-04 08:00:00.250  yes
+
+    County               At least  At most
+    in sheds and trucks   50.00 t  60.00 t
+    spread on roads       unknown  unknown
+
+    """
+  expect run_salt(files: [("log", log)]) == CommandResult { stdout }
+}
+
 test "--recover changes nothing if the records agree" {
   expect run_salt("--recover", files: [("county", county), ("storm", storm)])
     == run_salt(files: [("county", county), ("storm", storm)])
@@ -304,6 +328,34 @@ test "a break that reaches no shed still leaves the roads unknown" {
   result = run_salt("--recover", input: "{county}2027-01-03 06:00 spread t12 80t±0t")
   expect result.exit_code == 1 and result.stdout.count("unknown") == 2
   expect not result.stdout.contains("Started again")
+}
+
+test "a truck's break leaves the figures of a shed that it isn't linked to" {
+  log = """
+    shed north capacity 200t
+    truck t12 capacity 12t
+    2027-01-04 06:00 survey north 50..60t
+    2027-01-04 07:00 spread t12 80t±5%
+    """
+  stdout = """
+    Salt as of 2027-01-04 07:00
+
+    Shed   At least  At most
+    north   50.00 t  60.00 t
+
+    Truck  At least  At most
+    t12      0.00 t  12.00 t
+
+    County               At least  At most
+    in sheds and trucks   50.00 t  72.00 t
+    spread on roads       unknown  unknown
+
+    These records contradict each other by at least 64.00 t:
+      log:2: truck t12 capacity 12t
+      log:4: 2027-01-04 07:00 spread t12 80t±5%
+
+    """
+  expect run_salt("--recover", files: [("log", log)]) == contradicted(stdout)
 }
 
 test "--recover works on what a restart leaves" {
