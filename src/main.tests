@@ -40,6 +40,11 @@ pub fn run_salt(arguments: Str = "", files: [(Str, Str)] = [], input: Str = "") 
   result
 }
 
+// What a run gives if just this line is refused.
+pub fn refused(position: Str, message: Str) -> CommandResult {
+  CommandResult { exit_code: 2, stderr: "salt: {position}: {message}\n" }
+}
+
 // What a run gives if this report ends in contradictions.
 pub fn contradicted(report: Str) -> CommandResult {
   advice = """
@@ -78,8 +83,8 @@ test "a name can't send escape codes to the terminal" {
   name = "\u{1b}[2J"
   disputed = run_salt(input: "shed {name} capacity 1t\n2027-01-03 06:00 survey {name} 5t±1%")
   expect disputed.exit_code == 1 and not disputed.stdout.contains(name)
-  refused = run_salt(input: "2027-01-03 06:00 survey {name} empty")
-  expect refused.exit_code == 2 and not refused.stderr.contains(name)
+  unread = run_salt(input: "2027-01-03 06:00 survey {name} empty")
+  expect unread.exit_code == 2 and not unread.stderr.contains(name)
 }
 
 test "each loader's bucket is reported" {

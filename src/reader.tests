@@ -1,3 +1,5 @@
+import ./refusals
+
 const places = "shed north capacity 900t\ntruck t12 capacity 12t\nloader cat bucket 1..2t\n"
 
 fn read_text(text: Str) -> Ledger { read([File { name: "log", text }]) }
@@ -77,7 +79,7 @@ test "a move of any kind is refused just if two loaders counted it" (
   }
 
   expect mistake_in(text) == match counters {
-    [one, other, ..] => "this move has counts by both {one} and {other}; give each loader's part its own line and time"
+    [one, other, ..] => refusals.two_loaders(one.name, other.name)
     else => "no mistake"
   }
 }
@@ -102,8 +104,7 @@ test "in any line, a weight needs its own unit just if its tolerance is in pound
   word = "8.9{own_unit}{separator}17900{unit}"
   expect mistake_in(line.replace("WEIGHT", word))
     == if own_unit == "" and separator != ".." and unit == "lb" {
-      "the unit is missing from the first number in `{word}`; "
-        + "a tolerance in pounds needs a t or lb before it too, as in 8.9t±40lb"
+      refusals.missing_unit(word)
     } else {
       "no mistake"
     }
@@ -228,11 +229,9 @@ test "a wrong declaration isn't buried under the records that use it" {
     == "expected `shed NAME capacity WEIGHT`"
 }
 
-const repeats_line_4 = "this move has the same kind, time and places as log:4; "
-  + "put one move's measurements on one line, or else give each move its own time"
-
 test "a move can't be entered twice, but a survey can" {
-  expect mistake_in("2027-01-04 04:10 delivery north 25t±40lb\n".repeat(2)) == repeats_line_4
+  expect mistake_in("2027-01-04 04:10 delivery north 25t±40lb\n".repeat(2))
+    == refusals.repeated_move("log:4")
   expect mistake_in("2027-01-04 04:10 survey t12 empty\n".repeat(2)) == "no mistake"
 }
 
@@ -288,7 +287,7 @@ test "a move is refused just if it has an earlier one's time and ends, however t
   second = each(first, other)
   expect mistake_in(spelled(first, spellings[0]) + spelled(second, spellings[1]))
     == if first.time == second.time and first.ends == second.ends {
-      repeats_line_4
+      refusals.repeated_move("log:4")
     } else {
       "no mistake"
     }

@@ -2,6 +2,7 @@
 import random
 import ./reader { File, Mistake }
 import ./recovery { Outcome }
+import ./refusals
 import ./report
 
 const county = """
@@ -155,10 +156,7 @@ fn entries_of(logs: [Log]) -> List<Entry> {
 
 // What a line may be told, if it can't go with an earlier one.
 fn complaints(earlier: Entry, later: Entry) -> List<Text> {
-  if is_one_move(earlier.record, later.record) {
-    advice = "put one move's measurements on one line, or else give each move its own time"
-    return ["this move has the same kind, time and places as {earlier.position}; {advice}"]
-  }
+  if is_one_move(earlier.record, later.record) { return [refusals.repeated_move(earlier.position)] }
 
   if earlier.record.time != later.record.time { return [] }
   if earlier.log == later.log and not later.is_in_backward_log { return [] }
@@ -166,10 +164,7 @@ fn complaints(earlier: Entry, later: Entry) -> List<Text> {
   pair = [earlier.record.deed, later.record.deed]
   places =
     Place.all.filter(place => pair.all(deed => deed.names(place)) and not is_excepted(pair, place))
-  places.map(
-    place => "this and {earlier.position} are in {why}, and both name {place} "
-      + "at the same time; give each record its own time, with seconds if need be"
-  )
+  places.map(place => refusals.tie(earlier.position, why, place.name))
 }
 
 // Just the lines that can't go with an earlier one are listed, once each, and each names one.

@@ -1,6 +1,7 @@
 // Runs the command on input that's wrong, or that could be misread.
 import server/scenarios { CommandResult }
-import ../main { county, run_salt, two_depots }
+import ../main { county, refused, run_salt, two_depots }
+import ../refusals
 
 with scenarios
 
@@ -61,24 +62,19 @@ test "the largest figures don't overflow, and larger ones are refused" {
   expect run_salt(input: input).exit_code == exit_code
 }
 
-fn refused_for_no_unit(line: Str, word: Str) -> CommandResult {
-  advice = "a tolerance in pounds needs a t or lb before it too, as in 8.9t±40lb"
-  stderr = "salt: {line}: the unit is missing from the first number in `{word}`; {advice}\n"
-  CommandResult { exit_code: 2, stderr }
-}
-
 test "a scale ticket without its t isn't read as pounds" {
   log = """
     2027-01-04 07:00 survey north 48..50t
     2027-01-04 08:00 load north t12 8.9±40lb
     """
   expect run_salt(files: [("county", two_depots), ("log", log)])
-    == refused_for_no_unit("log:2", "8.9±40lb")
+    == refused("log:2", refusals.missing_unit("8.9±40lb"))
 }
 
 test "a bucket with a tolerance in pounds needs its own unit, even if that's pounds" {
   declared = "{two_depots}loader volvo bucket 3000+-200lb\n"
-  expect run_salt(files: [("county", declared)]) == refused_for_no_unit("county:8", "3000+-200lb")
+  expect run_salt(files: [("county", declared)])
+    == refused("county:8", refusals.missing_unit("3000+-200lb"))
 }
 
 test "two loaders that filled one truck aren't taken to have counted the same salt" {
@@ -86,10 +82,8 @@ test "two loaders that filled one truck aren't taken to have counted the same sa
     2027-01-04 07:00 survey north 51..52t
     2027-01-04 08:00 load north t12 3±0 buckets by cat 3±0 buckets by deere
     """
-  stderr = "salt: log:2: this move has counts by both cat and deere; "
-    + "give each loader's part its own line and time\n"
   expect run_salt(files: [("county", two_depots), ("log", log)])
-    == CommandResult { exit_code: 2, stderr }
+    == refused("log:2", refusals.two_loaders("cat", "deere"))
 }
 
 test "one loader may count twice, and a unit may be left to tons or to a range" {

@@ -1,6 +1,6 @@
 // Runs the command on counties with routes, and checks the routes' table.
 import server/scenarios { CommandResult }
-import ../main { contradicted, county, run_salt, storm, two_depots }
+import ../main { contradicted, county, refused, run_salt, storm, two_depots }
 
 with scenarios
 
@@ -471,8 +471,7 @@ test "a shed can't be a route's truck" {
     route hospital from north needs 25t with t12
     route hill from north needs 25t with river
     """
-  stderr = "salt: input:5: river is a shed, but a truck belongs here\n"
-  expect run_salt(input: input) == CommandResult { exit_code: 2, stderr }
+  expect run_salt(input: input) == refused("input:5", "river is a shed, but a truck belongs here")
 }
 
 test "a route can't name two trucks" {
@@ -482,6 +481,5 @@ test "a route can't name two trucks" {
     truck t30 capacity 12t
     route hospital from north needs 25t with t12 t30
     """
-  stderr = "salt: input:4: expected one truck after `with`\n"
-  expect run_salt(input: input) == CommandResult { exit_code: 2, stderr }
+  expect run_salt(input: input) == refused("input:4", "expected one truck after `with`")
 }

@@ -1,6 +1,7 @@
 // Runs the command on records that have the same time.
 import server/scenarios { CommandResult }
-import ../main { county, run_salt, two_depots }
+import ../main { county, refused, run_salt, two_depots }
+import ../refusals
 
 with scenarios
 
@@ -16,9 +17,7 @@ const depot = """
 fn dated(records: [Str]) -> Text { records.map(record => "2027-01-04 {record}\n").join("") }
 
 fn refused_as_one_move(line: Str, earlier: Str) -> CommandResult {
-  advice = "put one move's measurements on one line, or else give each move its own time"
-  stderr = "salt: {line}: this move has the same kind, time and places as {earlier}; {advice}\n"
-  CommandResult { exit_code: 2, stderr }
+  refused(line, refusals.repeated_move(earlier))
 }
 
 test "a ticket that's typed in twice isn't two deliveries" {
@@ -49,9 +48,7 @@ test "a load's count and its ticket, on two lines of one log, aren't two loads" 
 }
 
 fn refused_as_unordered(line: Str, earlier: Str, place: Str) -> CommandResult {
-  problem = "this and {earlier} are in different files, and both name {place} at the same time"
-  stderr = "salt: {line}: {problem}; give each record its own time, with seconds if need be\n"
-  CommandResult { exit_code: 2, stderr }
+  refused(line, refusals.tie(earlier, "different files", place))
 }
 
 test "the order of the files doesn't decide whether a survey came before a load" {
@@ -190,12 +187,10 @@ test "a log with its newest line first doesn't lose the load after a survey" {
     2027-01-04 08:00 load north t12 9t±40lb
     2027-01-04 08:00 survey north 48..50t
     """
-  problem = "this and log:2 are in a file that runs backward, and both name north at the same time"
-  stderr = "salt: log:3: {problem}; give each record its own time, with seconds if need be\n"
   expect run_salt(files: [("county", two_depots), ("log", log)])
-    == CommandResult { exit_code: 2, stderr }
-  expect run_salt(input: two_depots + log).stderr
-    == stderr.replace("log:3", "input:10").replace("log:2", "input:9")
+    == refused("log:3", refusals.tie("log:2", "a file that runs backward", "north"))
+  expect run_salt(input: two_depots + log)
+    == refused("input:10", refusals.tie("input:9", "a file that runs backward", "north"))
 }
 
 test "a log that falls as often as it rises keeps its ties, and a backward one its harmless ties" {
@@ -250,7 +245,7 @@ test "bad input is refused even before a restart" {
   ]) == refused_as_unordered("surveys:1", "loads:1", "north")
   unknown_shed = dated(["08:00 survey south empty"])
   expect run_salt(files: [("depot", depot), ("office", office), ("surveys", unknown_shed)])
-    == CommandResult { exit_code: 2, stderr: "salt: surveys:1: no shed or truck is called south\n" }
+    == refused("surveys:1", "no shed or truck is called south")
 }
 
 test "one move on two lines is refused even if it would be set aside" {
