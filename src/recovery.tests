@@ -1,6 +1,7 @@
 // Draws logs that are full of mistakes, and compares what's made of them with a slow model.
 import random
 import time
+import ./helpers { files_of, other_orders, report_before_quotes }
 import ./reader { File }
 import ./report
 
@@ -63,15 +64,14 @@ fn draw_records(seed: u64) -> List<Record> {
   records
 }
 
-fn ledger_from(records: [Record], order: [Int] = [0, 1, 2], declared: Str = county) -> Ledger {
-  var files: List<File> = [File { name: "county", text: declared }]
-  for log in order {
-    own = records.filter(record => record.log == log)
-    text = own.map(record => record.written()).join("\n")
-    files.push(File { name: "{log}", text })
-  }
+fn written_logs(records: [Record]) -> List<List<Text>> {
+  var written = List.filled(logs, List<Text>())
+  for record in records { written[record.log].push(record.written()) }
+  written
+}
 
-  reader.read(files)
+fn ledger_from(records: [Record], declared: Str = county) -> Ledger {
+  reader.read(files_of(declared, written_logs(records)))
 }
 
 // They aren't read again by themselves, since part of a log may run backward when the whole
@@ -187,18 +187,18 @@ test "recovering leaves nothing disputed, uses nothing that it quotes, and keeps
   expect outcome.contradictions().is_empty() == plain.contradictions().is_empty()
 }
 
-// The report up to the first record that it quotes, and the times of the breaks.
-fn summary(ledger: Ledger, recover: Bool) -> (Text, List<Moment>) {
+fn tables_and_breaks(files: [File], recover: Bool) -> (Text, List<Moment>) {
+  ledger = reader.read(files)
   outcome = Outcome.of(ledger, recover)
-  (report.write(ledger, outcome, 1).cut_text("by at least").0, outcome.breaks.map(each => each.at))
+  (report_before_quotes(ledger, outcome), outcome.breaks.map(each => each.at))
 }
 
 test "the order of the files changes no break, figure or verdict" (seed: u64, recover: Bool) {
   set_time_limit(120s)
-  records = draw_records(seed)
-  expected = summary(ledger_from(records), recover)
-  for order in [[0, 2, 1], [1, 0, 2], [1, 2, 0], [2, 0, 1], [2, 1, 0]] {
-    expect summary(ledger_from(records, order), recover) == expected
+  files = files_of(county, written_logs(draw_records(seed)))
+  expected = tables_and_breaks(files, recover)
+  for order in other_orders(files[1..]) {
+    expect tables_and_breaks([files[0]] + order, recover) == expected
   }
 }
 

@@ -1,9 +1,9 @@
 // Draws logs whose records often have the same time, and checks what's made of them.
 import random
+import ./helpers { files_of, other_orders, report_before_quotes }
 import ./reader { File, Mistake }
 import ./recovery { Outcome }
 import ./refusals
-import ./report
 
 const county = """
   shed north capacity 9t
@@ -82,18 +82,12 @@ fn Record.written(self) -> Text {
 
 type Log = List<Record>
 
-// Each log's file is named by its number.
-fn files_of(logs: [Log]) -> List<File> {
-  var files: List<File> = [File { name: "county", text: county }]
-  for number, log in logs {
-    files.push(File { name: "{number}", text: log.map(record => record.written()).join("\n") })
-  }
-
-  files
+fn files_for(logs: [Log]) -> List<File> {
+  files_of(county, logs.map(log => log.map(record => record.written())))
 }
 
 fn mistakes_in(logs: [Log]) -> List<Mistake> {
-  _ = reader.read(files_of(logs)) catch e { return e.mistakes }
+  _ = reader.read(files_for(logs)) catch e { return e.mistakes }
   []
 }
 
@@ -229,16 +223,14 @@ test "a log's direction comes from all its dated lines, and from no other log's"
   check_refusals([beside, earlier + tie + later, beside])
 }
 
-// The report's tables, without the records that it quotes, or none if the files are refused.
+// The report's tables, or none if the files are refused.
 fn tables_for(files: [File], recover: Bool = false) -> Text? {
   ledger = reader.read(files) catch _ { return none }
-  report.write(ledger, Outcome.of(ledger, recover), 1).cut_text("These records").0
+  report_before_quotes(ledger, Outcome.of(ledger, recover))
 }
 
 type LogNumber = Size where it < 3
 type Additions = List<(LogNumber, Record)> where it.size <= 16
-
-const other_orders = [[1, 3, 2], [2, 1, 3], [2, 3, 1], [3, 1, 2], [3, 2, 1]]
 
 // A record that's refused or disputed is checked and then left out, so that the logs get long.
 test "the order of the files changes no figure, verdict or refusal" (additions: Additions) {
@@ -247,11 +239,9 @@ test "the order of the files changes no figure, verdict or refusal" (additions: 
   for (number, record) in additions {
     var logs = kept
     logs[number].push(record)
-    files = files_of(logs)
+    files = files_for(logs)
     tables = tables_for(files)
-    for order in other_orders {
-      expect tables_for(order.map(index => files[index]) + [files[0]]) == tables
-    }
+    for order in other_orders(files[1..]) { expect tables_for(order + [files[0]]) == tables }
 
     if tables is some(text) and not text.contains("disputed") { kept = logs }
   }
@@ -272,12 +262,12 @@ test "newest first, a log is refused or gets its true figures, in whatever order
   for record in additions {
     oldest_first = (kept + [record]).sorted_by(each => each.time)
     var log = oldest_first.reversed()
-    tables = tables_for(files_of([log]), recover)
-    expect tables is none or tables == tables_for(files_of([oldest_first]), recover)
+    tables = tables_for(files_for([log]), recover)
+    expect tables is none or tables == tables_for(files_for([oldest_first]), recover)
 
     rng.shuffle(edit log)
     log.sort_by(each => -each.time)
-    expect tables_for(files_of([log]), recover) == tables
+    expect tables_for(files_for([log]), recover) == tables
     if tables is some(text) and not text.contains("disputed") { kept = oldest_first }
   }
 }
