@@ -36,4 +36,19 @@ pub fn report_before_quotes(ledger: Ledger, outcome: Outcome) -> Text {
   report.write(ledger, outcome, 1).cut_text("by at least").0
 }
 
+// Takes what it can of a route's need from its truck and then its shed, and returns whether it
+// found all of it.
+pub fn send_out(need: Int, truck: Str?, shed: Str, edit left: Map<Text, Int>) -> Bool {
+  var lacking = need
+  if truck is some(named) { lacking -= take_up_to(lacking, edit left[named]) }
+  lacking -= take_up_to(lacking, edit left[shed])
+  lacking == 0
+}
+
+fn take_up_to(wanted: Int, edit held: Int) -> Int {
+  taken = min(wanted, held)
+  held -= taken
+  taken
+}
+
 pub fn tons(low: Int, high: Int) -> Range { Range { low: low * 2000, high: high * 2000 } }

@@ -1,5 +1,5 @@
 // Draws records, and reads the report on them as a dispatcher would.
-import ./helpers { ledger_of }
+import ./helpers { ledger_of, send_out }
 import ./reader
 
 type Shed = north | south | east
@@ -9,7 +9,7 @@ type Tons = Int where 0 <= it <= 4
 data Listed { shed: Shed, truck: Truck?, need: Tons }
 type Plan = List<Listed> where it.size <= 8
 
-// What's really there, and how far below that its survey reaches.
+// What's really there, and whether its survey is rough, and so reaches down to half of that.
 data Pile { tons: Tons, is_rough: Bool }
 type Piles = [Pile; 5]
 
@@ -48,12 +48,6 @@ fn printed_routes(ledger: Ledger) -> List<Row> {
   })
 }
 
-fn take_up_to(wanted: Int, edit held: Int) -> Int {
-  taken = min(wanted, held)
-  held -= taken
-  taken
-}
-
 test "going down the table, every covered route finds its salt" (plan: Plan, piles: Piles) {
   sends_the_rest_too = each(false, true)
   var left = Map<Text, Int>()
@@ -61,10 +55,8 @@ test "going down the table, every covered route finds its salt" (plan: Plan, pil
   for row in printed_routes(ledger_for(plan, piles)) {
     if row.verdict != "covered" and not sends_the_rest_too { continue }
     route = plan[row.route]
-    var lacking: Int = route.need
-    if route.truck is some(truck) { lacking -= take_up_to(lacking, edit left[truck.name]) }
-    lacking -= take_up_to(lacking, edit left[route.shed.name])
-    expect lacking == 0 or row.verdict != "covered"
+    finds_its_salt = send_out(route.need, route.truck?.name, route.shed.name, edit left)
+    expect finds_its_salt or row.verdict != "covered"
   }
 }
 

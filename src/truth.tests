@@ -2,7 +2,7 @@
 import random
 import ./amounts { Range }
 import ./assessment { Assessment, assess }
-import ./helpers { ledger_of }
+import ./helpers { ledger_of, send_out }
 import ./ledger { Route }
 import ./recovery { Outcome }
 import ./routes
@@ -191,15 +191,8 @@ test "all the covered routes can really go out, whichever trucks they name" (see
   for index, coverage in routes.cover(ledger.routes, assess(ledger).held) {
     if coverage.verdict is not :covered { continue }
     route = ledger.routes[index]
-    var need = Int(route.need.high)
-    if route.truck is some(truck) {
-      used = min(need, left[truck])
-      left[truck] -= used
-      need -= used
-    }
-
-    left[route.shed] -= need
-    expect left[route.shed] >= 0
+    finds_its_salt = send_out(Int(route.need.high), route.truck, route.shed, edit left)
+    expect finds_its_salt
   }
 }
 
