@@ -1,7 +1,8 @@
 // Helpers that the tests of several modules share.
 import ./amounts { Range }
+import ./inputs { File }
 import ./ledger { Ledger }
-import ./reader { File }
+import ./reader
 import ./recovery { Outcome }
 import ./report
 

@@ -4,6 +4,7 @@
 import cli
 import io
 import system
+import ./inputs
 import ./reader
 import ./recovery { Outcome }
 import ./report
@@ -24,13 +25,13 @@ const exit_contradiction = 1
 const exit_bad_input = 2
 const exit_output_lost = 3
 
-fn read_files(named: [cli.File]) -> List<reader.File> {
+fn read_files(named: [cli.File]) -> List<inputs.File> {
   if named.is_empty() {
     text = io.read_stdin().into_text() else fail io.error("input", :not_utf8)
-    return [reader.File { name: "input", text }]
+    return [inputs.File { name: "input", text }]
   }
 
-  named.map(file => reader.File { name: file.text(), text: io.read_text(file.path()) })
+  named.map(file => inputs.File { name: file.text(), text: io.read_text(file.path()) })
 }
 
 fn main() -> u8 {

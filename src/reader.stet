@@ -2,13 +2,13 @@
 import time
 import ./amounts { Range }
 import ./figures
+import ./inputs { File }
 import ./ledger {
   Action, Count, Destination, Event, Ledger, Line, LineId, Loader, Move, Origin, Place, PlaceKind,
   Route,
 }
 import ./ties { Clash }
 
-pub data File { name: Text, text: Text }
 pub data Mistake { line: Line, message: Text }
 pub data Unreadable { mistakes: List<Mistake> }
 
@@ -36,7 +36,7 @@ pub fn read(files: [File]) -> Ledger {
 
   var lines = List<Line>(), backward_files = Set<Text>()
   for file in files {
-    records = records_in(file)
+    records = inputs.records_in(file)
     if ties.runs_backward(records.filter_map(time_of)) { backward_files.add(file.name) }
     lines.append(records)
   }
@@ -96,33 +96,6 @@ fn check_each(lines: [Line], handle: fn(LineId, Line) fails Refusal) {
   }
 
   if not mistakes.is_empty() { fail Unreadable { mistakes } }
-}
-
-fn records_in(file: File) -> List<Line> {
-  var records = List<Line>()
-  for (number, line) in numbered_lines(file.text.trim_prefix("\u{feff}")) {
-    // After the start of a line, only a # by itself begins a comment, since a truck may be #12.
-    words = line.words().list()
-    text = words[..words.find("#") else words.size].join(" ")
-    if text.is_empty() or text.starts_with("#") { continue }
-    records.push(Line { file: file.name, number, text })
-  }
-
-  records
-}
-
-// Besides a form feed, these end a line too, though most editors don't count them.
-const rare_line_ends: [Str; 4] = ["\u{b}", "\u{85}", "\u{2028}", "\u{2029}"]
-
-// Splits at every kind of line ending, so that a comment can't run on over the records after it.
-fn numbered_lines(take text: Text) -> List<(Int, Text)> {
-  for end in rare_line_ends { text = text.replace(end, "\u{c}") }
-  var numbered = List<(Int, Text)>()
-  for index, line in text.lines().flat_map(line => line.trim_end().split('\r').list()) {
-    for piece in line.split('\u{c}') { numbered.push((index + 1, piece)) }
-  }
-
-  numbered
 }
 
 fn uses_names(line: Line) -> Bool {

@@ -2,7 +2,8 @@
 import random
 import time
 import ./helpers { files_of, other_orders, report_before_quotes }
-import ./reader { File }
+import ./inputs { File }
+import ./reader
 import ./report
 
 const county = """

@@ -1,5 +1,6 @@
 // Draws records, and reads the report on them as a dispatcher would.
 import ./helpers { ledger_of, send_out }
+import ./inputs
 import ./reader
 
 type Shed = north | south | east
@@ -145,7 +146,7 @@ test "a short list keeps its heaviest move, then its surveys, then its first lin
   }
 
   text = (lines + ["shed north capacity 9t", "loader cat bucket 1..2t"]).join("\n")
-  ledger = reader.read([reader.File { name: "log", text }])
+  ledger = reader.read([inputs.File { name: "log", text }])
   limit = each(1, 3, 10, 99)
   section = disputes(ledger, [Contradiction { lines: quoted, gap: 1 }], limit)[0]
   expect section.lines().filter(line => line.starts_with("  log:")).join("\n")

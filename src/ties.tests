@@ -1,7 +1,8 @@
 // Draws logs whose records often have the same time, and checks what's made of them.
 import random
 import ./helpers { files_of, other_orders, report_before_quotes }
-import ./reader { File, Mistake }
+import ./inputs { File }
+import ./reader { Mistake }
 import ./recovery { Outcome }
 import ./refusals
 
