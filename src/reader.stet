@@ -7,7 +7,7 @@ import ./ledger {
   Action, Count, Destination, Event, Ledger, Line, LineId, Loader, Move, Origin, Place, PlaceKind,
   Route,
 }
-import ./ties { Clash }
+import ./ties
 
 pub data Mistake { line: Line, message: Text }
 pub data Unreadable { mistakes: List<Mistake> }
@@ -34,10 +34,10 @@ pub fn read(files: [File]) -> Ledger {
     }
   }
 
-  var lines = List<Line>(), backward_files = Set<Text>()
+  var lines = List<Line>(), seen = ties.Seen.new()
   for file in files {
     records = inputs.records_in(file)
-    if ties.runs_backward(records.filter_map(time_of)) { backward_files.add(file.name) }
+    seen.note_direction(file.name, records.filter_map(time_of))
     lines.append(records)
   }
 
@@ -49,7 +49,7 @@ pub fn read(files: [File]) -> Ledger {
     declare(edit ledger, line.text.words().list(), id)
   })
 
-  var seen = ties.Seen.new(backward_files), route_names = Set<Text>()
+  var route_names = Set<Text>()
   check_each(lines, (id, line) => {
     invariant every at: Moment, from: Origin, to: Destination {
       ledger.events.count(event => event.is_move(at, from, to))
@@ -64,28 +64,13 @@ pub fn read(files: [File]) -> Ledger {
       add_restart(edit ledger, words)
     } else {
       event = read_event(ledger, words, id)
-      if seen.add(event, lines) is some(clash) { refuse(explain(clash, lines)) }
+      if seen.add(event, lines) is some(ambiguity) { refuse(ambiguity.explain(lines)) }
       ledger.events.push(event)
     }
   })
 
   ledger.events.sort_by(event => event.at)
   ledger
-}
-
-fn explain(clash: Clash, lines: [Line]) -> Text {
-  match clash {
-    :same_move(earlier) =>
-      "this move has the same kind, time and places as {lines[earlier].position()}; "
-        + "put one move's measurements on one line, or else give each move its own time"
-    :unordered(earlier, place) => explain_tie(lines[earlier], "different files", place)
-    :backward(earlier, place) => explain_tie(lines[earlier], "a file that runs backward", place)
-  }
-}
-
-fn explain_tie(earlier: Line, source: Str, place: Str) -> Text {
-  "this and {earlier.position()} are in {source}, and both name {place} at the same time; "
-    + "give each record its own time, with seconds if need be"
 }
 
 // Goes through all the lines, and then fails with each one that was refused.

@@ -54,7 +54,7 @@ pub spec fn may_tie(first: Action, second: Action) -> Bool {
 }
 
 // Whether a file's time falls more often than it rises, given those of its dated lines.
-pub fn runs_backward(times: [Moment]) -> Bool {
+fn runs_backward(times: [Moment]) -> Bool {
   var falls = 0, rises = 0
   for index in 1..times.size {
     if times[index] < times[index - 1] { falls += 1 }
@@ -65,14 +65,29 @@ pub fn runs_backward(times: [Moment]) -> Bool {
 }
 
 // Why a record can't go with an earlier line.
-pub type Clash =
+pub type Ambiguity =
   | same_move(earlier: LineId)               // they may be one move, which would count twice
   | unordered(earlier: LineId, place: Text)  // only the order of their files says which came first
   | backward(earlier: LineId, place: Text)   // their file runs backward, so its ties may do too
 
-// The records that have been read so far, even those that clashed.
+pub fn Ambiguity.explain(self, lines: [Line]) -> Text {
+  match self {
+    :same_move(earlier) =>
+      "this move has the same kind, time and places as {lines[earlier].position()}; "
+        + "put one move's measurements on one line, or else give each move its own time"
+    :unordered(earlier, place) => explain_tie(lines[earlier], "different files", place)
+    :backward(earlier, place) => explain_tie(lines[earlier], "a file that runs backward", place)
+  }
+}
+
+fn explain_tie(earlier: Line, source: Str, place: Str) -> Text {
+  "this and {earlier.position()} are in {source}, and both name {place} at the same time; "
+    + "give each record its own time, with seconds if need be"
+}
+
+// The records that have been read so far, even those that were refused.
 pub type Seen {
-  backward_files: Set<Text>,
+  backward_files: Set<Text> = Set(),
   moves: Map<(Moment, Origin, Destination), LineId> = Map(),  // a move's ends also tell its kind
 
   // The first line to have each effect at each time and place. Files are read one after another,
@@ -80,14 +95,19 @@ pub type Seen {
   first_lines: Map<(Moment, Text, Effect), LineId> = Map(),
 }
 
-pub fn Seen.new(take backward_files: Set<Text>) -> Seen { Seen { backward_files } }
+pub fn Seen.new() -> Seen { Seen {} }
+
+// This has to come before any of the file's records are added.
+pub fn Seen.note_direction(edit self, file: Str, times: [Moment]) {
+  if runs_backward(times) { @backward_files.add(file) }
+}
 
 pub spec fn Seen.has_move(self, at: Moment, from: Origin, to: Destination) -> Bool {
   @moves.has((at, from, to))
 }
 
-pub fn Seen.add(edit self, event: Event, lines: [Line]) -> Clash? {
-  // No move is forgotten, and one that's been seen before always clashes.
+pub fn Seen.add(edit self, event: Event, lines: [Line]) -> Ambiguity? {
+  // No move is forgotten, and one that's been seen before is always refused.
   claim every at: Moment, from: Origin, to: Destination {
     @has_move(at, from, to) == ((old self).has_move(at, from, to) or event.is_move(at, from, to))
   }
@@ -95,7 +115,7 @@ pub fn Seen.add(edit self, event: Event, lines: [Line]) -> Clash? {
   claim (result is some(:same_move(_)))
     == (event.action is :move(move) and (old self).has_move(event.at, move.from, move.to))
 
-  clash = @find_unordered(event, lines)
+  unordered = @find_unordered(event, lines)
   for (place, effect) in effects(event.action) {
     _ = @first_lines.get_or_insert((event.at, place, effect), event.line)
   }
@@ -105,10 +125,10 @@ pub fn Seen.add(edit self, event: Event, lines: [Line]) -> Clash? {
     return :same_move(earlier)
   }
 
-  clash
+  unordered
 }
 
-fn Seen.find_unordered(self, event: Event, lines: [Line]) -> Clash? {
+fn Seen.find_unordered(self, event: Event, lines: [Line]) -> Ambiguity? {
   file = lines[event.line].file
   for (place, effect) in effects(event.action) {
     for other in Effect.all {
