@@ -22,33 +22,36 @@ data Number { value: i128, unit: Unit }
 
 type Figure = bare(Number) | around(Number, tolerance: Number) | between(Number, Number)
 
-// Whether a figure says how precise it is.
-pub fn states_precision(word: Str) -> Bool {
-  read_figure(word) is some(figure) and figure is not :bare(_)
-}
+// The amounts that a figure allows, and whether it says how precise it is.
+pub data Quantity { range: Range, states_precision: Bool }
 
-// Whether a figure has a tolerance in pounds, but no unit of its own.
-pub fn lacks_unit(word: Str) -> Bool {
-  read_figure(word) is some(:around(Number { unit: :plain, .. }, Number { unit: :pounds, .. }))
-}
+pub type WeightError =
+  | malformed
+  | missing_unit  // it has a tolerance in pounds, but no unit of its own
 
 // Reads a weight, in pounds.
-pub fn read_weight(word: Str) -> Range? {
-  claim if result is some(range) {
-    read_figure(word) is some(figure)
-      and is_rounded_outward(figure, range, unit => if unit is :tons { 2000 } else { 1 })
+pub fn read_weight(word: Str) -> Quantity {
+  claim if succeeds {
+    read_figure(word) is some(written)
+      and is_rounded_outward(written, result.range, unit => if unit is :tons { 2000 } else { 1 })
   }
 
-  read_range(word, pounds_per_unit)
+  figure = read_figure(word) else fail WeightError.malformed
+  if figure is :around(Number { unit: :plain, .. }, Number { unit: :pounds, .. }) {
+    fail WeightError.missing_unit
+  }
+
+  figure.quantity(pounds_per_unit) else fail WeightError.malformed
 }
 
 // Reads a number of buckets, in thousandths.
-pub fn read_count(word: Str) -> Range? {
-  claim if result is some(range) {
-    read_figure(word) is some(figure) and is_rounded_outward(figure, range, _ => 1000)
+pub fn read_count(word: Str) -> Quantity? {
+  claim if result is some(count) {
+    read_figure(word) is some(written) and is_rounded_outward(written, count.range, _ => 1000)
   }
 
-  read_range(word, unit => if unit is :plain { thousandths } else { none })
+  figure = try read_figure(word)
+  figure.quantity(unit => if unit is :plain { thousandths } else { none })
 }
 
 // Whether this is the narrowest range of whole numbers that has every amount a figure allows.
@@ -85,8 +88,12 @@ table pounds_per_unit(unit: Unit) -> Int? {
 }
 
 // `scale` gives a unit's size in the result's terms, or none if the unit doesn't belong there.
-fn read_range(word: Str, scale: fn(Unit) -> Int?) -> Range? {
-  match try read_figure(word) {
+fn Figure.quantity(self, scale: fn(Unit) -> Int?) -> Quantity? {
+  Quantity { range: try @range(scale), states_precision: self is not :bare(_) }
+}
+
+fn Figure.range(self, scale: fn(Unit) -> Int?) -> Range? {
+  match self {
     :bare(number) => {
       value = number.value * try scale(number.unit)
       outward(value, value, thousandths)

@@ -1,6 +1,13 @@
 fn range(low: Pounds, high: Pounds) -> Range? { Range { low, high } }
 
-test read_weight {
+fn pounds_in(word: Str) -> Range? {
+  weight = read_weight(word) catch _ { return none }
+  weight.range
+}
+
+fn buckets_in(word: Str) -> Range? { read_count(word)?.range }
+
+test pounds_in {
   "400t±10%"   => range(720_000, 880_000)
   "400t+-10%"  => range(720_000, 880_000)
   "8.9t±40lb"  => range(17_760, 17_840)
@@ -14,7 +21,7 @@ test read_weight {
   "10.5lb"     => range(10, 11)
 }
 
-test read_count {
+test buckets_in {
   "6±0.5" => range(5500, 6500)
   "6±5%"  => range(5700, 6300)
   "5..7"  => range(5000, 7000)
@@ -50,12 +57,12 @@ test "a weight that could be misread is refused" {
     "12kg",
     "1.+5t",
   )
-  expect read_weight(word) is none
+  expect pounds_in(word) is none
 }
 
 test "the largest figure is read, and a larger tolerance isn't" {
-  expect read_weight("999999999.999t±1000%") == range(0, 21_999_999_999_978)
-  expect read_weight("1t±1000.001%") is none
+  expect pounds_in("999999999.999t±1000%") == range(0, 21_999_999_999_978)
+  expect pounds_in("1t±1000.001%") is none
 }
 
 type Thousandths = Int where 0 <= it <= 999_999_999_999
@@ -90,11 +97,13 @@ test "tons that lose their t aren't read as some other weight" (
   unit: Unit,
 ) {
   rest = "{each("±", "+-", "..")}{written(second)}{unit.suffix}"
-  if read_weight("{written(tons)}t{rest}") is some(meant)
-      and read_weight("{written(tons)}{rest}") is some(read) {
+  if pounds_in("{written(tons)}t{rest}") is some(meant)
+      and pounds_in("{written(tons)}{rest}") is some(read) {
     expect meant.is_within(read)
   }
 }
+
+fn states_precision(word: Str) -> Bool { read_weight(word).states_precision }
 
 test states_precision {
   "12t"     => false

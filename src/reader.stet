@@ -1,7 +1,7 @@
 // Turns the lines of the county's files into a ledger. README.md describes the format.
 import time
 import ./amounts { Range }
-import ./figures
+import ./figures { Quantity }
 import ./inputs { File }
 import ./ledger {
   Action, Count, Destination, Event, Ledger, Line, LineId, Loader, Move, Origin, Place, PlaceKind,
@@ -108,7 +108,7 @@ fn declare_place(edit ledger: Ledger, kind: PlaceKind, name: Str, weight: Str, l
     refuse("there's already a {place.kind} called {name}")
   }
 
-  ledger.places[name] = Place { kind, capacity: read_weight(weight).high, line }
+  ledger.places[name] = Place { kind, capacity: read_weight(weight).range.high, line }
 }
 
 const not_a_route = "expected `route NAME from SHED needs WEIGHT`"
@@ -123,7 +123,7 @@ fn add_route(edit ledger: Ledger, edit names: Set<Text>, words: [Str]) {
   }
 
   if names.has(name) { refuse("there's already a route called {name}") }
-  need = read_weight(weight)
+  need = read_weight(weight).range
   ledger.routes.push(Route { name, shed: known(ledger, shed, :shed), need, truck })
   names.add(name)
 }
@@ -235,30 +235,30 @@ fn require_one_loader(counts: [Count]) {
 fn read_count(ledger: Ledger, word: Str, loader: Str) -> Count {
   buckets =
     figures.read_count(word) else refuse("`{word}` isn't a count such as 6±0.5, 6±5% or 5..7")
-  require_precision(word)
+  require_precision(buckets, word)
   if not ledger.loaders.has(loader) { refuse("no loader is called {loader}") }
-  Count { loader, buckets }
+  Count { loader, buckets: buckets.range }
 }
 
-fn read_weight(word: Str) -> Range {
-  if figures.read_weight(word) is some(weight) { return weight }
-  if figures.lacks_unit(word) {
-    refuse(
-      "the unit is missing from the first number in `{word}`; "
-        + "a tolerance in pounds needs a t or lb before it too, as in 8.9t±40lb"
-    )
+fn read_weight(word: Str) -> Quantity {
+  figures.read_weight(word) catch e {
+    match e {
+      :malformed => refuse("`{word}` isn't a weight such as 12t, 400t±10%, 8.9t±40lb or 380..420t")
+      :missing_unit => refuse(
+        "the unit is missing from the first number in `{word}`; "
+          + "a tolerance in pounds needs a t or lb before it too, as in 8.9t±40lb"
+      )
+    }
   }
-
-  refuse("`{word}` isn't a weight such as 12t, 400t±10%, 8.9t±40lb or 380..420t")
 }
 
 fn read_measured_weight(word: Str) -> Range {
   weight = read_weight(word)
-  require_precision(word)
-  weight
+  require_precision(weight, word)
+  weight.range
 }
 
 // Taking a rough figure as exact would guarantee salt that may not be there.
-fn require_precision(word: Str) {
-  if not figures.states_precision(word) { refuse("say how precise `{word}` is, as in {word}±5%") }
+fn require_precision(quantity: Quantity, word: Str) {
+  if not quantity.states_precision { refuse("say how precise `{word}` is, as in {word}±5%") }
 }
