@@ -6,6 +6,8 @@ pub data Line { file: Text, number: Int, text: Text }
 
 pub fn Line.position(self) -> Text { "{@file}:{@number}" }
 
+pub fn Line.words(self) -> List<Str> { @text.words().list() }
+
 // An index into `Ledger.lines`.
 pub type LineId = Size
 

@@ -34,19 +34,21 @@ pub fn read(files: [File]) -> Ledger {
     }
   }
 
-  var lines = List<Line>(), seen = ties.Seen.new()
+  var lines = List<Line>(), kinds = List<Kind>(), seen = ties.Seen.new()
   for file in files {
-    records = inputs.records_in(file)
-    seen.note_direction(file.name, records.filter_map(time_of))
-    lines.append(records)
+    own_lines = inputs.records_in(file)
+    own_kinds = own_lines.map(kind_of)
+    seen.note_direction(file.name, own_kinds.filter_map(kind => kind.time()))
+    lines.append(own_lines)
+    kinds.append(own_kinds)
   }
 
   var ledger = Ledger { lines: Frozen.of(lines) }
 
   // Names are read first, so that the files may come in any order. A mistake there ends the
   // reading, since every record that uses the name would be refused too.
-  check_each(lines, (id, line) => if not uses_names(line) {
-    declare(edit ledger, line.text.words().list(), id)
+  check_each(lines, (id, line) => if kinds[id] is :declaration {
+    declare(edit ledger, line.words(), id)
   })
 
   var route_names = Set<Text>()
@@ -56,16 +58,16 @@ pub fn read(files: [File]) -> Ledger {
         <= if seen.has_move(at, from, to) { 1 } else { 0 }
     }
 
-    if not uses_names(line) { return }
-    words = line.text.words().list()
-    if words[0] == "route" {
-      add_route(edit ledger, edit route_names, words)
-    } else if words is [_, _, "restart", ..] {
-      add_restart(edit ledger, words)
-    } else {
-      event = read_event(ledger, words, id)
-      if seen.add(event, lines) is some(ambiguity) { refuse(ambiguity.explain(lines)) }
-      ledger.events.push(event)
+    match kinds[id] {
+      :declaration => {}
+      :route => add_route(edit ledger, edit route_names, line.words())
+      :restart(moment) => add_restart(edit ledger, moment, line.words())
+      :event(moment) => {
+        event = Event { at: moment, action: read_action(ledger, line.words()[2..]), line: id }
+        if seen.add(event, lines) is some(ambiguity) { refuse(ambiguity.explain(lines)) }
+        ledger.events.push(event)
+      }
+      :misdated(refusal) => fail refusal
     }
   })
 
@@ -83,8 +85,36 @@ fn check_each(lines: [Line], handle: fn(LineId, Line) fails Refusal) {
   if not mistakes.is_empty() { fail Unreadable { mistakes } }
 }
 
-fn uses_names(line: Line) -> Bool {
-  line.text[0].is_digit() or line.text.words().first() == "route"
+// What a line is, going by its first words.
+type Kind =
+  | declaration  // a shed, a truck or a loader, or else a line that begins with no known word
+  | route
+  | restart(Moment)
+  | event(Moment)      // any other line with a date and a time
+  | misdated(Refusal)  // it begins with a digit, but not with a date and a time
+
+fn kind_of(line: Line) -> Kind {
+  // This takes one word at a time, since listing them all would slow the reading of a long log.
+  var words = line.text.words()
+  first = words.next() else panic("blank lines have been left out")
+  if first == "route" { return :route }
+  if not first[0].is_digit() { return :declaration }
+  at = read_time(first, words.next()) catch e { return :misdated(e) }
+  if words.next() == "restart" { :restart(at) } else { :event(at) }
+}
+
+fn Kind.time(self) -> Moment? {
+  match self {
+    :restart(at) | :event(at) => at
+    :declaration | :route | :misdated(_) => none
+  }
+}
+
+fn read_time(day: Str, next_word: Str?) -> Moment {
+  clock = next_word else refuse("expected a date, a time and what happened")
+  date = time.Date.parse(day) else refuse("`{day}` isn't a date such as 2027-01-31")
+  time_of_day = time.TimeOfDay.parse(clock) else refuse("`{clock}` isn't a time such as 04:30")
+  date.at(time_of_day)
 }
 
 fn refuse(message: Str) -> never { fail Refusal { message } }
@@ -128,32 +158,12 @@ fn add_route(edit ledger: Ledger, edit names: Set<Text>, words: [Str]) {
   names.add(name)
 }
 
-fn add_restart(edit ledger: Ledger, words: [Str]) {
-  at = read_time(words)
+fn add_restart(edit ledger: Ledger, at: Moment, words: [Str]) {
   if words.size > 3 {
     refuse("expected nothing after `restart`, which is for the whole county")
   }
 
   ledger.restart = max(at, ledger.restart else at)
-}
-
-fn read_event(ledger: Ledger, words: [Str], line: LineId) -> Event {
-  at = read_time(words)
-  Event { at, action: read_action(ledger, words[2..]), line }
-}
-
-// A time that can't be read is refused later, along with the other mistakes.
-fn time_of(line: Line) -> Moment? {
-  if not line.text[0].is_digit() { return none }
-  (day, rest) = line.text.cut(' ')
-  read_time([day, (try rest).cut(' ').0]) catch _ { return none }
-}
-
-fn read_time(words: [Str]) -> Moment {
-  [day, clock, ..] = words else refuse("expected a date, a time and what happened")
-  date = time.Date.parse(day) else refuse("`{day}` isn't a date such as 2027-01-31")
-  time_of_day = time.TimeOfDay.parse(clock) else refuse("`{clock}` isn't a time such as 04:30")
-  date.at(time_of_day)
 }
 
 fn read_action(ledger: Ledger, words: [Str]) -> Action {
