@@ -1,3 +1,5 @@
+import ./amounts { Range }
+import ./ledger { Action, Count, Move, Route }
 import ./refusals
 
 const places = "shed north capacity 900t\ntruck t12 capacity 12t\nloader cat bucket 1..2t\n"
