@@ -119,21 +119,24 @@ pub fn cover(routes: [Route], held: Map<Text, Range>) -> List<Coverage> {
 
     running_total = (asked_of_sheds.get(route.shed) else Range.exactly(0)).plus(share)
     asked_of_sheds[route.shed] = running_total
-    var verdict = verdict_for(running_total, held.get(route.shed))
-    if route.truck is not none {
-      if share.high == 0 { verdict = :covered }
-      if share.low == 0 and verdict is :short { verdict = :uncertain }
-    }
-
+    verdict = verdict_for(route, share, running_total, held.get(route.shed))
     coverage.push(Coverage { running_total, verdict })
   }
 
   coverage
 }
 
-fn verdict_for(need: Range, held: Range?) -> Verdict {
-  salt = held else return :disputed
-  if need.high <= salt.low { :covered } else if need.low > salt.high { :short } else { :uncertain }
+// A route that its truck may cover is never short, however its shed stands.
+fn verdict_for(route: Route, share: Range, running_total: Range, in_shed: Range?) -> Verdict {
+  truck_has_enough = route.truck is not none and share.high == 0
+  truck_may_have_enough = route.truck is not none and share.low == 0
+  match in_shed {
+    _ if truck_has_enough => :covered
+    none => :disputed
+    some(salt) if running_total.high <= salt.low => :covered
+    some(salt) if running_total.low > salt.high and not truck_may_have_enough => :short
+    some(_) => :uncertain
+  }
 }
 
 // The most that's needed by those of these routes that name a truck.
