@@ -5,9 +5,9 @@ import unicode
 import ./amounts { Pounds, Range }
 import ./assessment { Assessment, Contradiction }
 import ./figures { show_tons, shows_ceiling, shows_floor }
-import ./ledger { Event, Ledger, Line, LineId, PlaceKind }
+import ./ledger { Event, Ledger, Line, LineId, PlaceKind, Route }
 import ./recovery { Outcome, Start }
-import ./routes
+import ./routes { Coverage }
 
 // Shows up to `limit` contradictions, and as many records of each.
 pub fn write(ledger: Ledger, outcome: Outcome, limit: Size) -> Text {
@@ -83,32 +83,38 @@ fn show_start(start: Start) -> Text {
   }
 }
 
+table RouteColumn | title: Str      | align: unicode.Align {
+  route           | "Route"         | :left
+  shed            | "Shed"          | :left
+  truck           | "Truck"         | :left
+  needs           | "Needs"         | :right
+  running_total   | "Running total" | :right
+  verdict         | "Verdict"       | :left
+}
+
+fn RouteColumn.cell(self, route: Route, coverage: Coverage) -> Text {
+  match self {
+    :route => route.name
+    :shed => route.shed
+    :truck => route.truck else "-"
+    :needs => show_tons(route.need.high, :ceiling)
+    :running_total => show_tons(coverage.running_total.high, :ceiling)
+    :verdict => coverage.verdict.name
+  }
+}
+
 fn storm_routes(ledger: Ledger, found: Assessment) -> Text {
+  has_trucks = ledger.routes.any(route => route.truck is not none)
+  columns = RouteColumn.all.filter(column => column is not :truck or has_trucks)
+
   // They're judged in the order that they're shown, since that's how a dispatcher sends them out.
   shown = routes.in_table_order(ledger.routes)
   var rows = List<List<Text>>()
   for index, coverage in routes.cover(shown, found.held) {
-    route = shown[index]
-    rows.push([
-      route.name,
-      route.shed,
-      route.truck else "-",
-      show_tons(route.need.high, :ceiling),
-      show_tons(coverage.running_total.high, :ceiling),
-      coverage.verdict.name,
-    ])
+    rows.push(columns.map(column => column.cell(shown[index], coverage)))
   }
 
-  var header: List<Text> = ["Route", "Shed", "Truck", "Needs", "Running total", "Verdict"]
-  var columns: List<unicode.Align> = [:left, :left, :left, :right, :right]
-  if ledger.routes.all(route => route.truck is none) {
-    truck_column = 2
-    header.remove(truck_column)
-    columns.remove(truck_column)
-    for edit row in rows { row.remove(truck_column) }
-  }
-
-  section(header, rows, columns)
+  section(columns.map(column => copy column.title), rows, columns.map(column => column.align))
 }
 
 fn loaders(ledger: Ledger, found: Assessment) -> Text {
