@@ -5,9 +5,10 @@ import unicode
 import ./amounts { Pounds, Range }
 import ./assessment { Assessment, Contradiction }
 import ./figures { show_tons, shows_ceiling, shows_floor }
-import ./ledger { Event, Ledger, Line, LineId, PlaceKind, Route }
+import ./ledger { Ledger, Line, PlaceKind, Route }
 import ./recovery { Outcome, Start }
 import ./routes { Coverage }
+import ./suspects { Suspects }
 
 // Shows up to `limit` contradictions, and as many records of each.
 pub fn write(ledger: Ledger, outcome: Outcome, limit: Size) -> Text {
@@ -177,38 +178,10 @@ fn disputes(ledger: Ledger, contradictions: [Contradiction], limit: Size) -> Lis
   sections
 }
 
-// The records that a shortened list may have to keep.
-data Suspects {
-  surveys: Set<LineId> = Set(),
-  weights: Map<LineId, Pounds> = Map(),  // the greatest lower end, for each move that has a weight
-}
-
-fn Suspects.among(events: [Event]) -> Suspects {
-  var suspects = Suspects {}
-  for event in events {
-    match event.action {
-      :survey(_, _) => suspects.surveys.add(event.line)
-      :move(move) => if move.weights.max_by(weight => weight.low) is some(heaviest) {
-        suspects.weights[event.line] = heaviest.low
-      }
-    }
-  }
-
-  suspects
-}
-
-// Two surveys may have hundreds of moves between them. The heaviest goes first, since it may have
-// lost its decimal point, and then the surveys.
-fn Suspects.ranked(self, lines: [LineId]) -> List<LineId> {
-  weighed = lines.filter(id => @weights.has(id))
-  heaviest = weighed.max_by(id => (@weights[id], -id))
-  lines.sorted_by(id => (heaviest != id, not @surveys.has(id)))
-}
-
 fn dispute(ledger: Ledger, contradiction: Contradiction, suspects: Suspects, limit: Size) -> Text {
-  lines = suspects.ranked(contradiction.lines)
+  lines = contradiction.lines
   var text = "These records contradict each other by at least {show_gap(contradiction.gap)}:\n"
-  for id in lines.first_items(limit).sorted() { text.add("  {quote(ledger.lines[id])}\n") }
+  for id in suspects.short_list(lines, limit) { text.add("  {quote(ledger.lines[id])}\n") }
   if lines.size > limit { text.add("  {left_out(lines.size - limit, "record")}") }
   text
 }

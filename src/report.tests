@@ -1,6 +1,7 @@
 // Draws records, and reads the report on them as a dispatcher would.
 import ./helpers { ledger_of, send_out }
 import ./inputs
+import ./ledger { LineId }
 import ./reader
 
 type Shed = north | south | east
