@@ -2,7 +2,7 @@
 import ./amounts { Pounds, Range }
 import ./buckets { Bucket }
 import ./flow { Flow }
-import ./groups { Part, has_no_repeats, is_closed }
+import ./groups { Group, has_no_repeats, is_closed }
 import ./ledger { Event, Ledger, LineId }
 import ./network { is_possible, total }
 import ./solver { Conflict, can_total }
@@ -38,18 +38,18 @@ pub spec fn Totals.is_exact(self, county: County, events: [Event]) -> Bool {
   county.is_exact(events, :in_county, @in_county) and county.is_exact(events, :on_roads, @on_roads)
 }
 
-// Whether a place's range is exact for its own part of the county, whose records are consistent.
-spec fn is_exact_in_part(
+// Whether a place's range is exact for its own group, whose records are consistent.
+spec fn is_exact_in_group(
   ledger: Ledger,
   sizes: Map<Text, Bucket>,
   name: Text,
   range: Range,
 ) -> Bool {
   opaque
-  any part: Part {
-    part.is_of(ledger)
-      and part.places.has(name)
-      and County { places: ledger.places, buckets: sizes, named: part.places }.is_exact(
+  any group: Group {
+    group.is_of(ledger)
+      and group.places.has(name)
+      and County { places: ledger.places, buckets: sizes, named: group.places }.is_exact(
         ledger.events,
         :held_in(name),
         range,
@@ -66,7 +66,7 @@ pub spec fn Assessment.is_right(self, ledger: Ledger, sizes: Map<Text, Bucket>) 
   } else {
     not @contradictions.is_empty()
       and @totals is none
-      and every name, range in @held { is_exact_in_part(ledger, sizes, name, range) }
+      and every name, range in @held { is_exact_in_group(ledger, sizes, name, range) }
   }
 }
 
@@ -81,12 +81,12 @@ pub fn assess(ledger: Ledger) -> Assessment {
   spec county = County.of(ledger, sizes)
   var found = Assessment { buckets: sizes }
   var totals = Totals { in_county: Range.exactly(0), on_roads: Range.exactly(0) }
-  parts = groups.split(ledger)
+  all_groups = groups.split(ledger)
   spec var done = County { ..county, named: [] }
   proof starts_with_nothing(done, ledger.events, totals)
-  for at, part in parts {
-    // The totals so far are those of a smaller county, made of the parts that are done.
-    invariant is_done(done, county, ledger.events, parts[..at])
+  for at, group in all_groups {
+    // The totals so far are those of a smaller county, made of the groups that are done.
+    invariant is_done(done, county, ledger.events, all_groups[..at])
     invariant if found.contradictions.is_empty() {
       totals.is_exact(done, ledger.events)
         and identical(found.buckets, sizes)
@@ -95,13 +95,13 @@ pub fn assess(ledger: Ledger) -> Assessment {
       not county.is_consistent(ledger.events)
     }
 
-    spec own = County { ..county, named: part.places }
-    spec next = County { ..county, named: done.named + part.places }
-    proof does_one_more(ledger, sizes, done, parts[..at + 1])
-    match assess_part(ledger, sizes, part) {
+    spec own = County { ..county, named: group.places }
+    spec next = County { ..county, named: done.named + group.places }
+    proof does_one_more(ledger, sizes, done, all_groups[..at + 1])
+    match assess_group(ledger, sizes, group) {
       :disputed(contradictions) => {
         found.contradictions.append(contradictions)
-        for loader in part.loaders() { found.buckets.swap_remove(loader) }
+        for loader in group.loaders() { found.buckets.swap_remove(loader) }
       }
       :bounded(held, share) => {
         put_all(edit found.held, held)
@@ -118,7 +118,7 @@ pub fn assess(ledger: Ledger) -> Assessment {
   found.contradictions.sort_by(contradiction => (contradiction.lines[..], -contradiction.gap))
   found.contradictions.dedup_by(contradiction => contradiction.lines[..])
   if found.contradictions.is_empty() { found.totals = totals }
-  proof all_done(ledger, sizes, done, parts, found)
+  proof all_done(ledger, sizes, done, all_groups, found)
   found
 }
 
@@ -127,7 +127,8 @@ pub fn is_consistent(ledger: Ledger) -> Bool {
   proved require ledger.has_places_of(ledger.events)
   claim result == County.of(ledger, buckets.calibrate(ledger)).is_consistent(ledger.events)
 
-  whole = Part { places: ledger.places.keys(), events: ledger.events }
+  // No figures have to be kept apart, so the whole ledger is taken as one group.
+  whole = Group { places: ledger.places.keys(), events: ledger.events }
   timeline = Timeline.of(ledger, buckets.calibrate(ledger), whole)
   solver.balance(timeline.network) is :balanced(_)
 }
@@ -147,35 +148,35 @@ fn Totals.add(edit self, other: Totals) {
 
 type Finding = bounded(held: Map<Text, Range>, Totals) | disputed(List<Contradiction>)
 
-fn assess_part(ledger: Ledger, sizes: Map<Text, Bucket>, part: Part) -> Finding {
-  spec own = County { places: ledger.places, buckets: sizes, named: part.places }
-  proved require part.is_of(ledger) and is_closed(ledger.places.keys(), ledger.events)
+fn assess_group(ledger: Ledger, sizes: Map<Text, Bucket>, group: Group) -> Finding {
+  spec own = County { places: ledger.places, buckets: sizes, named: group.places }
+  proved require group.is_of(ledger) and is_closed(ledger.places.keys(), ledger.events)
   claim match result {
     :bounded(held, totals) => totals.is_exact(own, ledger.events)
-      and every name in part.places { held.has(name) }
-      and every name, range in held { is_exact_in_part(ledger, sizes, name, range) }
+      and every name in group.places { held.has(name) }
+      and every name, range in held { is_exact_in_group(ledger, sizes, name, range) }
     :disputed(contradictions) =>
       not contradictions.is_empty() and not County.of(ledger, sizes).is_consistent(ledger.events)
   }
 
-  timeline = Timeline.of(ledger, sizes, part)
-  proof is_faithful_to_ledger(ledger, own, part, timeline)
+  timeline = Timeline.of(ledger, sizes, group)
+  proof is_faithful_to_ledger(ledger, own, group, timeline)
   match solver.balance(timeline.network) {
     :impossible(conflicts) => {
-      proof part_contradicts(ledger, sizes, part, timeline)
+      proof group_contradicts(ledger, sizes, group, timeline)
       :disputed(conflicts.map(conflict => explain(timeline, conflict)))
     }
     :balanced(flow) => {
       var held = Map<Text, Range>()
-      for name in part.places {
-        invariant every earlier, range in held { is_exact_in_part(ledger, sizes, earlier, range) }
+      for name in group.places {
+        invariant every earlier, range in held { is_exact_in_group(ledger, sizes, earlier, range) }
 
         range = range_for(timeline, flow, :held_in(name))
         proof exact_for_records(timeline, own, ledger.events, :held_in(name), range)
         held[name] = range
       }
 
-      // A part's total is bounded as a whole. Adding up its places' ranges would count the doubt
+      // A group's total is bounded as a whole. Adding up its places' ranges would count the doubt
       // about a load twice, once in the shed and once in the truck.
       in_county = range_for(timeline, flow, :in_county)
       on_roads = range_for(timeline, flow, :on_roads)

@@ -1,7 +1,7 @@
 // Finds the times at which a group's records stop agreeing.
 import ./assessment { Contradiction, assess, is_consistent }
 import ./buckets { Bucket, Weighing, calibrate, clashes, heeds, is_weighed }
-import ./groups { Part }
+import ./groups { Group }
 import ./ledger { Event, Ledger }
 import ./stock { County, Stock, adds_nothing, measuring_rules_out, no_load_clashes }
 
@@ -45,7 +45,7 @@ spec fn left_by(breaks: [Break], events: [Event]) -> [Event] {
 }
 
 // A group's breaks, from the earliest. Its records after the last one agree.
-pub fn find(ledger: Ledger, group: Part) -> List<Break> {
+pub fn find(ledger: Ledger, group: Group) -> List<Break> {
   require every i in 1..group.events.size { group.events[i - 1].at <= group.events[i].at }
   proved require group.is_of(ledger)
   claim every i, each in result {
@@ -75,7 +75,7 @@ pub fn find(ledger: Ledger, group: Part) -> List<Break> {
 }
 
 // Leaves out the rest of the county, so that its size doesn't slow the search.
-fn declarations_of(ledger: Ledger, group: Part) -> Ledger {
+fn declarations_of(ledger: Ledger, group: Group) -> Ledger {
   claim if group.is_of(ledger) { result.has_places_of(group.events) }
 
   Ledger {

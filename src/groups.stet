@@ -1,4 +1,4 @@
-// Splits a county into parts that have no bearing on each other, so that a contradiction in one
+// Splits a county into groups that have no bearing on each other, so that a contradiction in one
 // leaves the others' figures standing.
 import graph
 import ./amounts { Pounds, Range }
@@ -7,11 +7,11 @@ import ./stock { County, Question, Stock, allows, answer }
 
 part proofs/groups
 
-// Some of the sheds and trucks, and what happened at them.
-pub data Part { places: List<Text>, events: List<Event> }
+// Some sheds and trucks that no record links to the others, and what happened at them.
+pub data Group { places: List<Text>, events: List<Event> }
 
-// The loaders that counted its loads, which no other part uses.
-pub fn Part.loaders(self) -> Set<Text> {
+// The loaders that counted its loads, which no other group uses.
+pub fn Group.loaders(self) -> Set<Text> {
   var loaders = Set<Text>()
   for event in @events {
     :move(move) = event.action else continue
@@ -32,7 +32,7 @@ pub spec fn is_closed(places: [Text], events: [Event]) -> Bool {
   }
 }
 
-pub spec fn Part.is_of(self, ledger: Ledger) -> Bool {
+pub spec fn Group.is_of(self, ledger: Ledger) -> Bool {
   opaque
   @places.all_distinct(name => name)
     and every name in @places { ledger.places.has(name) }
@@ -40,60 +40,65 @@ pub spec fn Part.is_of(self, ledger: Ledger) -> Bool {
     and identical(@events, ledger.events.filter(event => event.is_among(@places)))
 }
 
-// Two sheds are in one part if any chain of trucks and loaders links them.
-pub fn split(ledger: Ledger) -> List<Part> {
-  claim every part in result { part.is_of(ledger) }
+// Two sheds are in one group if any chain of trucks and loaders links them.
+pub fn split(ledger: Ledger) -> List<Group> {
+  claim every group in result { group.is_of(ledger) }
   claim is_closed(ledger.places.keys(), ledger.events)
   claim every event in ledger.events { event.is_among(ledger.places.keys()) }
 
-  // Each place is in exactly one part.
+  // Each place is in exactly one group.
   claim every name, _ in ledger.places {
-    any part in result { part.places.has(name) }
+    any group in result { group.places.has(name) }
   }
 
-  claim every i, part in result {
+  claim every i, group in result {
     every earlier in result[..i] {
-      every name in part.places { not earlier.places.has(name) }
+      every name in group.places { not earlier.places.has(name) }
     }
   }
 
   labels = label_places(ledger)
   if not ledger.events.all(event => has_one_label(event, labels)) {
-    panic("a move joins two parts")
+    panic("a move joins two groups")
   }
 
   places = ledger.places.keys().group_by(name => labels.get(name))
   events = ledger.events.group_by(event => labels.get(event.place()))
   prove every label, names in places {
-    Part { places: names, events: events.get(label) else [] }.is_of(ledger)
+    Group { places: names, events: events.get(label) else [] }.is_of(ledger)
   } by {
     if not events.has(label) {
       filter_none(ledger.events, event => labels.get(event.place()) == label)
     }
 
-    one_label_makes_a_part(ledger, labels, label, Part {
+    one_label_makes_a_group(ledger, labels, label, Group {
       places: names,
       events: events.get(label) else [],
     })
   }
 
-  places.map((label, names) => Part { places: names, events: events.get(label) else [] })
+  places.map((label, names) => Group { places: names, events: events.get(label) else [] })
 }
 
-proof fn one_label_makes_a_part(ledger: Ledger, labels: Map<Text, Size>, label: Size?, part: Part) {
+proof fn one_label_makes_a_group(
+  ledger: Ledger,
+  labels: Map<Text, Size>,
+  label: Size?,
+  group: Group,
+) {
   require every name: Text { labels.has(name) == ledger.places.has(name) }
   require every event in ledger.events { has_one_label(event, labels) }
-  require part.places == ledger.places.keys().filter(name => labels.get(name) == label)
-  require identical(part.events, ledger.events.filter(event => labels.get(event.place()) == label))
-  claim part.is_of(ledger)
+  require group.places == ledger.places.keys().filter(name => labels.get(name) == label)
+  require identical(group.events, ledger.events.filter(event => labels.get(event.place()) == label))
+  claim group.is_of(ledger)
 
   prove every name: Text {
-    part.places.has(name) == (labels.has(name) and labels.get(name) == label)
+    group.places.has(name) == (labels.has(name) and labels.get(name) == label)
   }
 
   filter_same(
     ledger.events,
-    event => event.is_among(part.places),
+    event => event.is_among(group.places),
     event => labels.get(event.place()) == label,
   )
 }

@@ -5,7 +5,7 @@
 // of the same salt are put end to end, so that it has to satisfy them all.
 import ./amounts { Pounds, Range }
 import ./buckets { Bucket }
-import ./groups { Part }
+import ./groups { Group }
 import ./ledger { Event, Ledger, LineId, Move, Place, Reading }
 import ./network { Edge, Network, gain, is_possible, outside, outside_balances, total }
 import ./stock { County, Question, Stock, allows, answer, is_emptied }
@@ -60,22 +60,22 @@ pub spec fn Timeline.is_faithful(self, county: County, events: [Event]) -> Bool 
     }
 }
 
-pub fn Timeline.of(ledger: Ledger, buckets: Map<Text, Bucket>, part: Part) -> Timeline {
-  spec county = County { places: ledger.places, buckets, named: part.places }
-  proved require part.is_of(ledger)
-  claim result.is_faithful(county, part.events)
+pub fn Timeline.of(ledger: Ledger, buckets: Map<Text, Bucket>, group: Group) -> Timeline {
+  spec county = County { places: ledger.places, buckets, named: group.places }
+  proved require group.is_of(ledger)
+  claim result.is_faithful(county, group.events)
 
-  var builder = Builder.of(ledger, buckets, part)
+  var builder = Builder.of(ledger, buckets, group)
   spec open = builder
-  for at, name in part.places {
-    invariant open.is_closed_by(builder.edges, builder.roles, part.places[..at])
+  for at, name in group.places {
+    invariant open.is_closed_by(builder.edges, builder.roles, group.places[..at])
 
     builder.close(name)
   }
 
   network = Network { node_count: builder.node_count, edges: builder.edges }
   timeline = Timeline { network, readings: builder.readings, roles: builder.roles }
-  proof closing_is_faithful(open, timeline, county, part.events)
+  proof closing_is_faithful(open, timeline, county, group.events)
   timeline
 }
 
@@ -119,33 +119,33 @@ type Builder {
 }
 
 // Lays out all but the edges by which the chains end.
-fn Builder.of(ledger: Ledger, buckets: Map<Text, Bucket>, part: Part) -> Builder {
-  spec county = County { places: ledger.places, buckets, named: part.places }
-  proved require part.is_of(ledger)
-  claim result.is_tidy(), result.follows(county, part.events)
+fn Builder.of(ledger: Ledger, buckets: Map<Text, Bucket>, group: Group) -> Builder {
+  spec county = County { places: ledger.places, buckets, named: group.places }
+  proved require group.is_of(ledger)
+  claim result.is_tidy(), result.follows(county, group.events)
 
   var builder = Builder {}
   proof starts_empty(builder)
-  for at, name in part.places {
-    invariant builder.is_tidy(), builder.has_rooms(ledger.places, part.places[..at])
+  for at, name in group.places {
+    invariant builder.is_tidy(), builder.has_rooms(ledger.places, group.places[..at])
     invariant every stock: Stock {
       builder.can_hold(stock)
         == (stock.on_roads == 0
-          and every earlier in part.places[..at] { county.fits(earlier, stock.at(earlier)) })
+          and every earlier in group.places[..at] { county.fits(earlier, stock.at(earlier)) })
     }
 
     builder.open(name, ledger.places[name])
   }
 
-  for at, event in part.events {
+  for at, event in group.events {
     // The network so far allows the same stocks as the records so far.
-    invariant builder.is_tidy(), builder.follows(county, part.events[..at])
+    invariant builder.is_tidy(), builder.follows(county, group.events[..at])
 
     spec before = builder
     match event.action {
       :survey(place, held) => {
         builder.survey(place, Reading.of(held, event.line))
-        proof follows_survey(before, builder, county, part.events[..at + 1], place, held)
+        proof follows_survey(before, builder, county, group.events[..at + 1], place, held)
       }
       :move(move) => {
         readings = readings_of(ledger, buckets, move, event.line)
@@ -155,7 +155,7 @@ fn Builder.of(ledger: Ledger, buckets: Map<Text, Bucket>, part: Part) -> Builder
           builder.survey(place, Reading.of(Range.exactly(0), event.line))
         }
 
-        proof follows_move(before, moved, builder, county, part.events[..at + 1], move, readings)
+        proof follows_move(before, moved, builder, county, group.events[..at + 1], move, readings)
       }
     }
   }

@@ -23,26 +23,26 @@ proof fn exact_for_records(
   claim county.is_exact(events, question, range)
 }
 
-proof fn is_faithful_to_ledger(ledger: Ledger, own: County, part: Part, timeline: Timeline) {
-  require part.is_of(ledger), own.named == part.places, timeline.is_faithful(own, part.events)
+proof fn is_faithful_to_ledger(ledger: Ledger, own: County, group: Group, timeline: Timeline) {
+  require group.is_of(ledger), own.named == group.places, timeline.is_faithful(own, group.events)
   claim timeline.is_faithful(own, ledger.events)
 
   prove every stock: Stock {
-    own.could_hold(part.events, stock) == own.could_hold(ledger.events, stock)
+    own.could_hold(group.events, stock) == own.could_hold(ledger.events, stock)
   } by {
     groups.others_are_passed_over(own, ledger.events, stock)
   }
 }
 
-proof fn part_contradicts(
+proof fn group_contradicts(
   ledger: Ledger,
   sizes: Map<Text, Bucket>,
-  part: Part,
+  group: Group,
   timeline: Timeline,
 ) {
-  spec own = County { places: ledger.places, buckets: sizes, named: part.places }
+  spec own = County { places: ledger.places, buckets: sizes, named: group.places }
 
-  require part.is_of(ledger), timeline.is_faithful(own, ledger.events)
+  require group.is_of(ledger), timeline.is_faithful(own, ledger.events)
   require is_closed(ledger.places.keys(), ledger.events)
   require every amounts: List<Pounds> { not is_possible(timeline.network, amounts) }
 
@@ -56,16 +56,16 @@ proof fn part_contradicts(
   }
 }
 
-// Whether `done` is the part of a county that these parts make up.
-spec fn is_done(done: County, county: County, events: [Event], parts: [Part]) -> Bool {
+// Whether `done` is the part of a county that these groups make up.
+spec fn is_done(done: County, county: County, events: [Event], assessed: [Group]) -> Bool {
   identical(done, County { ..county, named: done.named })
     and has_no_repeats(done)
     and is_closed(done.named, events)
     and every name in done.named {
-      county.named.has(name) and any part in parts { part.places.has(name) }
+      county.named.has(name) and any group in assessed { group.places.has(name) }
     }
-    and every part in parts {
-      every name in part.places { done.named.has(name) }
+    and every group in assessed {
+      every name in group.places { done.named.has(name) }
     }
 }
 
@@ -76,20 +76,20 @@ proof fn starts_with_nothing(done: County, events: [Event], totals: Totals) {
   claim totals.is_exact(done, events)
 }
 
-proof fn does_one_more(ledger: Ledger, sizes: Map<Text, Bucket>, done: County, parts: [Part]) {
-  require not parts.is_empty()
+proof fn does_one_more(ledger: Ledger, sizes: Map<Text, Bucket>, done: County, assessed: [Group]) {
+  require not assessed.is_empty()
 
   spec county = County.of(ledger, sizes)
-  spec part = parts[parts.size - 1]
-  spec own = County { ..county, named: part.places }
-  spec next = County { ..county, named: done.named + part.places }
+  spec group = assessed[assessed.size - 1]
+  spec own = County { ..county, named: group.places }
+  spec next = County { ..county, named: done.named + group.places }
 
-  require is_done(done, county, ledger.events, parts[..parts.size - 1]), part.is_of(ledger)
-  require every earlier in parts[..parts.size - 1] {
-    every name in part.places { not earlier.places.has(name) }
+  require is_done(done, county, ledger.events, assessed[..assessed.size - 1]), group.is_of(ledger)
+  require every earlier in assessed[..assessed.size - 1] {
+    every name in group.places { not earlier.places.has(name) }
   }
 
-  claim is_done(next, county, ledger.events, parts)
+  claim is_done(next, county, ledger.events, assessed)
   claim groups.is_split(next, done, own, ledger.events), has_no_repeats(own)
 }
 
@@ -130,17 +130,17 @@ proof fn all_done(
   ledger: Ledger,
   sizes: Map<Text, Bucket>,
   done: County,
-  parts: [Part],
+  assessed: [Group],
   found: Assessment,
 ) {
   spec county = County.of(ledger, sizes)
 
-  require is_done(done, county, ledger.events, parts), is_closed(county.named, ledger.events)
+  require is_done(done, county, ledger.events, assessed), is_closed(county.named, ledger.events)
   require every name, _ in ledger.places {
-    any part in parts { part.places.has(name) }
+    any group in assessed { group.places.has(name) }
   }
 
-  require every name, range in found.held { is_exact_in_part(ledger, sizes, name, range) }
+  require every name, range in found.held { is_exact_in_group(ledger, sizes, name, range) }
   require if found.contradictions.is_empty() {
     found.totals is some(totals)
       and totals.is_exact(done, ledger.events)
@@ -170,21 +170,25 @@ proof fn all_done(
 proof fn exact_in_county(ledger: Ledger, sizes: Map<Text, Bucket>, name: Text, range: Range) {
   spec county = County.of(ledger, sizes)
 
-  require is_exact_in_part(ledger, sizes, name, range)
+  require is_exact_in_group(ledger, sizes, name, range)
   require is_closed(county.named, ledger.events), county.is_consistent(ledger.events)
 
   claim county.is_exact(ledger.events, :held_in(name), range)
 
-  prove every part: Part {
-    if part.is_of(ledger)
-        and part.places.has(name)
-        and County { ..county, named: part.places }.is_exact(ledger.events, :held_in(name), range) {
+  prove every group: Group {
+    if group.is_of(ledger)
+        and group.places.has(name)
+        and County { ..county, named: group.places }.is_exact(
+          ledger.events,
+          :held_in(name),
+          range,
+        ) {
       county.is_exact(ledger.events, :held_in(name), range)
     }
   } by {
     groups.part_speaks_for_county(
       county,
-      County { ..county, named: part.places },
+      County { ..county, named: group.places },
       ledger.events,
       name,
       range,

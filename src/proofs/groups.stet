@@ -1,4 +1,5 @@
-// Why parts can be assessed one at a time, and their figures added up.
+// Why groups can be assessed one at a time, and their figures added up. A "part" here is any set of
+// places that exchanges no salt with the rest, such as one group, or all those assessed so far.
 part of groups
 
 // A part's own events say all that the county's do about it.
