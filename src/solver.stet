@@ -7,9 +7,9 @@ import ./network { Edge, Network, gain, is_possible, outside, total }
 // have to carry the same salt.
 pub data Conflict { too_high: List<Size>, too_low: List<Size>, gap: Pounds }
 
-pub type Outcome = balanced(Flow) | impossible(List<Conflict>)
+pub type Balance = balanced(Flow) | impossible(List<Conflict>)
 
-pub fn balance(network: Network) -> Outcome {
+pub fn balance(network: Network) -> Balance {
   // A conflict is reported when, and only when, nothing could have happened as the edges say.
   claim match result {
     :balanced(_) => any amounts: List<Pounds> { is_possible(network, amounts) }
