@@ -184,7 +184,7 @@ Proved from those checks:
 Only tested:
 - Reading the text: that no line is skipped, which lines and figures are accepted, their digits and units, and that each becomes the right record, with the right time, shed and truck. That the records end up in order of time is proved, but not the order of ties.
 - Which files run backward. That a tie in one, or between files, is refused just if it meets no exception, and which lines are then listed. That the order of whole files changes no break, figure, bucket, verdict or exit code, and that nor does the order of a backward file's ties.
-- That a contradiction is printed, once, and sets the exit code. Which records it quotes, that they clash by themselves, and by how much. Which ten a shortened list keeps.
+- That a contradiction is printed, once, and sets the exit code. Which records it quotes, that they contradict each other by themselves, and by how much. Which ten a shortened list keeps.
 - Which sheds and buckets a contradiction reaches, and that the rest keep the figures that they'd have without it.
 - That the latest restart is the one that counts. Which places and loaders make up a group, that its breaks are judged by their declarations, and that it starts again after its last one.
 - That `--recover` leaves nothing disputed, keeps the exit code and the figures of a group without a break, and uses no dated record that it quotes. Which contradictions it lists, and in what order.

@@ -114,7 +114,7 @@ pub fn assess(ledger: Ledger) -> Assessment {
     spec done = next
   }
 
-  // The same records may clash at several points of a network, and the widest gap stands for all.
+  // The same records may conflict at several points of a network. The widest gap stands for all.
   found.contradictions.sort_by(contradiction => (contradiction.lines[..], -contradiction.gap))
   found.contradictions.dedup_by(contradiction => contradiction.lines[..])
   if found.contradictions.is_empty() { found.totals = totals }

@@ -76,7 +76,7 @@ test "an amount that nobody knows is quoted with the capacity that limits it" {
   expect disputes(events, "{county}\nshed bin capacity 5t") == [["shed bin capacity 5t"] + events]
 }
 
-test "records that clash are reported once, with the widest gap between them" {
+test "records that contradict each other are reported once, with the widest gap between them" {
   expect disputes(["survey t12 15±1t"]) == [["truck t12 capacity 12t", "survey t12 15±1t"]]
   expect assessed(["delivery north 1±0t 2±0t 4±0t 1±0t"]).contradictions.map(each => each.gap)
     == [6000]

@@ -59,12 +59,12 @@ pub fn find(ledger: Ledger, group: Group) -> List<Break> {
 
   declared = declarations_of(ledger, group)
   var found = List<Break>(), start = 0
-  while first_clash(declared, group.events[start..]) is some(index) {
+  while first_contradiction(declared, group.events[start..]) is some(index) {
     invariant left_by(found, group.events) == group.events[start..]
 
     at = group.events[start + index].at
     end = group.events.partition_point(event => event.at <= at)
-    proof clash_is_break(declared, group.events[start..], index)
+    proof first_contradiction_is_break(declared, group.events[start..], index)
     proof splits_at(group.events, at, end)
     stretch = declared.with_events(group.events[start..end])
     found.push(Break { at, contradictions: assess(stretch).contradictions })
@@ -88,11 +88,11 @@ fn declarations_of(ledger: Ledger, group: Group) -> Ledger {
 // The position of the first event that can't be true along with those before it.
 //
 // More records never mend a contradiction, so it can be found by halving. The search doubles its
-// reach first, so that an early clash costs little however many events follow it.
-fn first_clash(declared: Ledger, events: [Event]) -> Size? {
+// reach first, so that an early break costs little however many events follow it.
+fn first_contradiction(declared: Ledger, events: [Event]) -> Size? {
   proved require declared.has_places_of(events)
   claim match result {
-    some(index) => is_first_clash(declared, events, index)
+    some(index) => is_first_contradiction(declared, events, index)
     none => can_be_true(declared, events)
   }
 

@@ -232,7 +232,7 @@ fn compare_with_model(steps: [Step]) {
     worlds = worlds_after(history, _ => true)
     expect found.contradictions.is_empty() == (not worlds.is_empty())
 
-    // The records that are named have to clash with no help from the others.
+    // The records that are named have to contradict each other with no help from the rest.
     for contradiction in found.contradictions {
       expect worlds_after(history, line => contradiction.lines.has(line)).is_empty()
     }

@@ -1,7 +1,7 @@
-// Why the first event that clashes gives the time of the break.
+// Why the first event that makes a contradiction gives the time of the break.
 part of breaks
 
-spec fn is_first_clash(declared: Ledger, events: [Event], index: Int) -> Bool {
+spec fn is_first_contradiction(declared: Ledger, events: [Event], index: Int) -> Bool {
   0 <= index < events.size
     and can_be_true(declared, events[..index])
     and not can_be_true(declared, events[..index + 1])
@@ -77,8 +77,8 @@ proof fn fewer_are_consistent(county: County, events: [Event], count: Int) {
   }
 }
 
-proof fn clash_is_break(declared: Ledger, events: [Event], index: Int) {
-  require is_in_order(events), is_first_clash(declared, events, index)
+proof fn first_contradiction_is_break(declared: Ledger, events: [Event], index: Int) {
+  require is_in_order(events), is_first_contradiction(declared, events, index)
   claim is_break(declared, events, events[index].at)
 
   prove every now: Moment {
