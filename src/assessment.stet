@@ -83,7 +83,7 @@ pub fn assess(ledger: Ledger) -> Assessment {
   var totals = Totals { in_county: Range.exactly(0), on_roads: Range.exactly(0) }
   all_groups = groups.split(ledger)
   spec var done = County { ..county, named: [] }
-  proof starts_with_nothing(done, ledger.events, totals)
+  proof groups.nowhere_holds_nothing(done, ledger.events)
   for at, group in all_groups {
     // The totals so far are those of a smaller county, made of the groups that are done.
     invariant is_done(done, county, ledger.events, all_groups[..at])

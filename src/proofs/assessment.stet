@@ -69,13 +69,6 @@ spec fn is_done(done: County, county: County, events: [Event], assessed: [Group]
     }
 }
 
-proof fn starts_with_nothing(done: County, events: [Event], totals: Totals) {
-  require done.named.is_empty()
-  require totals.in_county == Range { low: 0, high: 0 },
-    totals.on_roads == Range { low: 0, high: 0 }
-  claim totals.is_exact(done, events)
-}
-
 proof fn does_one_more(ledger: Ledger, sizes: Map<Text, Bucket>, done: County, assessed: [Group]) {
   require not assessed.is_empty()
 
@@ -158,7 +151,7 @@ proof fn all_done(
   prove every name in county.named { done.named.has(name) }
   nowhere = County { ..county, named: [] }
   nothing = Totals { in_county: Range { low: 0, high: 0 }, on_roads: Range { low: 0, high: 0 } }
-  starts_with_nothing(nowhere, ledger.events, nothing)
+  groups.nowhere_holds_nothing(nowhere, ledger.events)
   totals_add_up(county, done, nowhere, ledger.events, totals, nothing, totals)
   prove every name in county.named {
     found.held.get(name) is some(range) and county.is_exact(ledger.events, :held_in(name), range)

@@ -363,9 +363,10 @@ pub proof fn ranges_add_up(
   }
 }
 
-pub proof fn nowhere_holds_nothing(county: County, events: [Event], question: Question) {
+// A county with no places, from which the groups' totals are added up.
+pub proof fn nowhere_holds_nothing(county: County, events: [Event]) {
   require county.named.is_empty()
-  claim county.is_exact(events, question, Range { low: 0, high: 0 })
+  claim every question: Question { county.is_exact(events, question, Range { low: 0, high: 0 }) }
 }
 
 // If a county's records are consistent, so are a part's, and its places have the same ranges.
