@@ -1,6 +1,6 @@
 // Finds the times at which a group's records stop agreeing.
 import ./assessment { Contradiction, assess, is_consistent }
-import ./buckets { Bucket, Weighing, calibrate, clashes, heeds, is_weighed }
+import ./buckets { Bucket, Weighing, calibrate, heeds, is_weighed }
 import ./groups { Group }
 import ./ledger { Event, Ledger }
 import ./stock { County, Stock, adds_nothing, measuring_rules_out, no_load_clashes }

@@ -1,9 +1,7 @@
 // The rules in NOTES.md, from a ledger to the figures that are worked out for it.
 import ./amounts { Pounds, Range }
 import ./assessment { Assessment, assess }
-import ./buckets {
-  Bucket, Weighing, all_weighed, calibrate, clashes, could_be_size, is_weighed, may_weigh,
-}
+import ./buckets { Bucket, Weighing, all_weighed, calibrate, could_be_size, is_weighed, may_weigh }
 import ./groups { is_closed }
 import ./ledger { Count, Event, Ledger, Move, Route }
 import ./recovery { Outcome }

@@ -231,12 +231,29 @@ pub proof fn adds_nothing(events: [Event]) {
   if events.size > 0 { adds_nothing(events[..events.size - 1]) }
 }
 
+spec fn County.allows_weighing(self, load: Weighing) -> Bool {
+  @buckets.get(load.count.loader) is some(bucket)
+    and not clashes(bucket.size.range, load.count.buckets, load.weight)
+}
+
 // A load whose count and weight clash leaves no stock possible.
-pub proof fn no_load_clashes(county: County, events: [Event], stock: Stock, load: Weighing) {
+pub proof fn no_load_clashes(county: County, events: [Event]) {
+  require every event in events { event.is_among(county.named) }
+  claim every stock: Stock {
+    every load: Weighing {
+      if county.could_hold(events, stock) and is_weighed(events, load) {
+        county.allows_weighing(load)
+      }
+    }
+  } by {
+    weighing_is_allowed(county, events, stock, load)
+  }
+}
+
+proof fn weighing_is_allowed(county: County, events: [Event], stock: Stock, load: Weighing) {
   require county.could_hold(events, stock), is_weighed(events, load)
   require every event in events { event.is_among(county.named) }
-  claim county.buckets.get(load.count.loader) is some(bucket)
-    and not clashes(bucket.size.range, load.count.buckets, load.weight)
+  claim county.allows_weighing(load)
   decreases events.size
 
   last = events.last() else return
@@ -245,15 +262,14 @@ pub proof fn no_load_clashes(county: County, events: [Event], stock: Stock, load
     prove every pounds: Pounds {
       if allows(county.buckets, move, pounds)
           and county.could_hold(earlier, stock.before(move, pounds)) {
-        county.buckets.get(load.count.loader) is some(bucket)
-          and not clashes(bucket.size.range, load.count.buckets, load.weight)
+        county.allows_weighing(load)
       }
     } by {
       if is_weighed(earlier, load) {
-        no_load_clashes(county, earlier, stock.before(move, pounds), load)
+        weighing_is_allowed(county, earlier, stock.before(move, pounds), load)
       }
     }
   } else {
-    no_load_clashes(county, earlier, stock, load)
+    weighing_is_allowed(county, earlier, stock, load)
   }
 }

@@ -21,17 +21,7 @@ proof fn calibrated_sizes_decide(declared: Ledger, alone: Ledger) {
 
   claim can_be_true(declared, alone.events) == county.is_consistent(alone.events)
 
-  prove every stock: Stock {
-    every load: Weighing {
-      if county.could_hold(alone.events, stock) and is_weighed(alone.events, load) {
-        county.buckets.get(load.count.loader) is some(bucket)
-          and not clashes(bucket.size.range, load.count.buckets, load.weight)
-      }
-    }
-  } by {
-    no_load_clashes(county, alone.events, stock, load)
-  }
-
+  no_load_clashes(county, alone.events)
   prove if county.is_consistent(alone.events) {
     are_allowed(county.buckets, declared, alone.events)
   }

@@ -22,17 +22,7 @@ proof fn knows_more(rough: Ledger, precise: Ledger) {
 
   claim knows_as_much(County.of(rough, calibrate(rough)), county)
 
-  prove every stock: Stock {
-    every load: Weighing {
-      if county.could_hold(precise.events, stock) and is_weighed(precise.events, load) {
-        county.buckets.get(load.count.loader) is some(bucket)
-          and not clashes(bucket.size.range, load.count.buckets, load.weight)
-      }
-    }
-  } by {
-    no_load_clashes(county, precise.events, stock, load)
-  }
-
+  no_load_clashes(county, precise.events)
   prove every name, bucket in county.buckets {
     calibrate(rough).get(name) is some(vague)
       and vague.size.range.low >= 0
