@@ -283,7 +283,9 @@ pub proof fn narrower_bucket_narrows_load(
   }
 }
 
-// More weighed loads never widen a bucket, so long as none of them contradicts it.
+// More weighed loads never widen a bucket, so long as none of them contradicts it. Unlike
+// `rules.measuring_never_widens`, this covers new moves and a tighter declared size, and holds even
+// if other records contradict each other.
 pub proof fn more_loads_never_widen(rough: Ledger, precise: Ledger, loader: Str) {
   require rough.loaders.get(loader) is some(vague)
     and precise.loaders.get(loader) is some(stated)

@@ -71,18 +71,18 @@ pub proof fn a_true_count_is_allowed(
 }
 
 // A shed really has the shares of a covered route and all those before it, unless the route
-// takes nothing from it.
-pub proof fn covered_routes_have_their_salt(ledger: Ledger, truth: Stock) {
-  require every route in ledger.routes { ledger.places.has(route.shed) }
+// takes nothing from it. That's in the order that they're judged, whichever that is. It adds to
+// `covered_routes_can_all_go_out` that there's also salt for the earlier ones that aren't covered.
+pub proof fn covered_routes_have_their_salt(ledger: Ledger, judged: [Route], truth: Stock) {
+  require every route in judged { ledger.places.has(route.shed) }
   claim if calibrate(ledger) returns sizes {
     if assess(ledger) returns found {
-      if routes.cover(ledger.routes, found.held) returns coverage {
+      if routes.cover(judged, found.held) returns coverage {
         if County.of(ledger, sizes).could_hold(ledger.events, truth) {
-          every i, route in ledger.routes {
+          every i, route in judged {
             if coverage[i].verdict is :covered {
-              most_from(route.shed, ledger.routes[..i + 1], found.held) <= truth.at(route.shed)
-                or (route.truck is not none
-                  and most_share(route, ledger.routes[..i], found.held) == 0)
+              most_from(route.shed, judged[..i + 1], found.held) <= truth.at(route.shed)
+                or (route.truck is not none and most_share(route, judged[..i], found.held) == 0)
             }
           }
         }
@@ -95,17 +95,17 @@ pub proof fn covered_routes_have_their_salt(ledger: Ledger, truth: Stock) {
 
 // No ton is promised twice: if all the covered routes go out in the order that they're judged,
 // whichever that is, no shed or truck runs out.
-pub proof fn covered_routes_can_all_go_out(ledger: Ledger, listed: [Route], truth: Stock) {
-  require every route in listed {
+pub proof fn covered_routes_can_all_go_out(ledger: Ledger, judged: [Route], truth: Stock) {
+  require every route in judged {
     ledger.places.get(route.shed)?.kind == :shed
       and if route.truck is some(truck) { ledger.places.get(truck)?.kind == :truck }
   }
 
   claim if calibrate(ledger) returns sizes {
     if assess(ledger) returns found {
-      if routes.cover(listed, found.held) returns coverage {
+      if routes.cover(judged, found.held) returns coverage {
         if County.of(ledger, sizes).could_hold(ledger.events, truth) {
-          every name, _ in ledger.places { after_covered(truth, listed, coverage).at(name) >= 0 }
+          every name, _ in ledger.places { after_covered(truth, judged, coverage).at(name) >= 0 }
         }
       }
     }
@@ -114,9 +114,9 @@ pub proof fn covered_routes_can_all_go_out(ledger: Ledger, listed: [Route], trut
   the_truth_is_in_range(ledger, truth)
   if calibrate(ledger) returns sizes {
     if assess(ledger) returns found {
-      if routes.cover(listed, found.held) returns coverage {
+      if routes.cover(judged, found.held) returns coverage {
         if County.of(ledger, sizes).could_hold(ledger.events, truth) {
-          nothing_runs_out(ledger, truth, listed, found.held, coverage)
+          nothing_runs_out(ledger, truth, judged, found.held, coverage)
         }
       }
     }
@@ -125,10 +125,10 @@ pub proof fn covered_routes_can_all_go_out(ledger: Ledger, listed: [Route], trut
 
 // What's left once each covered route in turn has taken the most that it needs: all that it can
 // from its truck, and the rest from its shed, whether or not that's there.
-spec fn after_covered(stock: Stock, listed: [Route], coverage: [Coverage]) -> Stock {
-  route = listed.last() else return stock
-  before = after_covered(stock, listed[..listed.size - 1], coverage)
-  if coverage.get(listed.size - 1)?.verdict != :covered { return before }
+spec fn after_covered(stock: Stock, judged: [Route], coverage: [Coverage]) -> Stock {
+  route = judged.last() else return stock
+  before = after_covered(stock, judged[..judged.size - 1], coverage)
+  if coverage.get(judged.size - 1)?.verdict != :covered { return before }
   truck =
     route.truck else return before.holding(route.shed, before.at(route.shed) - route.need.high)
   used = min(route.need.high, before.at(truck))

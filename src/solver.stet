@@ -100,7 +100,9 @@ pub fn range_of(network: Network, balanced: Flow, chosen: [Bool]) -> Range {
   Range { low, high }
 }
 
-// Knowing any edges more precisely never widens an answer.
+// Knowing any edges more precisely never widens an answer. Unlike
+// `rules.measuring_never_widens`, this covers a tighter capacity, and holds for one group's network
+// even if another group is disputed.
 pub proof fn precision_never_widens(
   rough: Network,
   rough_flow: Flow,

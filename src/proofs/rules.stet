@@ -278,7 +278,7 @@ spec fn undone(county: County, last: Event, pounds: Int, stock: Stock) -> Stock 
 proof fn nothing_runs_out(
   ledger: Ledger,
   truth: Stock,
-  listed: [Route],
+  judged: [Route],
   held: Map<Text, Range>,
   coverage: [Coverage],
 ) {
@@ -286,27 +286,27 @@ proof fn nothing_runs_out(
     truth.at(name) >= 0 and if held.get(name) is some(range) { range.low <= truth.at(name) }
   }
 
-  require every route in listed {
+  require every route in judged {
     ledger.places.get(route.shed)?.kind == :shed
       and if route.truck is some(truck) { ledger.places.get(truck)?.kind == :truck }
   }
 
-  require listed.size <= coverage.size
-  require every i, route in listed { coverage[i].is_right(route, listed[..i], held) }
+  require judged.size <= coverage.size
+  require every i, route in judged { coverage[i].is_right(route, judged[..i], held) }
   claim every name, place in ledger.places {
-    left = after_covered(truth, listed, coverage).at(name)
+    left = after_covered(truth, judged, coverage).at(name)
     lost = if place.kind is :truck {
-      most_needed(name, listed)
+      most_needed(name, judged)
     } else {
-      most_from(name, listed, held)
+      most_from(name, judged, held)
     }
 
     left >= 0 and left >= truth.at(name) - lost
   }
 
-  decreases listed.size
+  decreases judged.size
 
-  if not listed.is_empty() {
-    nothing_runs_out(ledger, truth, listed[..listed.size - 1], held, coverage)
+  if not judged.is_empty() {
+    nothing_runs_out(ledger, truth, judged[..judged.size - 1], held, coverage)
   }
 }
