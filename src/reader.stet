@@ -27,16 +27,17 @@ pub fn read(files: [File]) -> Ledger {
     }
   }
 
-  var lines = List<Line>(), kinds = List<Kind>(), seen = ties.Seen.new()
+  var all_lines = List<Line>(), kinds = List<Kind>(), seen = ties.Seen.new()
   for file in files {
     own_lines = inputs.records_in(file)
     own_kinds = own_lines.map(grammar.kind_of)
     seen.note_direction(file.name, own_kinds.filter_map(kind => kind.time()))
-    lines.append(own_lines)
+    all_lines.append(own_lines)
     kinds.append(own_kinds)
   }
 
-  var ledger = Ledger { lines: Frozen.of(lines) }
+  lines = Frozen.of(all_lines)
+  var ledger = Ledger { lines }
 
   // Names are read first, so that the files may come in any order. A mistake there ends the
   // reading, since every record that uses the name would be refused too.
