@@ -1,32 +1,86 @@
 # salt
 
-Keeps guaranteed lower and upper figures for a county's road salt. It reads bucket counts, scale tickets, spreader logs and pile surveys, each with its stated precision. It reports what each shed certainly holds, which storm routes that covers, and any records that contradict each other.
+`salt` tells a county's snowplow dispatcher how much road salt each shed certainly holds, and which storm routes that covers. It reads bucket counts, scale tickets, spreader logs and pile surveys, each with its stated precision, and works out a lower and an upper figure for every shed and truck. If some records can't all be true, it quotes them.
 
-    stet build -o tmp/salt
-    tmp/salt examples/county.txt
+## A first report
 
-The [report](examples/report.txt) on [those records](examples/county.txt) begins:
+The file [examples/first.txt](examples/first.txt) describes a shed, a truck, a loader and three routes, and then one morning's work:
 
-    Salt as of 2027-01-04 09:05
+```
+shed north capacity 200t
+truck t12 capacity 12t
+loader cat bucket 1..2t
 
-    Shed   At least   At most
-    north  103.15 t  127.37 t
-    river   27.12 t   37.88 t
+route hospital from north needs 45t
+route hill-road from north needs 40t
+route lake-loop from north needs 30t
 
-    Route       Shed     Needs  Running total  Verdict
-    hospital    north  45.00 t        45.00 t  covered
-    hill-road   north  50.00 t        95.00 t  covered
-    lake-loop   north  30.00 t       125.00 t  uncertain
-    bridges     river  25.00 t        25.00 t  covered
-    farm-roads  river  40.00 t        65.00 t  short
+2027-01-04 06:00 survey north 100t±10%
+2027-01-04 06:00 survey t12 empty
+2027-01-04 07:00 load north t12 6±5% buckets by cat 9t±40lb
+2027-01-04 08:30 spread t12 7..8t
+```
 
-It goes on to the trucks, each loader's bucket, and the county's totals. A shed's routes share its salt in the order that they're listed. A route is **covered** if the lower figure is enough for it and those before it, **short** if even the upper figure isn't, and otherwise **uncertain**. A route may also count [the salt on its truck](#a-routes-truck).
+The pile was surveyed at about 100 tons. Then the empty truck was loaded with about six buckets, which weighed 9 tons on the scale, and it spread 7 to 8 tons of them. From this folder, build the program and run it on those records:
 
-Name any number of files, such as one for each log, or none to read standard input. They're merged by time, and [a tie is refused](#records-with-the-same-time) if its order could matter and isn't known. The exit code is 0, or 1 if records contradict each other, 2 if the input can't be read, in which case there's no report, and 3 if the report can't be written. A season of 18,000 records for 10 sheds and 60 trucks takes about two seconds, and three such seasons take about ten. `--recover` can double that.
+```
+stet build -o tmp/salt
+tmp/salt examples/first.txt
+```
+
+It prints this report:
+
+```
+Salt as of 2027-01-04 08:30
+
+Shed   At least   At most
+north   80.98 t  101.02 t
+
+Route      Shed     Needs  Running total  Verdict
+hospital   north  45.00 t        45.00 t  covered
+hill-road  north  40.00 t        85.00 t  uncertain
+lake-loop  north  30.00 t       115.00 t  short
+
+Truck  At least  At most
+t12      0.98 t   2.02 t
+
+Bucket of  At least  At most  Weighed
+cat          1.42 t   1.59 t  1 load
+
+County               At least   At most
+in sheds and trucks   82.00 t  103.00 t
+spread on roads        7.00 t    8.00 t
+```
+
+A shed's routes share its salt in the order that they're listed, so list the most important first. "Running total" adds up what a route and those before it need from their shed.
+- A route is **covered** if the shed's lower figure is enough for that total. North certainly has the hospital's 45 t.
+- It's **short** if even the upper figure isn't enough. North can't have the 115 t that all three routes need.
+- Otherwise it's **uncertain**. North may or may not have 85 t, and a closer survey could settle that.
+
+Salt on a truck counts toward the county's total, but toward a route only if [the route names that truck](#a-routes-truck). For a larger example with two sheds, see [examples/county.txt](examples/county.txt) and [its report](examples/report.txt).
+
+## Running it
+
+    tmp/salt [--all] [--recover] [FILE...]
+
+Name any number of files, such as one for each log. They're merged by time, and [a tie is refused](#records-with-the-same-time) if its order could matter and isn't known. If you name none, the program reads standard input. **It doesn't read standard input if any file is named,** so records that you pipe in are then left out with no warning.
+
+`--all` lists every [contradiction](#contradictions) in full, and `--recover` [starts again](#starting-again) after each one.
+
+| Exit code | What it means |
+|-|-|
+| 0 | The report was written, and lists no contradiction. |
+| 1 | The report was written, and some records contradict each other. |
+| 2 | A file or a line couldn't be read, so there's no report. |
+| 3 | The report couldn't be written. |
+
+A season of 18,000 records for 10 sheds and 60 trucks takes about two seconds, and three such seasons take about ten. `--recover` can double that.
 
 ## Records
 
-There's one on each line, and a name is one word. A comment is a line that begins with `#`, or whatever follows a `#` that stands alone. If you join files with `cat`, end each with a line break, or a last comment will take in the next file's first record.
+Each record has a line of its own, and a name is one word. A comment is a line that begins with `#`, or whatever follows a `#` that stands alone. If you join files with `cat`, end each with a line break, or a last comment will take in the next file's first record.
+
+These records declare what the county has:
 
     shed NAME capacity WEIGHT
     truck NAME capacity WEIGHT
@@ -34,7 +88,7 @@ There's one on each line, and a name is one word. A comment is a line that begin
     route NAME from SHED needs WEIGHT
     route NAME from SHED needs WEIGHT with TRUCK
 
-The rest begin with a date and a time, as in `2027-01-04 04:10`. A PLACE is a shed or a truck.
+The rest begin with a date and a time, as in `2027-01-04 04:10`. A PLACE is a shed or a truck, and a record with an AMOUNT is called a **move**.
 
 | Record | What happened |
 |-|-|

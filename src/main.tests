@@ -101,6 +101,15 @@ test "each loader's bucket is reported" {
   expect run_salt(input: county + input).stdout.contains(buckets)
 }
 
+const readme: Str = embed "../README.md"
+const first_example: Str = embed "../examples/first.txt"
+
+test "the README shows its first example's records, and just the report that they get" {
+  result = run_salt(files: [("examples/first.txt", first_example)])
+  expect result.exit_code == 0
+  expect readme.contains("```\n{first_example}```") and readme.contains("```\n{result.stdout}```")
+}
+
 const example: Str = embed "../examples/county.txt"
 const example_report: Str = embed "../examples/report.txt"
 
