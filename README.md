@@ -74,7 +74,7 @@ Name any number of files, such as one for each log. They're merged by time, and 
 | 2 | A file or a line couldn't be read, so there's no report. |
 | 3 | The report couldn't be written. |
 
-A season of 18,000 records for 10 sheds and 60 trucks takes about two seconds, and three such seasons take about ten. `--recover` can double that.
+A season of 18,000 records for 10 sheds and 60 trucks takes about two seconds, and three such seasons take about ten. `--recover` can triple the time: on 55,000 records it took 20.6 s against 6.8 s. The difference is greater still if a plain run finds everything disputed, since that leaves it no figures to work out.
 
 ## Records
 
@@ -134,7 +134,9 @@ The route uses the truck's salt first, and the rest is its **share** of the shed
 
 Spare salt on a truck isn't the shed's. The truck may be declared anywhere and loaded at any shed, and naming it links it to none. Anything after `with` but one declared truck is bad input.
 
-**One load isn't counted twice.** If several routes name one truck, even from different sheds, each gets only what those listed before it leave there, whatever their verdicts.
+**A rough load onto a route's own truck can leave a covered route uncertain,** because the doubt about it is counted twice, once in the shed and once in the truck. Say that a route needs 25 t, its shed holds at least 25 t, and its truck is empty. After a load of `5..10t`, the shed has at least 15 t and the truck at least 5 t. The route is now uncertain, though the two still hold 25 t between them.
+
+**One load isn't promised to two routes.** If several routes name one truck, even from different sheds, each gets only what those listed before it leave there, whatever their verdicts.
 
 **Send routes out in the table's order.** If any truck is named by routes from different sheds, the whole table is in the order that the routes are listed. Otherwise it's grouped by shed, which changes no figure or verdict. A covered route may not find its salt if one below it goes out first.
 
@@ -167,15 +169,19 @@ That report ends by naming the records that can't all be true:
       input:24: 2027-01-04 07:30 unload t30 river all
       input:26: 2027-01-05 08:00 survey river 15..20t
 
-Until that's mended or set aside, the shed is **disputed** and its salt covers no route, and so is any shed that's linked to it by a truck or a loader. A later survey doesn't lift that. Correct the wrong record, or add the missing one, such as `2027-01-05 07:00 loss river ?`. Mending one contradiction may uncover another.
+Until that's mended or set aside, the shed is **disputed** and its salt covers no route, and so is any shed that's linked to it by a truck or a loader. The county's totals are disputed too, and a later survey doesn't lift any of that. Correct the wrong record, or add the missing one, such as `2027-01-05 07:00 loss river ?`. Mending one contradiction may uncover another.
+
+**The gap isn't always the smallest change that would mend the records.** If one bucket weighed exactly 1.5 t, and then seven weighed exactly 11.2 t, they're said to contradict each other by at least 0.70 t. But adding 0.1 t to the first weight mends them.
 
 Long lists are cut to ten, unless you pass `--all`. A contradiction's ten records always include its heaviest move, which may have lost a decimal point. That's the one with the weight whose lower end is greatest, or the first read of equals. The rest are its surveys, and then its first lines. Counts don't matter here, so **a wrong count, or a wrong weight that isn't the heaviest, may only be shown by `--all`.**
 
-The figures are only as true as the records. A wrong or missing record that contradicts nothing can't be noticed. Nor is it noticed if unweighed loads would need one bucket to have had different sizes, all within its range.
+The figures are only as true as the records. A wrong or missing record that contradicts nothing can't be noticed, such as a load that's misdated to before a survey, or a log that came out empty. Nor is it noticed if unweighed loads would need one bucket to have had different sizes, all within its range.
 
 ## Starting again
 
 If there's no time to mend the logs, there are two ways to set dated records aside. The figures then come from the remaining records alone: a place starts with anything up to its capacity, and only remaining loads narrow a bucket. So survey soon afterwards. Bad input, including a tie, is refused even among records that are set aside.
+
+**A record with its year mistyped into the future has to be mended,** since starting again today doesn't get past it. A restart today keeps that record. If it causes a break, `--recover` sets aside its group's true records along with it.
 
 **By hand.** A record such as `2027-01-05 08:00 restart` sets aside every record in the county with an earlier time. Those aren't checked for contradictions, and link nothing. Records with its own time remain, and it may share a time with any record in any file. Of several restarts the latest counts, even if it's dated in the future.
 
@@ -198,8 +204,9 @@ The [report](examples/recovered.txt) begins:
 
 "after" gives the last break in the shed's group, or else "from" gives the restart. "yes" means that a survey of the shed remains. After any restart or break, the salt that's been spread on the roads is `unknown`, unless the county's totals are disputed. The report still ends with the contradictions in each stretch that a break set aside, latest break first, and the exit code is the same as without the option.
 
-`--recover` has two limits:
+`--recover` has three limits:
 - **Declarations are trusted,** even when a contradiction quotes them. If the mistake is in a capacity or a bucket's size, the figures still rest on it, and may be wrong.
+- **A survey after the last break is trusted,** even if a plain run quotes it in a contradiction. So a small mistake can set aside the records that would have exposed a large one, and a wrong survey can then cover a route. Read a plain run's contradictions too.
 - **A measurement can widen a range** if it changes a group or a break, since other records may then be set aside. So can a move.
 
 ## What's proved, and what isn't
