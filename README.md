@@ -76,6 +76,20 @@ Name any number of files, such as one for each log. They're merged by time, and 
 
 A season of 18,000 records for 10 sheds and 60 trucks takes about two seconds, and three such seasons take about ten. `--recover` can triple the time: on 55,000 records it took 20.6 s against 6.8 s. The difference is greater still if a plain run finds everything disputed, since that leaves it no figures to work out.
 
+## What you can rely on
+
+These guarantees are proved, so they hold for any records that have been read, and not only for those that were tried:
+
+1. If the records are true and complete, the salt that's really in each shed and truck is between its two figures.
+2. A route is called covered only from lower figures. If the records are true and complete, all the covered routes can go out in turn, and no shed or truck runs out.
+3. Adding a measurement never widens a range, so long as no contradiction is then reported and no other records are set aside.
+4. Moving salt between a shed and a truck never changes how much the county has. The county's figures may still change, since the record shows that the salt was there.
+5. A contradiction is only found if the records can't all be true.
+
+Reading the text, laying out the report, and choosing which records a contradiction quotes are only tested. So is the speed. [The fine print](#the-fine-print) says just where each proof stops.
+
+**The figures are only as true as the records.** A wrong or missing record can cover a route with salt that isn't there, so heed the warnings in bold below.
+
 ## Records
 
 Each record has a line of its own, and a name is one word. A comment is a line that begins with `#`, or whatever follows a `#` that stands alone. If you join files with `cat`, end each with a line break, or a last comment will take in the next file's first record.
@@ -175,7 +189,7 @@ Until that's mended or set aside, the shed is **disputed** and its salt covers n
 
 Long lists are cut to ten, unless you pass `--all`. A contradiction's ten records always include its heaviest move, which may have lost a decimal point. That's the one with the weight whose lower end is greatest, or the first read of equals. The rest are its surveys, and then its first lines. Counts don't matter here, so **a wrong count, or a wrong weight that isn't the heaviest, may only be shown by `--all`.**
 
-The figures are only as true as the records. A wrong or missing record that contradicts nothing can't be noticed, such as a load that's misdated to before a survey, or a log that came out empty. Nor is it noticed if unweighed loads would need one bucket to have had different sizes, all within its range.
+A wrong or missing record that contradicts nothing can't be noticed, such as a load that's misdated to before a survey, or a log that came out empty. Nor is it noticed if unweighed loads would need one bucket to have had different sizes, all within its range.
 
 ## Starting again
 
@@ -209,50 +223,72 @@ The [report](examples/recovered.txt) begins:
 - **A survey after the last break is trusted,** even if a plain run quotes it in a contradiction. So a small mistake can set aside the records that would have exposed a large one, and a wrong survey can then cover a route. Read a plain run's contradictions too.
 - **A measurement can widen a range** if it changes a group or a break, since other records may then be set aside. So can a move.
 
-## What's proved, and what isn't
+## The fine print
 
-The proofs run from the records, once they've been read, to the figures in whole pounds. src/stock.stet says what the records mean, and src/rules.stet states the main rules. These limits apply to all of them:
+The proofs run from the records, once they've been read, to the figures in whole pounds. Four limits apply to all of them:
 - **"True" also means complete.** Every capacity, bucket, time and measurement is right, and no move is missing or entered twice.
 - **Each counted load is judged by itself.** Amounts "fit" the records if they meet every measurement and capacity, and a counted load may weigh anything from its fewest and smallest buckets to its most and largest. That's safe, but a range may be wider than one size of bucket would allow, and a contradiction may be missed.
 - **After a restart or a break, they're about the remaining records.** So a rule about adding a record only holds if the same others remain.
 - **They're about runs that finish.** None says that a run will.
 
-Proved:
-- If the records are true, the salt in each shed and truck, in the county and on the roads is between its two figures. The county's figure counts every shed and truck exactly once. Both rest on the check below that no move joins unlinked parts.
-- Sizing a bucket never rules out its true size, even a fractional one, or a true load that was counted in it. Its range is narrowed by every weighed load that doesn't contradict it, and by nothing else. A narrower bucket never gives a wider counted load.
-- A route's running total adds up its share and those of its shed's earlier routes. It's covered exactly when the shed's lower figure meets the most that this total can be, and short exactly when the upper figure is below the least. The only exceptions are [the two for a route with a truck](#a-routes-truck).
-- If the records are true, all the covered routes can go out, each taking the most that it needs from its truck and then its shed, and no shed or truck runs out. That's in the order in which they're judged, whichever that is.
-- Putting routes in the table's order leaves each shed and each truck with the same routes, in the order that they're listed.
-- A load or an unload leaves the salt in the county as it was, wherever it comes in the records. The county's figures can still change, since the record also shows that the salt and the room were there.
-- The figures come from the declarations and from just the records that aren't set aside. If those are true, the salt in each shed and truck and in the county is between its figures, whatever was set aside.
-- Every record before the restart is set aside, and unless there's a break, no other is. There's no break without `--recover`.
-- Records that are accepted never have two moves with the same time, from and to the same places, or a move with counts by two loaders.
-- If two records are next to each other, and meet one of the three exceptions at each place that they share, swapping them changes none of the amounts that the records allow, for the same bucket sizes.
-- A weight or a count that's accepted is rounded outward from the numbers in it, and no further than to the next pound or thousandth. What's shown under "At least" is rounded down to 0.01 t, and under "At most" up.
+The search for the figures isn't itself proved. Its answers are **checked on every run**, and the proofs about ranges, contradictions and breaks rest on those checks. Figures are given only once amounts have been found that fit, and both ends of each range of salt have been reached. A contradiction that the search proposes has to really be one, and no move may join two groups that were taken to be unlinked. If a check fails, the run stops with no report. It's only tested that the checks always pass, and that nothing overflows.
 
-Checked on every run, which stops with no report if a check fails:
-- Figures are given only once amounts have been found that fit, and both ends of each range of salt have been reached.
-- A contradiction that the search proposes really is one.
-- No move joins two parts of the county that were taken to be unlinked.
+### Figures
 
-Proved from those checks:
-- A contradiction is found when, and only when, no amounts fit the records, and then the county's totals are withheld. A shed or a truck that still has figures gets them from a part of the county whose own records fit.
-- Given a group's records and declarations, each break is the earliest time at which no amounts fit its records since the break before, judged without any later one. Some amounts fit its records after the last break.
-- No range of salt is wider than it has to be: each of its ends comes from amounts that fit the records.
-- Adding surveys at any times, or weights, counts or `all` to any moves, never widens a shed's, a truck's, a bucket's or a total's range, so long as no contradiction is then reported.
-- A load or an unload that's added after the other records, and contradicts none, never widens the county's totals, however it's measured. They stay exactly the same if there was certainly both the salt and the room for some amount in its range, unless it says `all` or is both counted and weighed.
+It's **proved** that if the records are true, the salt in each shed and truck, in the county and on the roads is between its two figures. The county's figure counts every shed and truck exactly once. No range of salt is wider than it has to be, since each of its ends comes from amounts that fit the records. What's shown under "At least" is rounded down to 0.01 t, and what's under "At most" is rounded up.
 
-Only tested:
-- Reading the text: that no line is skipped, which lines and figures are accepted, their digits and units, and that each becomes the right record, with the right time, shed and truck. That the records end up in order of time is proved, but not the order of ties.
-- Which files run backward. That a tie in one, or between files, is refused just if it meets no exception, and which lines are then listed. That the order of whole files changes no break, figure, bucket, verdict or exit code, and that nor does the order of a backward file's ties.
-- That a contradiction is printed, once, and sets the exit code. Which records it quotes, that they contradict each other by themselves, and by how much. Which ten a shortened list keeps.
-- Which sheds and buckets a contradiction reaches, and that the rest keep the figures that they'd have without it.
-- That the latest restart is the one that counts. Which places and loaders make up a group, that its breaks are judged by their declarations, and that it starts again after its last one.
-- That `--recover` leaves nothing disputed, keeps the exit code and the figures of a group without a break, and uses no dated record that it quotes. Which contradictions it lists, and in what order.
-- The "Started again" table, and when the salt on the roads is `unknown`.
-- That the report puts each figure in the right row, judges routes by the figures that it shows, rounds their needs and running totals up, and counts weighed loads.
-- That routes are printed in the order in which they're judged, and that a covered one finds its salt even if those above it that aren't covered go out too. When the table is grouped by shed, and that grouping changes no figure or verdict.
-- That naming a truck changes nothing outside the routes' table, and when that table has a column for trucks.
-- That the checks always pass, that nothing overflows, and how long a run takes.
+It's also **proved** that sizing a bucket never rules out its true size, even a fractional one, or a true load that was counted in it. Its range is narrowed by every weighed load that doesn't contradict it, and by nothing else. A narrower bucket never gives a wider counted load.
 
-The tests compare tiny counties, with trucks and loaders, with a model that tries every amount (src/model.tests), check made-up true histories against their rough records (src/truth.tests), read logs full of ties in every order and newest line first (src/ties.tests), compare restarts and breaks with a model that tries every time in turn (src/recovery.tests), compare verdicts with a model that tries every need and load (src/routes.tests), send routes out down the printed table (src/report.tests), and run a whole season, with and without breaks (test/season.py).
+It's **only tested** that the report puts each figure in the right row, and counts the weighed loads correctly.
+
+### Adding a record
+
+It's **proved** that adding surveys at any times, or weights, counts or `all` to any moves, never widens a shed's, a truck's, a bucket's or a total's range, so long as no contradiction is then reported. If there's one elsewhere, even a true count can link a shed to it, and so withhold that shed's figures.
+
+It's also **proved** that a load or an unload leaves the salt in the county as it was, wherever it comes in the records. One that's added after the other records, and contradicts none, never widens the county's totals, however it's measured. They stay exactly the same if there was certainly both the salt and the room for some amount in its range, unless it says `all` or is both counted and weighed.
+
+### Verdicts
+
+It's **proved** that a route's running total adds up its share and those of its shed's earlier routes. It's covered exactly when the shed's lower figure meets the most that this total can be, and short exactly when the upper figure is below the least. The only exceptions are [the two for a route with a truck](#a-routes-truck).
+
+It's also **proved** that if the records are true, all the covered routes can go out in the order in which they're judged, each taking the most that it needs from its truck and then its shed. Putting routes in the table's order leaves each shed and each truck with the same routes, in the order that they're listed.
+
+It's **only tested** that the report judges routes by the figures that it shows, prints them in the order in which they're judged, and rounds their needs and running totals up. Tests also check that a covered route finds its salt even if those above it that aren't covered go out too. They check when the table is grouped by shed or has a column for trucks, that grouping changes no figure or verdict, and that naming a truck changes nothing outside the table.
+
+### Finding contradictions
+
+It's **proved** that a contradiction is found when, and only when, no amounts fit the records, and that the county's totals are then withheld. A shed or a truck that still has figures gets them from a group whose own records fit.
+
+It's **only tested** that a contradiction is printed once and sets the exit code, and that the records it quotes contradict each other by themselves. The same goes for its gap, the choice of those records, and the ten that a shortened list keeps. Tests also check which sheds and buckets it reaches, and that the rest keep the figures that they'd have without it.
+
+### Restarts and breaks
+
+It's **proved** that the figures come from the declarations and from just the records that aren't set aside. If those are true, the salt in each shed and truck and in the county is between its figures. Every record before the restart is set aside, and unless there's a break, no other is. There's no break without `--recover`.
+
+Given a group's records and declarations, it's also **proved** that each break is the earliest time at which no amounts fit its records since the break before, judged without any later one. Some amounts fit its records after the last break.
+
+It's **only tested** that the latest restart is the one that counts, and that a group has the right places and loaders, is judged by their declarations, and starts again after its last break. Tests also check that `--recover` leaves nothing disputed, keeps the exit code and the figures of a group without a break, and uses no dated record that it quotes. They check which contradictions it lists and in what order, the "Started again" table, and when the salt on the roads is `unknown`.
+
+### Reading
+
+It's **proved** that accepted records end up in order of time. They never have two moves with the same time, from and to the same places, or a move with counts by two loaders. A weight or a count is rounded outward from the numbers in it, and no further than to the next pound or thousandth. If two records are next to each other, and meet one of [the three exceptions](#records-with-the-same-time) at each place that they share, swapping them changes none of the amounts that the records allow, for the same bucket sizes.
+
+The rest of reading is **only tested**. That includes which lines and figures are accepted, that no line is skipped, and that each becomes the right record, with the right digits, units, time and places. It also includes the order of ties, which files run backward, which ties are refused, and which lines are then listed. Tests check that neither the order of whole files nor that of a backward file's ties changes a break, figure, bucket, verdict or exit code.
+
+## Working on the program
+
+A change has to pass `stet prove --thorough` and `stet test --thorough --scripts`. [NOTES.md](NOTES.md) has the rules that must always hold, and the small ones that this page leaves out.
+
+| Job | Where it's done, in src/ |
+|-|-|
+| Reading | inputs.stet splits files into lines, grammar.stet and figures.stet read their words, ties.stet refuses ties, and reader.stet puts the ledger together. |
+| Starting again | recovery.stet sets records aside, and breaks.stet finds the breaks. |
+| Working out the figures | assessment.stet sizes the buckets (buckets.stet), splits the county (groups.stet), lays each group out as a network (timeline.stet), and bounds it (solver.stet). |
+| Reporting | routes.stet gives the verdicts, suspects.stet shortens a contradiction, and report.stet lays it all out. |
+| Proving | stock.stet says what the records mean, rules.stet states the main rules, and proofs/ has the lemmas. |
+
+The tests in src/main.tests and src/command/ run the whole command, with a file for each subject. The others are mostly beside their modules, and these try many made-up inputs:
+- src/model.tests compares tiny counties with a model that tries every amount, and src/truth.tests checks true histories against their rough records.
+- src/ties.tests reads logs full of ties in every order, and src/recovery.tests compares restarts and breaks with a model that tries every time in turn.
+- src/routes.tests compares verdicts with a model that tries every need and load, and src/report.tests sends routes out down the printed table.
+- test/season.py runs a whole season through the built program, with and without breaks.
