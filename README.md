@@ -82,7 +82,7 @@ These guarantees are proved, so they hold for any records that have been read, a
 
 1. If the records are true and complete, the salt that's really in each shed and truck is between its two figures.
 2. A route is called covered only from lower figures. If the records are true and complete, all the covered routes can go out in turn, and no shed or truck runs out.
-3. Adding a measurement never widens a range, so long as no contradiction is then reported and no other records are set aside.
+3. Adding a measurement never widens a range, so long as no contradiction is then reported and the same other records are used.
 4. Moving salt between a shed and a truck never changes how much the county has. The county's figures may still change, since the record shows that the salt was there.
 5. A contradiction is only found if the records can't all be true.
 

@@ -126,6 +126,8 @@ fn size_of(ledger: Ledger, name: Str, loads: [(Weighing, LineId)]) -> Reading {
     // A load that no size explains teaches nothing. Its count and its weight then conflict in the
     // timeline, which reports them.
     range = narrowed(size.range, load.count.buckets, load.weight) else continue
+
+    // Narrowing the range can't unsettle an earlier load.
     prove every pair in loads[..at] {
       if pair.0.count.loader == name { is_settled(range, pair.0.count.buckets, pair.0.weight) }
     } by {

@@ -67,10 +67,6 @@ pub fn Outcome.of(ledger: Ledger, recover: Bool) -> Outcome {
         every event in restarted.events { event.at >= at }
       }
 
-      prove if ledger.restart is some(at) {
-        every event in group.events { event.at >= at }
-      }
-
       own = breaks.find(restarted, group)
       if own.last() is some(last) { start_all(edit starts, group.places, :after(last.at)) }
       all_breaks.append(own)
@@ -79,7 +75,6 @@ pub fn Outcome.of(ledger: Ledger, recover: Bool) -> Outcome {
 
   remaining = kept(ledger, starts)
   found = assess(remaining)
-  prove every event in remaining.events { ledger.places.has(event.place()) }
   Outcome { starts, breaks: all_breaks, remaining, found }
 }
 

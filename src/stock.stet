@@ -192,6 +192,7 @@ pub proof fn measuring_rules_out(
           and rough.could_hold(rough_earlier, stock.before(vague, pounds))
       }
     } by {
+      // An amount that meets more measurements also meets fewer.
       allows_fewer(rough, vague, precise, move, pounds)
       measuring_rules_out(rough, rough_earlier, precise, earlier, stock.before(move, pounds))
     }

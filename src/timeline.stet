@@ -125,6 +125,8 @@ fn Builder.of(ledger: Ledger, buckets: Map<Text, Bucket>, group: Group) -> Build
   claim result.is_tidy(), result.follows(county, group.events)
 
   var builder = Builder {}
+
+  // With no places yet, all that's known is that nothing is on the roads.
   proof starts_empty(builder)
   for at, name in group.places {
     invariant builder.is_tidy(), builder.has_rooms(ledger.places, group.places[..at])
@@ -225,6 +227,8 @@ fn Builder.carry(edit self, move: Move, from: Size, to: Size, readings: [Reading
     or every edge in @edges[old @edges.size..] { edge.from != outside and edge.to != outside }
 
   var reached = from
+
+  // Before the first reading, any amount can set out.
   proof sets_out(self, from, readings[..0])
   for at, reading in readings[..readings.size - 1] {
     // Any amount that the readings so far allow can have got this far.

@@ -71,6 +71,7 @@ proof fn keeps_totals(still: Ledger, moved: Ledger, move: Move, stock: Stock, po
   claim has_same_totals(moved.places.keys(), stock.before(move, pounds), stock)
 
   if move.from is :place(giver) and move.to is :place(taker) {
+    // What one place loses, the other gains.
     moving_keeps_the_total(moved.places.keys(), stock, move, pounds)
   }
 }
@@ -207,6 +208,8 @@ proof fn last_two_swap(
     }
   } by {
     between = undone(county, second, late, stock)
+
+    // The first record can be undone too, by some amount.
     steps_back(county, earlier, first, between)
     prove every early: Pounds {
       if can_end_with(county, second, late, stock)
